@@ -1,0 +1,28 @@
+// The terms on which the operators share their fares.
+
+import json { Json }
+import ./money { Amount }
+import ./sharing { Percent }
+
+pub type Name = Text where not it.is_blank(), "can't be blank"
+
+// Any span that 32 bits can count also fits in a Duration.
+pub type Minutes = u32
+pub type Seconds = u32
+
+pub data Operator {
+  name: Name,
+  minimum: Amount = 0,  // What it's guaranteed in one settlement.
+}
+
+pub data Agreement {
+  operators: List<Operator>,
+  opening_reserve: Amount,
+  boarding_percent: Percent,  // This much of a fare goes by boardings, and the rest by distance.
+  transfer_minutes: Minutes,  // How long after a journey's first boarding a rider may transfer.
+  max_transfers: Size,
+  max_ride_minutes: Minutes,  // An exit that comes later than this doesn't end the ride.
+  repeat_seconds: Seconds,  // A tap that's made again within this time counts once.
+}
+
+pub Agreement is Json
