@@ -1,0 +1,76 @@
+// Checks the operators, routes and fares against each other, and gives each of them a number.
+
+import csv
+import json { Json }
+import ./agreement { Name, Operator }
+import ./money { Amount }
+import ./problem { Problem }
+import ./track { Km, Track }
+
+pub data Route {
+  name: Name,
+  operator: Name,
+  typical_km: Km? = none,        // Riders only tap in, so every ride counts as this long.
+  lines: List<track.Line> = [],  // Riders tap in and out, and each ride is measured.
+} where (typical_km is none) != lines.is_empty(), "needs either typical_km or lines, and not both"
+
+pub Route is Json
+
+// `fare` is what it costs to begin a journey on the route, and `transfer_fare` to continue one.
+pub data Fare { route: Name, fare: Amount, transfer_fare: Amount }
+
+pub Fare is csv.Csv
+
+// A route, with all that's needed to price and measure a ride on it.
+pub data Service { operator: Size, fare: Amount, transfer_fare: Amount, measure: Measure }
+
+pub type Measure = typical(meters: Size) | along(Track)
+
+pub type Network {
+  operators: Map<Text, Size>,
+  routes: Map<Text, Size> = Map(),
+  pub readonly services: List<Service> = [],
+}
+
+pub fn Network.new(operators: [Operator], routes: [Route], fares: [Fare]) -> Network {
+  var network = Network { operators: Map() }
+  for at, operator in operators {
+    if network.operators.has(operator.name) { fail Problem.operator_listed_twice(operator.name) }
+    network.operators[operator.name] = at
+  }
+
+  var fare_by_route = Map<Text, Fare>()
+  for fare in fares {
+    if fare_by_route.has(fare.route) { fail Problem.two_fares(fare.route) }
+    fare_by_route[fare.route] = fare
+  }
+
+  for at, route in routes {
+    if network.routes.has(route.name) { fail Problem.route_listed_twice(route.name) }
+    fare = fare_by_route.get(route.name) else fail Problem.no_fare(route.name)
+    service = Service {
+      operator: network.operator_number(route.operator),
+      fare: fare.fare,
+      transfer_fare: fare.transfer_fare,
+      measure: measure_of(route),
+    }
+
+    network.routes[route.name] = at
+    network.services.push(service)
+  }
+
+  network
+}
+
+fn measure_of(route: Route) -> Measure {
+  if route.typical_km is some(km) { return :typical(km.units) }
+  :along(Track.of(route.lines) else fail Problem.lines_not_joined(route.name))
+}
+
+pub fn Network.operator_number(self, name: Str) -> Size {
+  @operators.get(name) else fail Problem.unknown_operator(name)
+}
+
+pub fn Network.route_number(self, name: Str) -> Size {
+  @routes.get(name) else fail Problem.unknown_route(name)
+}

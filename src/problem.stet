@@ -1,0 +1,25 @@
+// The ways in which the planners' data can contradict itself. Each is refused, since a guess would
+// move money to the wrong operator.
+
+pub type Problem =
+  | operator_listed_twice(Text)
+  | unknown_operator(Text)
+  | route_listed_twice(Text)
+  | unknown_route(Text)
+  | lines_not_joined(route: Text)
+  | no_fare(route: Text)
+  | two_fares(route: Text)
+
+Problem is Shown {
+  fn text(self) -> Text {
+    match self {
+      :operator_listed_twice(name) => "the agreement lists the operator \"{name}\" twice"
+      :unknown_operator(name) => "the agreement has no operator \"{name}\""
+      :route_listed_twice(route) => "the route \"{route}\" is listed twice"
+      :unknown_route(route) => "there's no route \"{route}\""
+      :lines_not_joined(route) => "the lines of the route \"{route}\" don't all join up"
+      :no_fare(route) => "the route \"{route}\" has no fare"
+      :two_fares(route) => "the route \"{route}\" has two fares"
+    }
+  }
+}
