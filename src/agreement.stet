@@ -6,7 +6,6 @@ import ./sharing { Percent }
 
 pub type Name = Text where not it.is_blank(), "can't be blank"
 
-// Any span that 32 bits can count also fits in a Duration.
 pub type Minutes = u32
 pub type Seconds = u32
 
@@ -22,7 +21,11 @@ pub data Agreement {
   transfer_minutes: Minutes,  // How long after a journey's first boarding a rider may transfer.
   max_transfers: Size,
   max_ride_minutes: Minutes,  // An exit that comes later than this doesn't end the ride.
-  repeat_seconds: Seconds,  // A tap that's made again within this time counts once.
+  repeat_seconds: Seconds,    // A tap that's made again within this time counts once.
 }
 
 pub Agreement is Json
+
+pub fn Agreement.transfer_window(self) -> Duration { 1m * @transfer_minutes }
+pub fn Agreement.max_ride(self) -> Duration { 1m * @max_ride_minutes }
+pub fn Agreement.repeat_window(self) -> Duration { 1s * @repeat_seconds }

@@ -1,0 +1,44 @@
+// A small city that several modules' tests share.
+
+import json
+import ./agreement { Agreement, Operator }
+import ./network { Fare, Network, Route }
+
+pub const terms = Agreement {
+  operators: [Operator { name: "Buses" }, Operator { name: "Metro" }, Operator { name: "Cable" }],
+  opening_reserve: 0,
+  boarding_percent: 40,
+  transfer_minutes: 90,
+  max_transfers: 2,
+  max_ride_minutes: 120,
+  repeat_seconds: 60,
+}
+
+// The routes' numbers.
+pub const bus = 0
+pub const metro = 1
+pub const cable = 2
+pub const feeder = 3
+
+pub fn routes() -> List<Route> {
+  text = `
+    [
+      {"name": "bus", "operator": "Buses", "typical_km": 2},
+      {"name": "metro", "operator": "Metro", "lines": [{"A": 0, "B": 3, "C": 8}]},
+      {"name": "cable", "operator": "Cable", "lines": [{"A": 0, "B": 1, "C": 2.5}]},
+      {"name": "feeder", "operator": "Buses", "typical_km": 0.7}
+    ]
+    `
+  json.decode_strict<List<Route>>(text)
+}
+
+pub const fares: List<Fare> = [
+  Fare { route: "bus", fare: 8.00, transfer_fare: 3.00 },
+  Fare { route: "metro", fare: 5.00, transfer_fare: 2.00 },
+  Fare { route: "cable", fare: 7.00, transfer_fare: 3.50 },
+  Fare { route: "feeder", fare: 4.01, transfer_fare: 0 },
+]
+
+pub fn city_network() -> Network { Network.new(terms.operators, routes(), fares) }
+
+pub fn minute(count: Int) -> Moment { Moment.epoch() + 1m * count }

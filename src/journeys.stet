@@ -1,0 +1,68 @@
+// Links one card's taps into rides, and its rides into journeys.
+
+import ./agreement { Agreement }
+import ./network { Service }
+import ./repeats { Touch }
+
+// `meters` is none if the rider should have tapped out, and didn't.
+pub data Ride { at: Moment, route: Size, meters: Size? }
+
+// A first ride, and the transfers that followed it.
+pub data Journey { rides: List<Ride> } where rides.size > 0
+
+pub fn Journey.start(self) -> Moment { @rides[0].at }
+pub fn Journey.is_complete(self) -> Bool { @rides.all(ride => ride.meters is not none) }
+
+// `touches` are in time order. An exit that ends no ride is passed over, as nothing was paid for
+// it.
+pub fn rides_of(touches: [Touch], services: [Service], max_ride: Duration) -> List<Ride> {
+  // Each boarding is one ride.
+  claim result.size == touches.count(touch => touch.direction is :entry)
+
+  var rides = List<Ride>()
+  for at, touch in touches {
+    if touch.direction is :exit { continue }
+    meters: Size? = match services[touch.route].measure {
+      :typical(typical) => typical
+      :along(track) => if touches.get(at + 1) is some(next) and ends_ride(next, touch, max_ride) {
+        track.meters_between(touch.stop, next.stop)
+      } else {
+        none
+      }
+    }
+
+    rides.push(Ride { at: touch.at, route: touch.route, meters })
+  }
+
+  rides
+}
+
+fn ends_ride(next: Touch, entry: Touch, max_ride: Duration) -> Bool {
+  next.direction is :exit and next.route == entry.route and next.at - entry.at <= max_ride
+}
+
+// `rides` are in time order.
+pub fn link(rides: [Ride], agreement: Agreement) -> List<Journey> {
+  // Each ride is in exactly one journey.
+  claim result.flat_map(journey => journey.rides) == rides
+
+  var journeys = List<Journey>()
+  for at, ride in rides {
+    invariant journeys.flat_map(journey => journey.rides) == rides[..at]
+
+    if edit journeys.last() is some(journey) and journey.allows_transfer(ride, agreement) {
+      journey.rides.push(ride)
+    } else {
+      journeys.push(Journey { rides: [ride] })
+    }
+  }
+
+  journeys
+}
+
+// Boarding the same route again is a new journey, or the trip home would count as a transfer.
+fn Journey.allows_transfer(self, ride: Ride, agreement: Agreement) -> Bool {
+  ride.at - @start() <= agreement.transfer_window()
+    and @rides.size <= agreement.max_transfers
+    and @rides.all(earlier => earlier.route != ride.route)
+}
