@@ -24,7 +24,7 @@ pub fn rides_of(touches: [Touch], services: [Service], max_ride: Duration) -> Li
     if touch.direction is :exit { continue }
     meters: Size? = match services[touch.route].measure {
       :typical(typical) => typical
-      :along(track) => if touches.get(at + 1) is some(next) and ends_ride(next, touch, max_ride) {
+      :along(track) => if touches.get(at + 1) is some(next) and is_ride(touch, next, max_ride) {
         track.meters_between(touch.stop, next.stop)
       } else {
         none
@@ -37,8 +37,23 @@ pub fn rides_of(touches: [Touch], services: [Service], max_ride: Duration) -> Li
   rides
 }
 
-fn ends_ride(next: Touch, entry: Touch, max_ride: Duration) -> Bool {
-  next.direction is :exit and next.route == entry.route and next.at - entry.at <= max_ride
+// An exit with no boarding may mean that a reader's taps are missing. One on a route where riders
+// needn't tap out means nothing.
+pub fn count_stray_exits(touches: [Touch], services: [Service], max_ride: Duration) -> Size {
+  var count = 0
+  for at, touch in touches {
+    if touch.direction is :entry or services[touch.route].measure is :typical(_) { continue }
+    if at == 0 or not is_ride(touches[at - 1], touch, max_ride) { count += 1 }
+  }
+
+  count
+}
+
+fn is_ride(first: Touch, next: Touch, max_ride: Duration) -> Bool {
+  first.direction is :entry
+    and next.direction is :exit
+    and next.route == first.route
+    and next.at - first.at <= max_ride
 }
 
 // `rides` are in time order.

@@ -6,6 +6,7 @@ pub type Problem =
   | unknown_operator(Text)
   | route_listed_twice(Text)
   | unknown_route(Text)
+  | unknown_stop(route: Text, stop: Text)
   | lines_not_joined(route: Text)
   | no_fare(route: Text)
   | two_fares(route: Text)
@@ -17,6 +18,7 @@ Problem is Shown {
       :unknown_operator(name) => "the agreement has no operator \"{name}\""
       :route_listed_twice(route) => "the route \"{route}\" is listed twice"
       :unknown_route(route) => "there's no route \"{route}\""
+      :unknown_stop(route, stop) => "the route \"{route}\" has no stop \"{stop}\""
       :lines_not_joined(route) => "the lines of the route \"{route}\" don't all join up"
       :no_fare(route) => "the route \"{route}\" has no fare"
       :two_fares(route) => "the route \"{route}\" has two fares"

@@ -1,0 +1,49 @@
+// Says what was paid for a journey, and what each operator carried for that money.
+
+import ./journeys { Journey }
+import ./ledger { Charge, Receipt }
+import ./network { Service }
+import ./sharing { Usage }
+
+// The first reader takes its route's full fare, and each later one its transfer fare.
+pub fn for_journey(journey: Journey, services: [Service]) -> Charge {
+  claim result.receipts.size == journey.rides.size
+  claim rides_paid_for(result) == journey.rides.size
+
+  var charge = Charge { receipts: [], usages: [], incomplete_rides: 0 }
+  for at, ride in journey.rides {
+    service = services[ride.route]
+    amount = if at == 0 { service.fare } else { service.transfer_fare }
+    charge.receipts.push(Receipt { operator: service.operator, amount })
+  }
+
+  add_rides(edit charge, journey, services)
+  charge
+}
+
+spec fn rides_paid_for(charge: Charge) -> Int {
+  charge.usages.sum(usage => usage.boardings) + charge.incomplete_rides
+}
+
+// An operator has one Usage however often it's boarded, so that its share is rounded only once.
+fn add_rides(edit charge: Charge, journey: Journey, services: [Service]) {
+  // Each ride counts once.
+  claim rides_paid_for(charge) == rides_paid_for(old charge) + journey.rides.size
+  claim charge.receipts == old charge.receipts
+
+  if not journey.is_complete() {
+    charge.incomplete_rides += journey.rides.size
+    return
+  }
+
+  for ride in journey.rides {
+    operator = services[ride.route].operator
+    meters = ride.meters else panic("the journey is complete")
+    if edit charge.usages.first_where(usage => usage.operator == operator) is some(usage) {
+      usage.boardings += 1
+      usage.meters += meters
+    } else {
+      charge.usages.push(Usage { operator, boardings: 1, meters })
+    }
+  }
+}

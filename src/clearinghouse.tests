@@ -1,0 +1,63 @@
+import ./city { minute, terms }
+import ./money { Amount }
+
+fn tap_in(at: Int, route: Name, stop: Text = "", card: Name = "ana") -> Tap {
+  Tap { card, time: minute(at), route, stop, direction: :entry }
+}
+
+fn tap_out(at: Int, route: Name, stop: Text, card: Name = "ana") -> Tap {
+  Tap { card, time: minute(at), route, stop, direction: :exit }
+}
+
+fn with_taps(taps: [Tap]) -> Clearinghouse {
+  var house = Clearinghouse.new(terms, city.routes(), city.fares)
+  for tap in taps { house.add_tap(tap) }
+  house
+}
+
+fn Settlement.collected(self) -> List<Amount> { @statement.lines.map(line => line.collected) }
+fn Settlement.earned(self) -> List<Amount> { @statement.lines.map(line => line.earned) }
+
+// That's 2 km by bus and 8 km by metro.
+fn commute() -> List<Tap> {
+  [tap_in(0, "bus"), tap_in(20, "metro", "A"), tap_out(40, "metro", "C")]
+}
+
+test "a discounted transfer is divided by boardings and distance" {
+  settlement = with_taps(commute()).settle()
+  expect settlement.collected() == [8.00, 2.00, 0]
+  expect settlement.earned() == [3.20, 6.80, 0]
+  expect settlement.counts == Counts { taps: 3, journeys: 1 }
+}
+
+test "a repeated tap earns nothing more" {
+  settlement =
+    with_taps(commute() + commute() + [tap_in(1, "bus"), tap_in(21, "metro", "A")]).settle()
+  expect settlement.statement == with_taps(commute()).settle().statement
+  expect settlement.counts == Counts { taps: 8, repeated_taps: 5, journeys: 1 }
+}
+
+test "two cards at one reader are two fares" {
+  expect with_taps([tap_in(0, "bus"), tap_in(0, "bus", card: "beto")]).settle().earned()
+    == [16.00, 0, 0]
+}
+
+test "the whole fare of an incomplete journey goes to the reserve" {
+  settlement = with_taps([tap_in(0, "bus"), tap_in(20, "metro", "A")]).settle()
+  expect settlement.earned() == [0, 0, 0]
+  expect settlement.statement.reserve.closing == 10.00
+  expect settlement.counts == Counts { taps: 2, journeys: 1, incomplete_journeys: 1 }
+}
+
+test "an exit with no boarding is counted, and not charged" {
+  settlement = with_taps([tap_out(0, "metro", "A"), tap_out(5, "bus", "")]).settle()
+  expect settlement.statement.collected == 0
+  expect settlement.counts == Counts { taps: 2, stray_exits: 1 }
+}
+
+test "a tap at an unknown place is refused, and changes nothing" {
+  var house = with_taps([])
+  expect house.add_tap(tap_in(0, "tram")) fails Problem.unknown_route("tram")
+  expect house.add_tap(tap_in(0, "metro", "Z")) fails Problem.unknown_stop("metro", "Z")
+  expect house == with_taps([])
+}
