@@ -1,4 +1,4 @@
-// Says what was paid for a journey, and what each operator carried for that money.
+// Says what was paid for a journey or a pass, and what each operator carried for that money.
 
 import ./journeys { Journey }
 import ./ledger { Charge, Receipt }
@@ -18,6 +18,16 @@ pub fn for_journey(journey: Journey, services: [Service]) -> Charge {
   }
 
   add_rides(edit charge, journey, services)
+  charge
+}
+
+// A pass is one fare for all the rides that were taken on it.
+pub fn for_pass(sale: Receipt, journeys: [Journey], services: [Service]) -> Charge {
+  claim result.receipts == [sale]
+  claim rides_paid_for(result) == journeys.sum(journey => journey.rides.size)
+
+  var charge = Charge { receipts: [sale], usages: [], incomplete_rides: 0 }
+  for journey in journeys { add_rides(edit charge, journey, services) }
   charge
 }
 

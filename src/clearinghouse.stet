@@ -1,12 +1,13 @@
-// The library's entry point. Give a Clearinghouse the agreement, routes and fares, add the taps in
-// any order, and then call `settle`.
+// The library's entry point. Give a Clearinghouse the agreement, routes and fares, add the taps
+// and pass sales in any order, and then call `settle`.
 
 import csv
 import ./agreement { Agreement, Name }
 import ./charges
-import ./journeys
-import ./ledger { Ledger }
+import ./journeys { Journey }
+import ./ledger { Ledger, Receipt }
 import ./network { Fare, Network, Route }
+import ./passes { Pass }
 import ./problem { Problem }
 import ./repeats { Direction, Touch }
 import ./statement { Statement }
@@ -22,13 +23,20 @@ pub data Counts {
   stray_exits: Size = 0,  // These ended no ride.
   journeys: Size = 0,
   incomplete_journeys: Size = 0,
+  passes: Size = 0,
+  unused_passes: Size = 0,
 }
 
 pub data Settlement { statement: Statement, counts: Counts }
 
-pub type Clearinghouse { agreement: Agreement, network: Network, cards: Map<Text, Card> = Map() }
+pub type Clearinghouse {
+  agreement: Agreement,
+  network: Network,
+  cards: Map<Text, Card> = Map(),
+  passes_by_id: Map<Text, Pass> = Map(),
+}
 
-data Card { touches: List<Touch> = [] }
+data Card { touches: List<Touch> = [], passes: List<Pass> = [] }
 
 pub fn Clearinghouse.new(
   take agreement: Agreement,
@@ -51,6 +59,18 @@ pub fn Clearinghouse.add_tap(edit self, tap: Tap) {
   card.touches.push(Touch { at: tap.time, direction: tap.direction, route, stop })
 }
 
+// A sale that's reported twice counts once, and one that's refused changes nothing.
+pub fn Clearinghouse.add_pass(edit self, pass: Pass) {
+  _ = @network.operator_number(pass.seller)
+  if @passes_by_id.get(pass.id) is some(known) {
+    if known != pass { fail Problem.two_passes(pass.id) }
+    return
+  }
+
+  @passes_by_id[pass.id] = pass
+  @cards.get_or_insert(pass.card, Card {}).passes.push(pass)
+}
+
 pub fn Clearinghouse.settle(self) -> Settlement {
   var ledger = Ledger.new(@agreement.operators.size), counts = Counts {}
   for _, card in @cards { @settle_card(card, edit ledger, edit counts) }
@@ -69,9 +89,28 @@ fn Clearinghouse.settle_card(self, card: Card, edit ledger: Ledger, edit counts:
   counts.repeated_taps += card.touches.size - touches.size
   counts.stray_exits += journeys.count_stray_exits(touches, services, @agreement.max_ride())
 
-  for journey in journeys.link(rides, @agreement) {
+  assigned = passes.assign(rides, card.passes)
+  for journey in journeys.link(assigned.by_fare, @agreement) {
     ledger.book(charges.for_journey(journey, services), @agreement.boarding_percent)
-    counts.journeys += 1
-    if not journey.is_complete() { counts.incomplete_journeys += 1 }
+    counts.add_journey(journey)
   }
+
+  for at, pass in card.passes {
+    seller = @network.operator_number(pass.seller) catch _ { panic("add_pass checked the seller") }
+    taken = journeys.link(assigned.by_pass[at], @agreement)
+    sale = Receipt { operator: seller, amount: pass.price }
+    ledger.book(charges.for_pass(sale, taken, services), @agreement.boarding_percent)
+    counts.add_pass(taken)
+  }
+}
+
+fn Counts.add_journey(edit self, journey: Journey) {
+  @journeys += 1
+  if not journey.is_complete() { @incomplete_journeys += 1 }
+}
+
+fn Counts.add_pass(edit self, taken: [Journey]) {
+  @passes += 1
+  if taken.is_empty() { @unused_passes += 1 }
+  for journey in taken { @add_journey(journey) }
 }

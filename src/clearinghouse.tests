@@ -61,3 +61,59 @@ test "a tap at an unknown place is refused, and changes nothing" {
   expect house.add_tap(tap_in(0, "metro", "Z")) fails Problem.unknown_stop("metro", "Z")
   expect house == with_taps([])
 }
+
+fn pass(id: Name, price: Amount, from: Int, until: Int) -> Pass {
+  Pass {
+    id,
+    card: "ana",
+    seller: "Cable",
+    price,
+    valid_from: minute(from),
+    valid_until: minute(until),
+  }
+}
+
+fn settled(taps: [Tap], sales: [Pass]) -> Settlement {
+  var house = with_taps(taps)
+  for sale in sales { house.add_pass(sale) }
+  house.settle()
+}
+
+test "a pass is spread over the rides that were taken on it" {
+  // The buses have 2 of the 3 boardings, and 4 of the 12 km.
+  settlement = settled(commute() + [tap_in(500, "bus")], [pass("p", 300.00, 0, 1000)])
+  expect settlement.collected() == [0, 0, 300.00]
+  expect settlement.earned() == [140.00, 160.00, 0]
+  expect settlement.counts == Counts { taps: 4, journeys: 2, passes: 1 }
+}
+
+test "the reserve takes a pass's part for its incomplete journeys" {
+  settlement = settled(commute() + [tap_in(500, "cable", "A")], [pass("p", 30.00, 0, 1000)])
+  expect settlement.earned() == [6.40, 13.60, 0]
+  expect settlement.statement.reserve.added == 10.00
+}
+
+test "a pass that's never used goes to the reserve" {
+  settlement = settled([], [pass("p", 30.00, 0, 1000)])
+  expect settlement.statement.reserve.added == 30.00
+  expect settlement.counts == Counts { passes: 1, unused_passes: 1 }
+}
+
+test "a boarding as the pass ends pays a full fare" {
+  settlement = settled(commute(), [pass("p", 30.00, 0, 20)])
+  expect settlement.collected() == [0, 5.00, 30.00]
+  expect settlement.earned() == [30.00, 5.00, 0]
+}
+
+test "where passes overlap, a ride counts only for the one that ends first" {
+  sales = [pass("long", 100.00, 0, 1000), pass("short", 30.00, 0, 10)]
+  expect settled(commute(), sales).earned() == [30.00, 100.00, 0]
+  expect settled(commute(), sales.reversed()).earned() == [30.00, 100.00, 0]
+}
+
+test "a sale that's reported twice counts once, and a doubtful one is refused" {
+  sale = pass("p", 30.00, 0, 1000)
+  expect settled([], [sale, sale]) == settled([], [sale])
+  expect settled([], [sale, Pass { ..sale, price: 31.00 }]) fails Problem.two_passes("p")
+  expect settled([], [Pass { ..sale, seller: "Shop" }]) fails Problem.unknown_operator("Shop")
+}

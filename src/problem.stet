@@ -10,6 +10,7 @@ pub type Problem =
   | lines_not_joined(route: Text)
   | no_fare(route: Text)
   | two_fares(route: Text)
+  | two_passes(id: Text)
 
 Problem is Shown {
   fn text(self) -> Text {
@@ -22,6 +23,7 @@ Problem is Shown {
       :lines_not_joined(route) => "the lines of the route \"{route}\" don't all join up"
       :no_fare(route) => "the route \"{route}\" has no fare"
       :two_fares(route) => "the route \"{route}\" has two fares"
+      :two_passes(id) => "two different passes have the id \"{id}\""
     }
   }
 }

@@ -1,0 +1,57 @@
+// Travel passes, and which of a card's rides each one pays for.
+
+import csv
+import ./agreement { Name }
+import ./journeys { Ride }
+import ./money { Amount }
+
+// A pass pays for every boarding from `valid_from`, up to but not including `valid_until`.
+pub data Pass {
+  id: Name,
+  card: Name,
+  seller: Name,
+  price: Amount,
+  valid_from: Moment,
+  valid_until: Moment,
+} where valid_from < valid_until, "valid_until has to be later than valid_from"
+
+pub Pass is csv.Csv
+
+// `by_pass` has a list for each pass, in the same order.
+pub data RidesByPayment { by_fare: List<Ride>, by_pass: List<List<Ride>> }
+
+pub fn assign(rides: [Ride], passes: [Pass]) -> RidesByPayment {
+  // Each ride is paid for once, and nobody who has a valid pass is charged a fare.
+  claim result.by_pass.size == passes.size
+  claim result.by_fare.size + result.by_pass.sum(paid_for => paid_for.size) == rides.size
+  claim every ride in result.by_fare, pass in passes {
+    ride.at < pass.valid_from or ride.at >= pass.valid_until
+  }
+
+  var by_fare = List<Ride>(), by_pass = List.filled(passes.size, List<Ride>())
+  for ride in rides {
+    if paying_pass(passes, ride.at) is some(at) {
+      by_pass[at].push(ride)
+    } else {
+      by_fare.push(ride)
+    }
+  }
+
+  RidesByPayment { by_fare, by_pass }
+}
+
+// Where passes overlap, the one that ends first is used.
+fn paying_pass(passes: [Pass], boarded: Moment) -> Size? {
+  var chosen: Size? = none
+  for at, pass in passes {
+    if not (pass.valid_from <= boarded < pass.valid_until) { continue }
+    if chosen is some(best) and not pass.is_used_before(passes[best]) { continue }
+    chosen = at
+  }
+
+  chosen
+}
+
+fn Pass.is_used_before(self, other: Pass) -> Bool {
+  (@valid_until, @valid_from, @id[..]) < (other.valid_until, other.valid_from, other.id[..])
+}
