@@ -1,0 +1,92 @@
+// Lays a settlement out for people to read.
+
+import unicode
+import ./clearinghouse { Counts, Settlement }
+import ./money { Pesos }
+import ./statement { Statement }
+
+pub fn text(settlement: Settlement) -> Text {
+  statement = settlement.statement
+  sections = [
+    counts(settlement.counts),
+    operators(statement),
+    reserve(statement),
+    balance(statement),
+    payments(statement),
+  ]
+  sections.join("\n")
+}
+
+fn counts(counted: Counts) -> Text {
+  figures([
+    ["Taps", counted.taps.with_commas()],
+    ["  repeated", counted.repeated_taps.with_commas()],
+    ["  exits with no boarding", counted.stray_exits.with_commas()],
+    ["Journeys", counted.journeys.with_commas()],
+    ["  incomplete", counted.incomplete_journeys.with_commas()],
+    ["Passes", counted.passes.with_commas()],
+    ["  never used", counted.unused_passes.with_commas()],
+  ])
+}
+
+fn operators(statement: Statement) -> Text {
+  var rows: List<List<Text>> = [
+    ["Operator", "Collected", "Earned", "Minimum", "Shortfall", "Top-up", "Share"],
+  ]
+  for line in statement.lines {
+    rows.push([
+      line.name,
+      pesos(line.collected),
+      pesos(line.earned),
+      pesos(line.minimum),
+      pesos(line.shortfall()),
+      pesos(line.top_up),
+      pesos(line.share()),
+    ])
+  }
+
+  figures(rows)
+}
+
+fn reserve(statement: Statement) -> Text {
+  figures([
+    ["Opening reserve", pesos(statement.reserve.opening)],
+    ["  from incomplete journeys and unused passes", pesos(statement.reserve.added)],
+    ["  to guarantees", pesos(-Pesos(statement.reserve.paid_out()))],
+    ["Closing reserve", pesos(statement.reserve.closing)],
+  ])
+}
+
+fn balance(statement: Statement) -> Text {
+  figures([
+    ["Operator shares", pesos(statement.lines.sum(line => line.share()))],
+    ["Change in the reserve", pesos(statement.reserve.change())],
+    ["Fares collected", pesos(statement.collected)],
+  ])
+}
+
+fn payments(statement: Statement) -> Text {
+  if statement.payments.is_empty() { return "No payments are due.\n" }
+
+  var rows: List<List<Text>> = [["From", "To", "Net payment"]]
+  for payment in statement.payments {
+    rows.push([party(statement, payment.from), party(statement, payment.to), pesos(payment.amount)])
+  }
+
+  unicode.format_table(rows, [:left, :left, :right])
+}
+
+fn party(statement: Statement, number: Size) -> Text {
+  if number == statement.lines.size { "(reserve)" } else { statement.lines[number].name }
+}
+
+// Each row is a label, and then numbers.
+fn figures(rows: [List<Text>]) -> Text {
+  unicode.format_table(rows, List.filled_by(rows[0].size, at => if at == 0 {
+    unicode.Align.left
+  } else {
+    :right
+  }))
+}
+
+fn pesos(amount: Pesos) -> Text { amount.text().with_commas() }
