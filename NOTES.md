@@ -5,6 +5,7 @@
 - **What limits the reserve?** Here, only its balance: what it opened with, plus what this settlement adds. It has no ceiling, and takes no levy on ordinary fares.
 - **Who gets the price of a pass that's never used?** Here, the reserve.
 - **Who holds the cash before the settlement?** Here, the operator whose reader took the fare, or that sold the pass. The reserve has an account of its own, so it appears in the net payments.
+- **When is a pass settled, if it runs past the end of a period?** Here, whole, in the period in which it ends. Until then its seller keeps the price, which isn't yet among the fares collected.
 - **What is a repeated tap?** Here, one by the same card, on the same route and in the same direction as another, no more than the agreement's `repeat_seconds` after it. So two people can't travel on one card.
 
 ## Rules that must always hold

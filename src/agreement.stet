@@ -14,7 +14,12 @@ pub data Operator {
   minimum: Amount = 0,  // What it's guaranteed in one settlement.
 }
 
+// From `from`, up to but not including `until`.
+pub data Period { from: Moment, until: Moment }
+  where from < until, "until has to be later than from"
+
 pub data Agreement {
+  period: Period? = none,  // With none, everything that's supplied is settled.
   operators: List<Operator>,
   opening_reserve: Amount,
   boarding_percent: Percent,  // This much of a fare goes by boardings, and the rest by distance.
@@ -29,3 +34,16 @@ pub Agreement is Json
 pub fn Agreement.transfer_window(self) -> Duration { 1m * @transfer_minutes }
 pub fn Agreement.max_ride(self) -> Duration { 1m * @max_ride_minutes }
 pub fn Agreement.repeat_window(self) -> Duration { 1s * @repeat_seconds }
+
+// A journey is settled in the period in which it begins.
+pub fn Agreement.settles_journey(self, start: Moment) -> Bool {
+  period = @period else return true
+  period.from <= start < period.until
+}
+
+// A pass is settled in the period in which it's last valid, since only then are all its rides
+// known.
+pub fn Agreement.settles_pass(self, valid_until: Moment) -> Bool {
+  period = @period else return true
+  period.from < valid_until <= period.until
+}

@@ -25,6 +25,10 @@ pub data Counts {
   incomplete_journeys: Size = 0,
   passes: Size = 0,
   unused_passes: Size = 0,
+
+  // These belong to other periods. The journeys on those passes aren't counted at all.
+  other_journeys: Size = 0,
+  other_passes: Size = 0,
 }
 
 pub data Settlement { statement: Statement, counts: Counts }
@@ -91,11 +95,21 @@ fn Clearinghouse.settle_card(self, card: Card, edit ledger: Ledger, edit counts:
 
   assigned = passes.assign(rides, card.passes)
   for journey in journeys.link(assigned.by_fare, @agreement) {
+    if not @agreement.settles_journey(journey.start()) {
+      counts.other_journeys += 1
+      continue
+    }
+
     ledger.book(charges.for_journey(journey, services), @agreement.boarding_percent)
     counts.add_journey(journey)
   }
 
   for at, pass in card.passes {
+    if not @agreement.settles_pass(pass.valid_until) {
+      counts.other_passes += 1
+      continue
+    }
+
     seller = @network.operator_number(pass.seller) catch _ { panic("add_pass checked the seller") }
     taken = journeys.link(assigned.by_pass[at], @agreement)
     sale = Receipt { operator: seller, amount: pass.price }

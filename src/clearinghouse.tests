@@ -1,3 +1,4 @@
+import ./agreement { Period }
 import ./city { minute, terms }
 import ./money { Amount }
 
@@ -116,4 +117,30 @@ test "a sale that's reported twice counts once, and a doubtful one is refused" {
   expect settled([], [sale, sale]) == settled([], [sale])
   expect settled([], [sale, Pass { ..sale, price: 31.00 }]) fails Problem.two_passes("p")
   expect settled([], [Pass { ..sale, seller: "Shop" }]) fails Problem.unknown_operator("Shop")
+}
+
+fn settled_between(from: Int, until: Int, taps: [Tap], sales: [Pass]) -> Settlement {
+  var house = with_taps(taps)
+  for sale in sales { house.add_pass(sale) }
+  house.agreement.period = Period { from: minute(from), until: minute(until) }
+  house.settle()
+}
+
+test "a journey is settled whole, in the period in which it begins" {
+  expect settled_between(0, 10, commute(), []).earned() == [3.20, 6.80, 0]
+  for (from, until) in [(-10, 0), (10, 100)] {
+    settlement = settled_between(from, until, commute(), [])
+    expect settlement.statement.collected == 0
+    expect settlement.counts == Counts { taps: 3, other_journeys: 1 }
+  }
+}
+
+test "a pass is settled whole when it ends, and its rides are never charged as fares" {
+  sales = [pass("p", 30.00, 0, 1000)]
+  expect settled_between(500, 1000, commute(), sales).earned() == [9.60, 20.40, 0]
+  for (from, until) in [(0, 500), (1000, 1500)] {
+    settlement = settled_between(from, until, commute(), sales)
+    expect settlement.statement.collected == 0
+    expect settlement.counts == Counts { taps: 3, other_passes: 1 }
+  }
 }

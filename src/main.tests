@@ -122,3 +122,14 @@ test "a damaged file is settled or refused, and never crashes" (
     ) | (1, true, false)
   })
 }
+
+test "a period leaves out the pass that's still running, and says so" with scenarios {
+  period = `"period": {"from": "2027-01-04T00:00:00-06:00", "until": "2027-01-05T00:00:00-06:00"}`
+  with_example(() => {
+    printed = run_with(:agreement, `"operators"`, "{period}, \"operators\"").stdout
+    expect printed.contains(
+      "Journeys left to other periods   0\nPasses left to other periods     1\n"
+    )
+    expect printed.contains("Fares collected         23.00\n")
+  })
+}

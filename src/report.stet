@@ -18,7 +18,7 @@ pub fn text(settlement: Settlement) -> Text {
 }
 
 fn counts(counted: Counts) -> Text {
-  figures([
+  var rows: List<List<Text>> = [
     ["Taps", counted.taps.with_commas()],
     ["  repeated", counted.repeated_taps.with_commas()],
     ["  exits with no boarding", counted.stray_exits.with_commas()],
@@ -26,7 +26,13 @@ fn counts(counted: Counts) -> Text {
     ["  incomplete", counted.incomplete_journeys.with_commas()],
     ["Passes", counted.passes.with_commas()],
     ["  never used", counted.unused_passes.with_commas()],
-  ])
+  ]
+  if counted.other_journeys > 0 or counted.other_passes > 0 {
+    rows.push(["Journeys left to other periods", counted.other_journeys.with_commas()])
+    rows.push(["Passes left to other periods", counted.other_passes.with_commas()])
+  }
+
+  figures(rows)
 }
 
 fn operators(statement: Statement) -> Text {
