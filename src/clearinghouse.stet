@@ -76,6 +76,15 @@ pub fn Clearinghouse.add_pass(edit self, pass: Pass) {
 }
 
 pub fn Clearinghouse.settle(self) -> Settlement {
+  // The statement's own claims hold for the reserve and the minimums that were agreed.
+  claim if succeeds {
+    result.statement.reserve.opening == @agreement.opening_reserve
+      and result.statement.lines.size == @agreement.operators.size
+      and every at, line in result.statement.lines {
+        line.minimum == @agreement.operators[at].minimum
+      }
+  }
+
   var ledger = Ledger.new(@agreement.operators.size), counts = Counts {}
   for _, card in @cards { @settle_card(card, edit ledger, edit counts) }
 

@@ -46,6 +46,9 @@ pub type Statement {
   }
   claim @reserve.opening.units + net_received(@payments, @lines.size) == @reserve.closing.units
 
+  // Nobody both pays and receives.
+  claim every paid in @payments, received in @payments { paid.from != received.to }
+
 spec fn lacking(line: Line) -> Int { max(line.minimum.units - line.earned.units, 0) }
 
 // Nobody is lifted above its minimum. If what's available covers every shortfall, they're all met,
