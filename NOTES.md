@@ -15,3 +15,20 @@
 4. Every guarantee is met if the reserve can cover them all. If it can't, all the shortfalls are met in the same proportion.
 5. The reserve is never overdrawn, and never lifts an operator above its minimum.
 6. After the net payments, everyone holds exactly what they're due.
+
+## Other rules
+- A tap that repeats a repeat is dropped too, so tapping over and over counts once however long it goes on.
+- Every time limit in the agreement includes its last instant. A pass or a period includes its start, and not its end.
+- An exit ends a ride only if it's the card's next tap, repeats aside, and is on the same route. Of two taps in the same instant, an exit comes first.
+- An exit that ends no ride is neither charged nor shared. It's counted in the report, unless riders on that route needn't tap out.
+- A ride's distance is the shortest way between its stops, changing lines where they have a stop of the same name. A route's lines must all join up.
+- Boarding a route that the journey has already used begins a new journey, at the full fare.
+- A ride on a pass and a ride that's paid for are never one journey. So the first boarding after a pass ends pays the full fare.
+- Where a card's passes overlap, a ride counts for the one that ends first, then the one that began first, then the one whose id sorts first.
+- If the rides that a fare paid for cover no distance, it's divided by boardings alone.
+- Shares are rounded down, and the centavos left go to those that lost the most. A tie goes to the operator that was boarded first, with the reserve last. Among top-ups, it goes to the operator that's listed first.
+- A pass sale that's listed twice counts once. Two different sales with one id are refused.
+- An unknown route, stop or operator, a name that's listed twice or a route with no fare stops the whole settlement. A fare for a route that isn't listed is ignored.
+- Cards, routes, stops and operators are matched exactly as they're spelled.
+- No stop's kilometer mark, and no typical ride, may be over 40,000 km.
+- The report's counts of taps cover the whole file, even when a period is set.
