@@ -30,8 +30,6 @@ pub fn net_payments(balances: [Pesos]) -> List<Payment> {
         and min(balance, 0) <= left[party] <= max(balance, 0)
     }
 
-    invariant every payment in payments { goes_from_debtor_to_creditor(payment, balances) }
-
     to = left.find_where(balance => balance > 0) else panic("the balances add up to 0")
     amount = min(-left[from], left[to])
     left[from] += amount

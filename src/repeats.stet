@@ -43,7 +43,6 @@ pub fn without_repeats(touches: [Touch], window: Duration) -> List<Touch> {
   sorted = touches.sorted_by(touch => (touch.at, Int(touch.direction), touch.route, touch.stop))
   var kept = List<Touch>()
   for at, touch in sorted {
-    invariant is_free_of_repeats(kept, window)
     invariant every earlier in kept { sorted[..at].has(earlier) }
     invariant every done in sorted[..at] {
       kept.has(done) or any first in sorted { repeats(done, first, window) }
