@@ -10,8 +10,8 @@ fn tap_out(at: Int, route: Name, stop: Text, card: Name = "ana") -> Tap {
   Tap { card, time: minute(at), route, stop, direction: :exit }
 }
 
-fn with_taps(taps: [Tap]) -> Clearinghouse {
-  var house = Clearinghouse.new(terms, city.routes(), city.fares)
+fn with_taps(taps: [Tap], agreement: Agreement = terms) -> Clearinghouse {
+  var house = Clearinghouse.new(agreement, city.routes(), city.fares)
   for tap in taps { house.add_tap(tap) }
   house
 }
@@ -143,4 +143,47 @@ test "a pass is settled whole when it ends, and its rides are never charged as f
     expect settlement.statement.collected == 0
     expect settlement.counts == Counts { taps: 3, other_passes: 1 }
   }
+}
+
+fn Tap.later(self, delay: Duration) -> Tap { Tap { ..self, time: @time + delay } }
+
+// From nothing to the most that an agreement can say, on both sides of the usual figures.
+const limits: List<u32> = [0, 1, 45, 61, 91, 121, 1440, 100_000, u32.max_value()]
+
+test "a tap is a repeat for exactly the agreed time" {
+  limit = each(limits)
+  agreement = Agreement { ..terms, repeat_seconds: limit }
+  first = tap_in(0, "bus")
+  again = first.later(1s * limit)
+  expect with_taps([first, again], agreement).settle().earned() == [8.00, 0, 0]
+  expect with_taps([first, again.later(1us)], agreement).settle().earned() == [16.00, 0, 0]
+}
+
+test "a rider may transfer for exactly the agreed time" {
+  limit = each(limits)
+  agreement = Agreement { ..terms, transfer_minutes: limit }
+  first = tap_in(0, "bus")
+  second = tap_in(limit, "feeder")
+  expect with_taps([first, second], agreement).settle().collected() == [8.00, 0, 0]
+  expect with_taps([first, second.later(1us)], agreement).settle().collected() == [12.01, 0, 0]
+}
+
+test "a ride may last for exactly the agreed time" {
+  limit = each(limits)
+  agreement = Agreement { ..terms, max_ride_minutes: limit }
+  entry = tap_in(0, "metro", "A")
+  exit = tap_out(limit, "metro", "B")
+
+  // An exit in the same instant comes before the boarding, so a limit of 0 allows no ride.
+  earned: Amount = if limit == 0 { 0 } else { 5.00 }
+  expect with_taps([entry, exit], agreement).settle().earned() == [0, earned, 0]
+  expect with_taps([entry, exit.later(1us)], agreement).settle().counts
+    == Counts { taps: 2, stray_exits: 1, journeys: 1, incomplete_journeys: 1 }
+}
+
+test "a journey has as many transfers as were agreed" {
+  (max_transfers, centavos) = each((0, 2401), (1, 1700), (2, 1751), (3, 1350), (1 << 56, 1350))
+  taps = [tap_in(0, "bus"), tap_in(5, "metro", "A"), tap_in(10, "cable", "A"), tap_in(15, "feeder")]
+  settlement = with_taps(taps, Agreement { ..terms, max_transfers }).settle()
+  expect settlement.statement.collected.units == centavos
 }

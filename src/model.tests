@@ -32,9 +32,13 @@ data Day {
   boarding_percent: Percent,
   minimums: [u16; 3],
   reserve: u16,
+  transfer_time: Quarter,
+  max_transfers: Transfers,
+  max_ride: Quarter,
 }
 
 type Percent = Int where 0 <= it <= 100
+type Transfers = Int where 0 <= it <= 4
 
 data Event { rider: Rider, minute: Int, is_entry: Bool, way: Way, stop: Int }
 
@@ -83,6 +87,9 @@ fn Day.settle(self, taps: [Tap], period: Period? = none) -> Statement {
     }),
     opening_reserve: Pesos.units(@reserve),
     boarding_percent: @boarding_percent,
+    transfer_minutes: u32(@transfer_time * 15),
+    max_transfers: @max_transfers,
+    max_ride_minutes: u32(@max_ride * 15),
   }
 
   var house = Clearinghouse.new(agreement, city.routes(), city.fares)
@@ -106,7 +113,7 @@ fn Day.settle(self, taps: [Tap], period: Period? = none) -> Statement {
 data Leg { minute: Int, way: Way, meters: Int? }
 data Books { collected: [Int; 3] = [0; 3], earned: [Int; 3] = [0; 3], to_reserve: Int = 0 }
 
-fn legs(events: [Event]) -> List<Leg> {
+fn Day.legs(self, events: [Event]) -> List<Leg> {
   // On this grid, only taps in the same minute are close enough to be repeats.
   var taps = events.sorted_by(event => (event.minute, event.is_entry, Int(event.way), event.stop))
   taps.dedup_by(event => (event.minute, event.is_entry, Int(event.way)))
@@ -117,7 +124,9 @@ fn legs(events: [Event]) -> List<Leg> {
       found.push(Leg { minute: tap.minute, way: tap.way, meters: tap.way.typical })
     } else if at > 0 and tap.way.typical is none {
       before = taps[at - 1]
-      if before.is_entry and before.way == tap.way and tap.minute <= before.minute + 120 {
+      if before.is_entry
+          and before.way == tap.way
+          and tap.minute <= before.minute + @max_ride * 15 {
         found[found.size - 1].meters = (tap.way.stops[tap.stop] - tap.way.stops[before.stop]).abs()
       }
     }
@@ -126,17 +135,17 @@ fn legs(events: [Event]) -> List<Leg> {
   found
 }
 
-fn chains(all_legs: [Leg]) -> List<List<Leg>> {
+fn Day.chains(self, all_legs: [Leg]) -> List<List<Leg>> {
   first = all_legs.first() else return []
   var size = 1
-  while size < min(3, all_legs.size)
-      and all_legs[size].minute <= first.minute + 90
+  while size < min(@max_transfers + 1, all_legs.size)
+      and all_legs[size].minute <= first.minute + @transfer_time * 15
       and not all_legs[..size].any(leg => leg.way == all_legs[size].way) {
     size += 1
   }
 
   var found: List<List<Leg>> = [copy all_legs[..size]]
-  found + chains(all_legs[size..])
+  found + @chains(all_legs[size..])
 }
 
 // Rounds the exact parts `numerators / denominator` down, and hands out the rest a centavo at a
@@ -190,17 +199,17 @@ fn Books.share(edit self, amount: Int, paid_for: [List<Leg>], percent: Int) {
 fn Day.books(self) -> Books {
   var books = Books {}
   for rider in Rider.all {
-    var unpaid = legs(@events().filter(event => event.rider == rider))
+    var unpaid = @legs(@events().filter(event => event.rider == rider))
     for sale in @sales
         .filter(held => held.rider == rider)
         .sorted_by(held => (held.until(), held.from())) {
       covered = unpaid.filter(leg => sale.from() <= leg.minute < sale.until())
       unpaid.retain(leg => not covered.has(leg))
       books.collected[sale.seller] += sale.price
-      books.share(sale.price, chains(covered), @boarding_percent)
+      books.share(sale.price, @chains(covered), @boarding_percent)
     }
 
-    for chain in chains(unpaid) {
+    for chain in @chains(unpaid) {
       books.collected[chain[0].way.operator] += chain[0].way.fare
       for leg in chain[1..] { books.collected[leg.way.operator] += leg.way.transfer_fare }
       books.share(
