@@ -1,6 +1,7 @@
 // Settles generated taps and passes both with the library, and with a slow model that's written
 // from the rules in README.md and NOTES.md and calls none of the library's code.
 
+import random
 import ./agreement { Agreement, Operator, Period }
 import ./city { minute, terms }
 import ./clearinghouse { Clearinghouse, Tap }
@@ -19,8 +20,35 @@ table Way | operator: Int | fare: Int | transfer_fare: Int | typical: Int? | sto
 type Rider = ana | beto
 type Stop = Int where 0 <= it <= 2
 
-// Times are multiples of 15 minutes, so that they often fall exactly on a limit.
+// Most times are multiples of 15 minutes, so that they often fall exactly on a limit.
 type Quarter = Int where 0 <= it <= 16
+
+const quarter_seconds = 15 * 60
+
+table Window | seconds: Int {
+  instant    | 0
+  brief      | 10
+  usual      | 60
+  wide       | 450
+  quarter    | 900
+  longest    | 2000
+}
+
+// How long after a tap it's made again, as against the window for repeats.
+type Gap = no_time | a_second | half | whole | just_over
+
+fn Gap.seconds(self, window: Window) -> Int {
+  match self {
+    :no_time => 0
+    :a_second => 1
+    :half => window.seconds / 2
+    :whole => window.seconds
+    :just_over => window.seconds + 1
+  }
+}
+
+// One of the taps so far is made again, and again, each time after a gap and at any stop.
+data Burst { which: u8, again: List<(Gap, Stop)> }
 
 // A boarding, and the exit if there is one.
 data Trip { rider: Rider, start: Quarter, way: Way, from: Stop, exit: (Quarter, Stop)? }
@@ -28,6 +56,7 @@ data Sale { rider: Rider, seller: Stop, price: u16, start: Quarter, more: Quarte
 
 data Day {
   trips: List<Trip>,
+  bursts: List<Burst>,
   sales: List<Sale>,
   boarding_percent: Percent,
   minimums: [u16; 3],
@@ -35,19 +64,20 @@ data Day {
   transfer_time: Quarter,
   max_transfers: Transfers,
   max_ride: Quarter,
+  window: Window,
 }
 
 type Percent = Int where 0 <= it <= 100
 type Transfers = Int where 0 <= it <= 4
 
-data Event { rider: Rider, minute: Int, is_entry: Bool, way: Way, stop: Int }
+data Event { rider: Rider, second: Int, is_entry: Bool, way: Way, stop: Int }
 
 fn Day.events(self) -> List<Event> {
   var events = List<Event>()
   for trip in @trips {
     entry = Event {
       rider: trip.rider,
-      minute: trip.start * 15,
+      second: trip.start * quarter_seconds,
       is_entry: true,
       way: trip.way,
       stop: trip.from,
@@ -55,27 +85,39 @@ fn Day.events(self) -> List<Event> {
 
     events.push(entry)
     if trip.exit is some((length, stop)) {
-      events.push(Event { ..entry, minute: entry.minute + length * 15, is_entry: false, stop })
+      second = entry.second + length * quarter_seconds
+      events.push(Event { ..entry, second, is_entry: false, stop })
+    }
+  }
+
+  if events.is_empty() { return events }
+  for burst in @bursts {
+    var event = copy events[Int(burst.which) % events.size]
+    for (gap, stop) in burst.again {
+      event = Event { ..event, second: event.second + gap.seconds(@window), stop }
+      events.push(event)
     }
   }
 
   events
 }
 
-fn Sale.from(self) -> Int { @start * 15 }
-fn Sale.until(self) -> Int { (@start + 1 + @more) * 15 }
+fn Sale.from(self) -> Int { @start * quarter_seconds }
+fn Sale.until(self) -> Int { (@start + 1 + @more) * quarter_seconds }
 
 // The library
 
-fn Day.taps(self) -> List<Tap> {
-  @events().map(event => Tap {
-    card: event.rider.name,
-    time: minute(event.minute),
-    route: event.way.name,
-    stop: ["A", "B", "C"][event.stop],
-    direction: if event.is_entry { :entry } else { :exit },
-  })
+fn Event.tap(self) -> Tap {
+  Tap {
+    card: @rider.name,
+    time: Moment.from_seconds(@second),
+    route: @way.name,
+    stop: ["A", "B", "C"][@stop],
+    direction: if @is_entry { :entry } else { :exit },
+  }
 }
+
+fn Day.taps(self) -> List<Tap> { @events().map(event => event.tap()) }
 
 fn Day.settle(self, taps: [Tap], period: Period? = none) -> Statement {
   agreement = Agreement {
@@ -90,6 +132,7 @@ fn Day.settle(self, taps: [Tap], period: Period? = none) -> Statement {
     transfer_minutes: u32(@transfer_time * 15),
     max_transfers: @max_transfers,
     max_ride_minutes: u32(@max_ride * 15),
+    repeat_seconds: u32(@window.seconds),
   }
 
   var house = Clearinghouse.new(agreement, city.routes(), city.fares)
@@ -100,8 +143,8 @@ fn Day.settle(self, taps: [Tap], period: Period? = none) -> Statement {
       card: sale.rider.name,
       seller: terms.operators[sale.seller].name,
       price: Pesos.units(sale.price),
-      valid_from: minute(sale.from()),
-      valid_until: minute(sale.until()),
+      valid_from: Moment.from_seconds(sale.from()),
+      valid_until: Moment.from_seconds(sale.until()),
     })
   }
 
@@ -110,23 +153,39 @@ fn Day.settle(self, taps: [Tap], period: Period? = none) -> Statement {
 
 // The model
 
-data Leg { minute: Int, way: Way, meters: Int? }
+data Leg { second: Int, way: Way, meters: Int? }
 data Books { collected: [Int; 3] = [0; 3], earned: [Int; 3] = [0; 3], to_reserve: Int = 0 }
 
-fn Day.legs(self, events: [Event]) -> List<Leg> {
-  // On this grid, only taps in the same minute are close enough to be repeats.
-  var taps = events.sorted_by(event => (event.minute, event.is_entry, Int(event.way), event.stop))
-  taps.dedup_by(event => (event.minute, event.is_entry, Int(event.way)))
+// A rider's taps on one route and in one direction fall into runs, which a gap of more than the
+// window ends.
+fn Day.runs(self, rider: Rider) -> List<List<Event>> {
+  own = @events().filter(event => event.rider == rider)
+  var runs = List<List<Event>>()
+  for _, alike in own.group_by(event => (Int(event.way), event.is_entry)) {
+    in_order = alike.sorted_by(event => (event.second, event.stop))
+    for at, event in in_order {
+      if at == 0 or event.second > in_order[at - 1].second + @window.seconds { runs.push([]) }
+      runs[runs.size - 1].push(event)
+    }
+  }
 
+  runs
+}
+
+fn Day.counted_taps(self, rider: Rider) -> List<Event> {
+  @runs(rider).map(run => run[0]).sorted_by(tap => (tap.second, tap.is_entry, Int(tap.way)))
+}
+
+fn Day.legs(self, taps: [Event]) -> List<Leg> {
   var found = List<Leg>()
   for at, tap in taps {
     if tap.is_entry {
-      found.push(Leg { minute: tap.minute, way: tap.way, meters: tap.way.typical })
+      found.push(Leg { second: tap.second, way: tap.way, meters: tap.way.typical })
     } else if at > 0 and tap.way.typical is none {
       before = taps[at - 1]
       if before.is_entry
           and before.way == tap.way
-          and tap.minute <= before.minute + @max_ride * 15 {
+          and tap.second <= before.second + @max_ride * quarter_seconds {
         found[found.size - 1].meters = (tap.way.stops[tap.stop] - tap.way.stops[before.stop]).abs()
       }
     }
@@ -139,7 +198,7 @@ fn Day.chains(self, all_legs: [Leg]) -> List<List<Leg>> {
   first = all_legs.first() else return []
   var size = 1
   while size < min(@max_transfers + 1, all_legs.size)
-      and all_legs[size].minute <= first.minute + @transfer_time * 15
+      and all_legs[size].second <= first.second + @transfer_time * quarter_seconds
       and not all_legs[..size].any(leg => leg.way == all_legs[size].way) {
     size += 1
   }
@@ -199,11 +258,11 @@ fn Books.share(edit self, amount: Int, paid_for: [List<Leg>], percent: Int) {
 fn Day.books(self) -> Books {
   var books = Books {}
   for rider in Rider.all {
-    var unpaid = @legs(@events().filter(event => event.rider == rider))
+    var unpaid = @legs(@counted_taps(rider))
     for sale in @sales
         .filter(held => held.rider == rider)
         .sorted_by(held => (held.until(), held.from())) {
-      covered = unpaid.filter(leg => sale.from() <= leg.minute < sale.until())
+      covered = unpaid.filter(leg => sale.from() <= leg.second < sale.until())
       unpaid.retain(leg => not covered.has(leg))
       books.collected[sale.seller] += sale.price
       books.share(sale.price, @chains(covered), @boarding_percent)
@@ -223,7 +282,7 @@ fn Day.books(self) -> Books {
   books
 }
 
-test "a settlement matches the model to the centavo" (day: Day) {
+fn expect_to_match_the_model(day: Day) {
   books = day.books()
   lacking = List.filled_by(3, at => max(day.minimums[at] - books.earned[at], 0))
   available = day.reserve + books.to_reserve
@@ -240,9 +299,70 @@ test "a settlement matches the model to the centavo" (day: Day) {
   expect statement.reserve.closing.units == available - top_ups.sum()
 }
 
+test "a settlement matches the model to the centavo" (day: Day) { expect_to_match_the_model(day) }
+
+// A generated Day is often nearly empty. These are full enough for the rules to meet each other.
+fn busy_day(seed: Int) -> Day {
+  var rng = random.new(u64(seed))
+  trips = List.filled_by(rng.between(4, 16), _ => Trip {
+    rider: Rider.all[rng.below(Rider.all.size)],
+    start: rng.below(17),
+    way: Way.all[rng.below(Way.all.size)],
+    from: rng.below(3),
+    exit: if rng.chance(0.8) { (rng.between(1, 2), rng.below(3)) } else { none },
+  })
+
+  bursts = List.filled_by(rng.below(4), _ => Burst {
+    which: u8(rng.below(256)),
+    again: List.filled_by(rng.between(1, 4), _ => (Gap.all[rng.below(Gap.all.size)], rng.below(3))),
+  })
+
+  sales = List.filled_by(rng.below(4), _ => Sale {
+    rider: Rider.all[rng.below(Rider.all.size)],
+    seller: rng.below(3),
+    price: u16(rng.below(5000)),
+    start: rng.below(17),
+    more: rng.below(8),
+  })
+
+  Day {
+    trips,
+    bursts,
+    sales,
+    boarding_percent: rng.below(101),
+    minimums: [u16(rng.below(4000)), u16(rng.below(4000)), u16(rng.below(4000))],
+    reserve: u16(rng.below(2000)),
+    transfer_time: rng.below(17),
+    max_transfers: rng.below(5),
+    max_ride: rng.below(5),
+    window: Window.all[rng.below(Window.all.size)],
+  }
+}
+
+const busy_days = 500
+
+test "busy days match the model" { expect_to_match_the_model(busy_day(each(0..busy_days))) }
+
+test "the busy days have chains of repeats, and repeats with another tap in between" {
+  var chains = 0, interrupted = 0
+  for seed in 0..busy_days {
+    day = busy_day(seed)
+    counted = day.counted_taps(:ana)
+    for run in day.runs(:ana) {
+      (first, last) = (run[0].second, run[run.size - 1].second)
+      if last - first > day.window.seconds { chains += 1 }
+      if counted.any(tap => first < tap.second < last) { interrupted += 1 }
+    }
+  }
+
+  expect chains >= 50 and interrupted >= 50
+}
+
+// Trips are a quarter of an hour apart, so a repeat this soon can't join one to the next.
 type Delay = Int where 0 <= it <= 60
 
-test "repeating any taps, in any order, changes nothing" (day: Day, repeated: List<(u8, Delay)>) {
+test "repeating any taps, in any order, changes nothing" (drawn: Day, repeated: List<(u8, Delay)>) {
+  day = Day { ..drawn, bursts: [], window: :usual }
   taps = day.taps()
   if taps.is_empty() { return }
   var with_repeats = copy taps
@@ -254,10 +374,19 @@ test "repeating any taps, in any order, changes nothing" (day: Day, repeated: Li
   expect day.settle(with_repeats.reversed()) == day.settle(taps)
 }
 
+test "a busy day settles as it would with no repeats, and in any order" (seed: u32) {
+  day = busy_day(seed)
+  var shuffled = day.taps(), rng = random.new(seed)
+  rng.shuffle(edit shuffled)
+  counted = Rider.all.flat_map(rider => day.counted_taps(rider))
+  expect day.settle(shuffled) == day.settle(counted.map(event => event.tap()))
+}
+
 test "two periods add up to the whole" (day: Day, cut: Quarter) {
+  end = (day.taps().map(tap => tap.time).max() else minute(0)) + 1000m
   whole = day.settle(day.taps())
   first = day.settle(day.taps(), Period { from: minute(-1), until: minute(cut * 15) })
-  second = day.settle(day.taps(), Period { from: minute(cut * 15), until: minute(1000) })
+  second = day.settle(day.taps(), Period { from: minute(cut * 15), until: end })
   expect first.reserve.added + second.reserve.added == whole.reserve.added
   for at, line in whole.lines {
     expect first.lines[at].collected + second.lines[at].collected == line.collected
