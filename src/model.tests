@@ -1,20 +1,36 @@
 // Settles generated taps and passes both with the library, and with a slow model that's written
 // from the rules in README.md and NOTES.md and calls none of the library's code.
 
+import json
 import random
 import ./agreement { Agreement, Operator, Period }
 import ./city { minute, terms }
-import ./clearinghouse { Clearinghouse, Tap }
+import ./clearinghouse { Clearinghouse, Counts, Settlement, Tap }
 import ./money { Pesos }
+import ./network { Fare, Route }
 import ./passes { Pass }
+import ./report
 import ./statement { Statement }
 
-// The routes of city.tests, in centavos and meters. One with a typical length has no stops.
-table Way | operator: Int | fare: Int | transfer_fare: Int | typical: Int? | stops: [Int; 3] {
+// The routes of city.tests and a tram, in centavos and meters. One with a typical length has no
+// stops. For the others, `apart` is the shortest way from A to B, from A to C and from B to C.
+table Way | operator: Int | fare: Int | transfer_fare: Int | typical: Int? | apart: [Int; 3] {
   bus     | 0             | 800       | 300                | 2000          | [0, 0, 0]
-  metro   | 1             | 500       | 200                | none          | [0, 3000, 8000]
-  cable   | 2             | 700       | 350                | none          | [0, 1000, 2500]
+  metro   | 1             | 500       | 200                | none          | [3000, 8000, 5000]
+  cable   | 2             | 700       | 350                | none          | [1000, 2500, 1500]
   feeder  | 0             | 401       | 0                  | 700           | [0, 0, 0]
+  tram    | 1             | 650       | 125                | none          | [7000, 5500, 3500]
+}
+
+// From A to B, the third line is a short cut. To reach C, riders change at the hub.
+const tram_json = `
+  {"name": "tram", "operator": "Metro", "lines": [
+    {"A": 0, "Hub": 5, "B": 8}, {"C": 2.5, "Hub": 2}, {"B": 1, "Park": 4, "A": 8}
+  ]}
+  `
+
+fn Way.meters(self, from: Int, to: Int) -> Int {
+  if from == to { 0 } else { @apart[from + to - 1] }
 }
 
 type Rider = ana | beto
@@ -52,7 +68,8 @@ data Burst { which: u8, again: List<(Gap, Stop)> }
 
 // A boarding, and the exit if there is one.
 data Trip { rider: Rider, start: Quarter, way: Way, from: Stop, exit: (Quarter, Stop)? }
-data Sale { rider: Rider, seller: Stop, price: u16, start: Quarter, more: Quarter }
+data Span { start: Quarter, more: Quarter }
+data Sale { rider: Rider, seller: Stop, price: u16, valid: Span }
 
 data Day {
   trips: List<Trip>,
@@ -65,6 +82,7 @@ data Day {
   max_transfers: Transfers,
   max_ride: Quarter,
   window: Window,
+  period: Span?,
 }
 
 type Percent = Int where 0 <= it <= 100
@@ -102,8 +120,9 @@ fn Day.events(self) -> List<Event> {
   events
 }
 
-fn Sale.from(self) -> Int { @start * quarter_seconds }
-fn Sale.until(self) -> Int { (@start + 1 + @more) * quarter_seconds }
+fn Span.from(self) -> Int { @start * quarter_seconds }
+fn Span.until(self) -> Int { (@start + 1 + @more) * quarter_seconds }
+fn Span.has(self, second: Int) -> Bool { @from() <= second < @until() }
 
 // The library
 
@@ -119,7 +138,11 @@ fn Event.tap(self) -> Tap {
 
 fn Day.taps(self) -> List<Tap> { @events().map(event => event.tap()) }
 
-fn Day.settle(self, taps: [Tap], period: Period? = none) -> Statement {
+fn Span.period(self) -> Period {
+  Period { from: Moment.from_seconds(@from()), until: Moment.from_seconds(@until()) }
+}
+
+fn Day.settlement(self, taps: [Tap], period: Period?) -> Settlement {
   agreement = Agreement {
     ..terms,
     period,
@@ -135,7 +158,9 @@ fn Day.settle(self, taps: [Tap], period: Period? = none) -> Statement {
     repeat_seconds: u32(@window.seconds),
   }
 
-  var house = Clearinghouse.new(agreement, city.routes(), city.fares)
+  routes = city.routes() + [json.decode_strict<Route>(tram_json)]
+  fares = city.fares + [Fare { route: "tram", fare: 6.50, transfer_fare: 1.25 }]
+  var house = Clearinghouse.new(agreement, routes, fares)
   for tap in taps { house.add_tap(tap) }
   for at, sale in @sales {
     house.add_pass(Pass {
@@ -143,18 +168,28 @@ fn Day.settle(self, taps: [Tap], period: Period? = none) -> Statement {
       card: sale.rider.name,
       seller: terms.operators[sale.seller].name,
       price: Pesos.units(sale.price),
-      valid_from: Moment.from_seconds(sale.from()),
-      valid_until: Moment.from_seconds(sale.until()),
+      valid_from: Moment.from_seconds(sale.valid.from()),
+      valid_until: Moment.from_seconds(sale.valid.until()),
     })
   }
 
-  house.settle().statement
+  house.settle()
+}
+
+fn Day.settle(self, taps: [Tap], period: Period? = none) -> Statement {
+  @settlement(taps, period).statement
 }
 
 // The model
 
 data Leg { second: Int, way: Way, meters: Int? }
-data Books { collected: [Int; 3] = [0; 3], earned: [Int; 3] = [0; 3], to_reserve: Int = 0 }
+
+data Books {
+  collected: [Int; 3] = [0; 3],
+  earned: [Int; 3] = [0; 3],
+  to_reserve: Int = 0,
+  counts: Counts = Counts {},
+}
 
 // A rider's taps on one route and in one direction fall into runs, which a gap of more than the
 // window ends.
@@ -186,7 +221,7 @@ fn Day.legs(self, taps: [Event]) -> List<Leg> {
       if before.is_entry
           and before.way == tap.way
           and tap.second <= before.second + @max_ride * quarter_seconds {
-        found[found.size - 1].meters = (tap.way.stops[tap.stop] - tap.way.stops[before.stop]).abs()
+        found[found.size - 1].meters = tap.way.meters(before.stop, tap.stop)
       }
     }
   }
@@ -227,6 +262,9 @@ fn rounded(total: Int, numerators: [Int], denominator: Int) -> List<Int> {
 }
 
 fn Books.share(edit self, amount: Int, paid_for: [List<Leg>], percent: Int) {
+  @counts.journeys += paid_for.size
+  @counts.incomplete_journeys += paid_for.count(chain => chain.any(leg => leg.meters is none))
+
   all_rides = paid_for.sum(chain => chain.size)
   known =
     paid_for.filter(chain => chain.all(leg => leg.meters is not none)).flat_map(chain => chain)
@@ -255,20 +293,45 @@ fn Books.share(edit self, amount: Int, paid_for: [List<Leg>], percent: Int) {
   @to_reserve += parts[operators.size]
 }
 
+fn Day.settles(self, second: Int) -> Bool {
+  if @period is some(span) { span.has(second) } else { true }
+}
+
 fn Day.books(self) -> Books {
   var books = Books {}
+  books.counts.taps = @events().size
   for rider in Rider.all {
-    var unpaid = @legs(@counted_taps(rider))
+    taps = @counted_taps(rider)
+    var unpaid = @legs(taps)
+    books.counts.repeated_taps += @runs(rider).sum(run => run.size - 1)
+
+    // Each ride that was measured used up one exit.
+    exits = taps.count(tap => tap.way.typical is none and not tap.is_entry)
+    measured = unpaid.count(leg => leg.way.typical is none and leg.meters is not none)
+    books.counts.stray_exits += exits - measured
+
     for sale in @sales
         .filter(held => held.rider == rider)
-        .sorted_by(held => (held.until(), held.from())) {
-      covered = unpaid.filter(leg => sale.from() <= leg.second < sale.until())
+        .sorted_by(held => (held.valid.until(), held.valid.from())) {
+      covered = unpaid.filter(leg => sale.valid.has(leg.second))
       unpaid.retain(leg => not covered.has(leg))
+      if not @settles(sale.valid.until() - 1) {
+        books.counts.other_passes += 1
+        continue
+      }
+
+      books.counts.passes += 1
+      if covered.is_empty() { books.counts.unused_passes += 1 }
       books.collected[sale.seller] += sale.price
       books.share(sale.price, @chains(covered), @boarding_percent)
     }
 
     for chain in @chains(unpaid) {
+      if not @settles(chain[0].second) {
+        books.counts.other_journeys += 1
+        continue
+      }
+
       books.collected[chain[0].way.operator] += chain[0].way.fare
       for leg in chain[1..] { books.collected[leg.way.operator] += leg.way.transfer_fare }
       books.share(
@@ -282,6 +345,32 @@ fn Day.books(self) -> Books {
   books
 }
 
+fn count_lines(counts: Counts) -> List<Text> {
+  var lines: List<Text> = [
+    "Taps {counts.taps}",
+    "repeated {counts.repeated_taps}",
+    "exits with no boarding {counts.stray_exits}",
+    "Journeys {counts.journeys}",
+    "incomplete {counts.incomplete_journeys}",
+    "Passes {counts.passes}",
+    "never used {counts.unused_passes}",
+  ]
+  if counts.other_journeys + counts.other_passes > 0 {
+    lines.push("Journeys left to other periods {counts.other_journeys}")
+    lines.push("Passes left to other periods {counts.other_passes}")
+  }
+
+  lines
+}
+
+// The comparison
+
+// The report's first table, without its padding or commas.
+fn printed_counts(settlement: Settlement) -> List<Text> {
+  printed = report.text(settlement).replace(",", "")
+  printed.cut_text("\n\n").0.lines().map(line => line.words().list().join(" "))
+}
+
 fn expect_to_match_the_model(day: Day) {
   books = day.books()
   lacking = List.filled_by(3, at => max(day.minimums[at] - books.earned[at], 0))
@@ -292,11 +381,15 @@ fn expect_to_match_the_model(day: Day) {
     rounded(available, lacking.map(amount => amount * available), lacking.sum())
   }
 
-  statement = day.settle(day.taps())
+  settlement = day.settlement(day.taps(), day.period.map(span => span.period()))
+  statement = settlement.statement
+  expect statement.collected.units == books.collected.sum()
   expect statement.lines.map(line => line.collected.units) == books.collected[..]
   expect statement.lines.map(line => line.earned.units) == books.earned[..]
   expect statement.lines.map(line => line.top_up.units) == top_ups
   expect statement.reserve.closing.units == available - top_ups.sum()
+  expect settlement.counts == books.counts
+  expect printed_counts(settlement) == count_lines(books.counts)
 }
 
 test "a settlement matches the model to the centavo" (day: Day) { expect_to_match_the_model(day) }
@@ -321,8 +414,7 @@ fn busy_day(seed: Int) -> Day {
     rider: Rider.all[rng.below(Rider.all.size)],
     seller: rng.below(3),
     price: u16(rng.below(5000)),
-    start: rng.below(17),
-    more: rng.below(8),
+    valid: Span { start: rng.below(17), more: rng.below(8) },
   })
 
   Day {
@@ -336,6 +428,7 @@ fn busy_day(seed: Int) -> Day {
     max_transfers: rng.below(5),
     max_ride: rng.below(5),
     window: Window.all[rng.below(Window.all.size)],
+    period: if rng.chance(0.5) { Span { start: rng.below(9), more: rng.below(17) } } else { none },
   }
 }
 
