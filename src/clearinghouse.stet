@@ -103,7 +103,8 @@ fn Clearinghouse.settle_card(self, card: Card, edit ledger: Ledger, edit counts:
   counts.stray_exits += journeys.count_stray_exits(touches, services, @agreement.max_ride())
 
   assigned = passes.assign(rides, card.passes)
-  for journey in journeys.link(assigned.by_fare, @agreement) {
+  pass_ends = card.passes.map(pass => pass.valid_until)
+  for journey in journeys.link(assigned.by_fare, @agreement, pass_ends) {
     if not @agreement.settles_journey(journey.start()) {
       counts.other_journeys += 1
       continue

@@ -106,6 +106,17 @@ test "a boarding as the pass ends pays a full fare" {
   expect settlement.earned() == [30.00, 5.00, 0]
 }
 
+test "the first boarding after a pass pays a full fare, even soon after one that was paid for" {
+  sales = [pass("p", 30.00, 10, 30)]
+  paid_for = [tap_in(0, "bus"), tap_in(each(30, 50), "metro", "A")]
+  expect settled(paid_for + [tap_in(20, "feeder")], sales).collected() == [8.00, 5.00, 30.00]
+  expect settled(paid_for, sales).collected() == [8.00, 5.00, 30.00]
+}
+
+test "a journey that begins as a pass ends has its transfers" {
+  expect settled(commute(), [pass("p", 30.00, -10, 0)]).collected() == [8.00, 2.00, 30.00]
+}
+
 test "where passes overlap, a ride counts only for the one that ends first" {
   sales = [pass("long", 100.00, 0, 1000), pass("short", 30.00, 0, 10)]
   expect settled(commute(), sales).earned() == [30.00, 100.00, 0]

@@ -56,8 +56,8 @@ fn is_ride(first: Touch, next: Touch, max_ride: Duration) -> Bool {
     and next.at - first.at <= max_ride
 }
 
-// `rides` are in time order.
-pub fn link(rides: [Ride], agreement: Agreement) -> List<Journey> {
+// `rides` are in time order. The first boarding at or after each of `breaks` begins a new journey.
+pub fn link(rides: [Ride], agreement: Agreement, breaks: [Moment] = []) -> List<Journey> {
   // Each ride is in exactly one journey.
   claim result.flat_map(journey => journey.rides) == rides
 
@@ -65,7 +65,7 @@ pub fn link(rides: [Ride], agreement: Agreement) -> List<Journey> {
   for at, ride in rides {
     invariant journeys.flat_map(journey => journey.rides) == rides[..at]
 
-    if edit journeys.last() is some(journey) and journey.allows_transfer(ride, agreement) {
+    if edit journeys.last() is some(journey) and journey.allows_transfer(ride, agreement, breaks) {
       journey.rides.push(ride)
     } else {
       journeys.push(Journey { rides: [ride] })
@@ -76,8 +76,9 @@ pub fn link(rides: [Ride], agreement: Agreement) -> List<Journey> {
 }
 
 // Boarding the same route again is a new journey, or the trip home would count as a transfer.
-fn Journey.allows_transfer(self, ride: Ride, agreement: Agreement) -> Bool {
+fn Journey.allows_transfer(self, ride: Ride, agreement: Agreement, breaks: [Moment]) -> Bool {
   ride.at - @start() <= agreement.transfer_window()
     and @rides.size <= agreement.max_transfers
     and @rides.all(earlier => earlier.route != ride.route)
+    and not breaks.any(moment => @start() < moment <= ride.at)
 }

@@ -326,7 +326,12 @@ fn Day.books(self) -> Books {
       books.share(sale.price, @chains(covered), @boarding_percent)
     }
 
-    for chain in @chains(unpaid) {
+    // The first boarding after a pass ends pays the full fare.
+    stretches = unpaid.group_by(leg => {
+      @sales.count(sale => sale.rider == rider and sale.valid.until() <= leg.second)
+    })
+
+    for chain in stretches.values().flat_map(stretch => @chains(stretch)) {
       if not @settles(chain[0].second) {
         books.counts.other_journeys += 1
         continue
