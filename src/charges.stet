@@ -9,6 +9,7 @@ import ./sharing { Usage }
 pub fn for_journey(journey: Journey, services: [Service]) -> Charge {
   claim result.receipts.size == journey.rides.size
   claim rides_paid_for(result) == journey.rides.size
+  claim result.lists_operators_once()
 
   var charge = Charge { receipts: [], usages: [], incomplete_rides: 0 }
   for at, ride in journey.rides {
@@ -25,6 +26,7 @@ pub fn for_journey(journey: Journey, services: [Service]) -> Charge {
 pub fn for_pass(sale: Receipt, journeys: [Journey], services: [Service]) -> Charge {
   claim result.receipts == [sale]
   claim rides_paid_for(result) == journeys.sum(journey => journey.rides.size)
+  claim result.lists_operators_once()
 
   var charge = Charge { receipts: [sale], usages: [], incomplete_rides: 0 }
   for journey in journeys { add_rides(edit charge, journey, services) }
@@ -40,6 +42,7 @@ fn add_rides(edit charge: Charge, journey: Journey, services: [Service]) {
   // Each ride counts once.
   claim rides_paid_for(charge) == rides_paid_for(old charge) + journey.rides.size
   claim charge.receipts == old charge.receipts
+  claim if (old charge).lists_operators_once() { charge.lists_operators_once() }
 
   if not journey.is_complete() {
     charge.incomplete_rides += journey.rides.size
