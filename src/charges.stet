@@ -1,5 +1,6 @@
 // Says what was paid for a journey or a pass, and what each operator carried for that money.
 
+import ./dues
 import ./journeys { Journey }
 import ./ledger { Charge, Receipt }
 import ./network { Service }
@@ -10,9 +11,13 @@ pub fn for_journey(journey: Journey, services: [Service]) -> Charge {
   claim result.receipts.size == journey.rides.size
   claim rides_paid_for(result) == journey.rides.size
   claim result.lists_operators_once()
+  claim result.receipts == dues.fares_for(journey, services)
+  claim credits_the_carriers(result, [journey], services)
 
   var charge = Charge { receipts: [], usages: [], incomplete_rides: 0 }
   for at, ride in journey.rides {
+    invariant charge.receipts == dues.fares_for(journey, services)[..at]
+
     service = services[ride.route]
     amount = if at == 0 { service.fare } else { service.transfer_fare }
     charge.receipts.push(Receipt { operator: service.operator, amount })
@@ -27,9 +32,17 @@ pub fn for_pass(sale: Receipt, journeys: [Journey], services: [Service]) -> Char
   claim result.receipts == [sale]
   claim rides_paid_for(result) == journeys.sum(journey => journey.rides.size)
   claim result.lists_operators_once()
+  claim credits_the_carriers(result, journeys, services)
 
   var charge = Charge { receipts: [sale], usages: [], incomplete_rides: 0 }
-  for journey in journeys { add_rides(edit charge, journey, services) }
+  for at, journey in journeys {
+    invariant credits_the_carriers(charge, journeys[..at], services)
+
+    add_rides(edit charge, journey, services)
+    prove dues.complete_rides(journeys[..at + 1])
+      == dues.complete_rides(journeys[..at]) + dues.complete_rides([journey])
+  }
+
   charge
 }
 
@@ -37,19 +50,47 @@ spec fn rides_paid_for(charge: Charge) -> Int {
   charge.usages.sum(usage => usage.boardings) + charge.incomplete_rides
 }
 
+// Each operator is credited with the boardings and meters on its own routes, and no others.
+pub spec fn credits_the_carriers(charge: Charge, journeys: [Journey], services: [Service]) -> Bool {
+  rides = dues.complete_rides(journeys)
+  charge.incomplete_rides == dues.count_incomplete_rides(journeys)
+    and charge.load() == dues.load(rides)
+    and every operator: Size {
+      charge.load_of(operator) == dues.load_of(operator, rides, services)
+    }
+}
+
 // An operator has one Usage however often it's boarded, so that its share is rounded only once.
 fn add_rides(edit charge: Charge, journey: Journey, services: [Service]) {
+  spec rides = dues.complete_rides([journey])
+
   // Each ride counts once.
   claim rides_paid_for(charge) == rides_paid_for(old charge) + journey.rides.size
   claim charge.receipts == old charge.receipts
   claim if (old charge).lists_operators_once() { charge.lists_operators_once() }
+
+  // It counts for the operator of its route, unless the journey is incomplete.
+  claim charge.incomplete_rides
+    == old charge.incomplete_rides + dues.count_incomplete_rides([journey])
+  claim charge.load() == (old charge).load().plus(dues.load(rides))
+  claim every carrier: Size {
+    charge.load_of(carrier)
+      == (old charge).load_of(carrier).plus(dues.load_of(carrier, rides, services))
+  }
 
   if not journey.is_complete() {
     charge.incomplete_rides += journey.rides.size
     return
   }
 
-  for ride in journey.rides {
+  prove rides == journey.rides
+  for at, ride in journey.rides {
+    invariant charge.load() == (old charge).load().plus(dues.load(journey.rides[..at]))
+    invariant every carrier: Size {
+      charge.load_of(carrier)
+        == (old charge).load_of(carrier).plus(dues.load_of(carrier, journey.rides[..at], services))
+    }
+
     operator = services[ride.route].operator
     meters = ride.meters else panic("the journey is complete")
     if edit charge.usages.first_where(usage => usage.operator == operator) is some(usage) {

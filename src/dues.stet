@@ -1,8 +1,10 @@
 // What each party is due from one fare or pass, in exact centavos. Only claims use this module, so
 // keep it apart from the code that it judges.
 
+import ./journeys { Journey, Ride }
 import ./ledger { Receipt }
 import ./money { is_within_a_centavo }
+import ./network { Service }
 
 pub spec fn price(receipts: [Receipt]) -> Int { receipts.sum(receipt => receipt.amount.units) }
 
@@ -10,8 +12,49 @@ pub spec fn taken_by(receipts: [Receipt], operator: Int) -> Int {
   receipts.sum(receipt => if receipt.operator == operator { receipt.amount.units } else { 0 })
 }
 
+// What the reader takes for a boarding. `add_tap` refuses a route that has no service.
+spec fn fare_for(ride: Ride, is_transfer: Bool, services: [Service]) -> Receipt {
+  service = services.get(ride.route) else return Receipt { operator: 0, amount: 0 }
+  Receipt {
+    operator: service.operator,
+    amount: if is_transfer { service.transfer_fare } else { service.fare },
+  }
+}
+
+pub spec fn fares_for(journey: Journey, services: [Service]) -> [Receipt] {
+  [fare_for(journey.rides[0], false, services)]
+    + journey.rides[1..].map(ride => fare_for(ride, true, services))
+}
+
 // What one operator carried in complete journeys, or what they all did.
 pub spec data Load { boardings: Int, meters: Int }
+
+pub spec fn Load.plus(self, other: Load) -> Load {
+  Load { boardings: @boardings + other.boardings, meters: @meters + other.meters }
+}
+
+spec fn lacks_an_exit(journey: Journey) -> Bool {
+  any ride in journey.rides { ride.meters is none }
+}
+
+// Only the rides of complete journeys earn their operators anything.
+pub spec fn complete_rides(journeys: [Journey]) -> [Ride] {
+  journeys.flat_map(journey => if lacks_an_exit(journey) { [] } else { journey.rides })
+}
+
+pub spec fn count_incomplete_rides(journeys: [Journey]) -> Int {
+  journeys.sum(journey => if lacks_an_exit(journey) { journey.rides.size } else { 0 })
+}
+
+pub spec fn load(rides: [Ride]) -> Load {
+  Load { boardings: rides.size, meters: rides.sum(ride => ride.meters else 0) }
+}
+
+pub spec fn load_of(operator: Int, rides: [Ride], services: [Service]) -> Load {
+  load(
+    rides.filter(ride => services.get(ride.route) is some(service) and service.operator == operator)
+  )
+}
 
 // Whether `share` is within a centavo of what's due for carrying `own` out of `all`.
 pub spec fn is_due(
