@@ -1,5 +1,7 @@
 // Puts one card's taps in order, and drops those that repeat another.
 
+part proofs/repeats
+
 // An exit sorts first, so that a rider who leaves and boards in the same instant does so in that
 // order.
 pub type Direction = exit | entry
@@ -14,7 +16,7 @@ pub spec fn is_same_kind(a: Touch, b: Touch) -> Bool {
 }
 
 // Of two taps in the same instant, the one at the lower-numbered stop counts as the first.
-spec fn repeats(touch: Touch, first: Touch, window: Duration) -> Bool {
+pub spec fn repeats(touch: Touch, first: Touch, window: Duration) -> Bool {
   is_same_kind(touch, first)
     and (first.at, first.stop) < (touch.at, touch.stop)
     and touch.at - first.at <= window
@@ -28,10 +30,40 @@ pub spec fn is_free_of_repeats(touches: [Touch], window: Duration) -> Bool {
   }
 }
 
+// The taps that repeat no other, in order. One that was uploaded twice is listed once.
+pub spec fn originals(touches: [Touch], window: Duration) -> [Touch] {
+  claim result.size <= touches.size and is_in_order(result)
+  claim every touch: Touch {
+    result.has(touch) == (touches.has(touch) and not repeats_any(touch, touches, window))
+  }
+
+  in_order(touches.filter(touch => not repeats_any(touch, touches, window)))
+}
+
+pub spec fn repeats_any(touch: Touch, touches: [Touch], window: Duration) -> Bool {
+  any first in touches { repeats(touch, first, window) }
+}
+
+spec fn comes_before(a: Touch, b: Touch) -> Bool {
+  (a.at, a.direction is :entry, a.route, a.stop) < (b.at, b.direction is :entry, b.route, b.stop)
+}
+
+spec fn in_order(touches: [Touch]) -> [Touch] {
+  claim result.size <= touches.size and is_in_order(result)
+  claim every touch: Touch { result.has(touch) == touches.has(touch) }
+
+  last = touches.last() else return []
+  others = in_order(touches[..touches.size - 1])
+  if others.has(last) { return others }
+  at = others.find_where(other => comes_before(last, other)) else others.size
+  others[..at] + [last] + others[at..]
+}
+
 // Returns the touches in time order, without any that comes within `window` after one on the same
 // route and in the same direction. That earlier one may itself be a repeat, so tapping over and
 // over counts once however long it goes on.
 pub fn without_repeats(touches: [Touch], window: Duration) -> List<Touch> {
+  claim if window >= 0s { result == originals(touches, window) }
   claim is_free_of_repeats(result, window)
 
   // Nothing is made up, and nothing but a repeat is lost.
@@ -44,11 +76,17 @@ pub fn without_repeats(touches: [Touch], window: Duration) -> List<Touch> {
   var kept = List<Touch>()
   for at, touch in sorted {
     invariant every earlier in kept { sorted[..at].has(earlier) }
+    invariant if window >= 0s { is_in_order(kept) }
+    invariant every earlier in kept { not repeats_any(earlier, sorted, window) }
     invariant every done in sorted[..at] {
       kept.has(done) or any first in sorted { repeats(done, first, window) }
     }
 
     if not is_repeat(touch, sorted[..at], window) { kept.push(touch) }
+  }
+
+  prove if window >= 0s { kept == originals(touches, window) } by {
+    are_the_originals(kept, touches, window)
   }
 
   kept
