@@ -3,6 +3,7 @@
 import ./agreement { Agreement }
 import ./network { Service }
 import ./repeats { Touch }
+import ./travel
 
 // `meters` is none if the rider should have tapped out, and didn't.
 pub data Ride { at: Moment, route: Size, meters: Size? }
@@ -18,9 +19,12 @@ pub fn Journey.is_complete(self) -> Bool { @rides.all(ride => ride.meters is not
 pub fn rides_of(touches: [Touch], services: [Service], max_ride: Duration) -> List<Ride> {
   // Each boarding is one ride.
   claim result.size == touches.count(touch => touch.direction is :entry)
+  claim result == travel.rides_in(touches, services, max_ride)
 
   var rides = List<Ride>()
   for at, touch in touches {
+    invariant rides == travel.rides_before(at, touches, services, max_ride)
+
     if touch.direction is :exit { continue }
     meters: Size? = match services[touch.route].measure {
       :typical(typical) => typical
@@ -60,10 +64,12 @@ fn is_ride(first: Touch, next: Touch, max_ride: Duration) -> Bool {
 pub fn link(rides: [Ride], agreement: Agreement, breaks: [Moment] = []) -> List<Journey> {
   // Each ride is in exactly one journey.
   claim result.flat_map(journey => journey.rides) == rides
+  claim result == travel.journeys_in(rides, agreement, breaks)
 
   var journeys = List<Journey>()
   for at, ride in rides {
     invariant journeys.flat_map(journey => journey.rides) == rides[..at]
+    invariant journeys == travel.journeys_in(rides[..at], agreement, breaks)
 
     if edit journeys.last() is some(journey) and journey.allows_transfer(ride, agreement, breaks) {
       journey.rides.push(ride)
@@ -77,6 +83,8 @@ pub fn link(rides: [Ride], agreement: Agreement, breaks: [Moment] = []) -> List<
 
 // Boarding the same route again is a new journey, or the trip home would count as a transfer.
 fn Journey.allows_transfer(self, ride: Ride, agreement: Agreement, breaks: [Moment]) -> Bool {
+  claim result == travel.is_transfer(ride, @rides, agreement, breaks)
+
   ride.at - @start() <= agreement.transfer_window()
     and @rides.size <= agreement.max_transfers
     and @rides.all(earlier => earlier.route != ride.route)

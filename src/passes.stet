@@ -4,6 +4,7 @@ import csv
 import ./agreement { Name }
 import ./journeys { Ride }
 import ./money { Amount }
+import ./travel
 
 // A pass pays for every boarding from `valid_from`, up to but not including `valid_until`.
 pub data Pass {
@@ -28,8 +29,16 @@ pub fn assign(rides: [Ride], passes: [Pass]) -> RidesByPayment {
     ride.at < pass.valid_from or ride.at >= pass.valid_until
   }
 
+  claim result.by_fare == travel.paid_by(none, rides, passes)
+  claim every at, paid_for in result.by_pass { paid_for == travel.paid_by(at, rides, passes) }
+
   var by_fare = List<Ride>(), by_pass = List.filled(passes.size, List<Ride>())
-  for ride in rides {
+  for done, ride in rides {
+    invariant by_fare == travel.paid_by(none, rides[..done], passes)
+    invariant every at, paid_for in by_pass {
+      paid_for == travel.paid_by(at, rides[..done], passes)
+    }
+
     if paying_pass(passes, ride.at) is some(at) {
       by_pass[at].push(ride)
     } else {
@@ -42,8 +51,12 @@ pub fn assign(rides: [Ride], passes: [Pass]) -> RidesByPayment {
 
 // Where passes overlap, the one that ends first is used.
 fn paying_pass(passes: [Pass], boarded: Moment) -> Size? {
+  claim result == travel.payer(passes, boarded)
+
   var chosen: Size? = none
   for at, pass in passes {
+    invariant chosen == travel.payer(passes[..at], boarded)
+
     if not (pass.valid_from <= boarded < pass.valid_until) { continue }
     if chosen is some(best) and not pass.is_used_before(passes[best]) { continue }
     chosen = at

@@ -42,4 +42,13 @@ pub fn Track.of(lines: [Line]) -> Track? {
 pub fn Track.find_stop(self, name: Str) -> Size? { @stops.get(name) }
 
 // The shortest way between two stops that `find_stop` returned.
-pub fn Track.meters_between(self, from: Size, to: Size) -> Size { @meters[from][to] }
+pub fn Track.meters_between(self, from: Size, to: Size) -> Size {
+  claim @distance(from, to) == result
+
+  @meters[from][to]
+}
+
+// The table's entry, for claims. That it's the shortest way is only tested.
+pub spec fn Track.distance(self, from: Size, to: Size) -> Size? {
+  if from < @meters.size and to < @meters[from].size { @meters[from][to] } else { none }
+}
