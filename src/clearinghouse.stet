@@ -39,20 +39,66 @@ pub type Clearinghouse {
   cards: Map<Text, Card> = Map(),
   passes_by_id: Map<Text, Pass> = Map(),
 }
+  claim @network.numbers_operators(@agreement.operators)
+
+  // Each pass that was sold is on its own card, once, and was sold by one of the operators.
+  claim every id, pass in @passes_by_id {
+    pass.id == id and card_named(@cards, pass.card).passes.has(pass)
+  }
+  claim every name, card in @cards {
+    every at, pass in card.passes {
+      pass.card == name
+        and @passes_by_id.get(pass.id) == pass
+        and @network.find_operator(pass.seller) is not none
+        and every earlier in 0..at { card.passes[earlier].id != pass.id }
+    }
+  }
 
 data Card { touches: List<Touch> = [], passes: List<Pass> = [] }
+
+spec fn card_named(cards: Map<Text, Card>, name: Str) -> Card { cards.get(name) else Card {} }
 
 pub fn Clearinghouse.new(
   take agreement: Agreement,
   routes: [Route],
   fares: [Fare],
 ) -> Clearinghouse {
+  claim if succeeds {
+    result.agreement == agreement
+      and identical(result.network, Network.new(agreement.operators, routes, fares))
+      and result.cards.is_empty()
+  }
+
   network = Network.new(agreement.operators, routes, fares)
   Clearinghouse { agreement, network }
 }
 
-// A tap that's refused changes nothing.
+// This is none if the network doesn't have the tap's route or stop.
+spec fn Tap.touch(self, network: Network) -> Touch? {
+  route = try network.find_route(@route)
+  service = try network.services.get(route)
+  stop: Size = if service.measure is :along(track) { try track.find_stop(@stop) } else { 0 }
+  Touch { at: @time, direction: @direction, route, stop }
+}
+
+spec fn Clearinghouse.has_terms_of(self, other: Clearinghouse) -> Bool {
+  @agreement == other.agreement and identical(@network, other.network)
+}
+
 pub fn Clearinghouse.add_tap(edit self, tap: Tap) {
+  // Only a tap at an unknown place is refused, and that changes nothing.
+  claim fails == (tap.touch(old @network) is none)
+  claim if fails { identical(self, old self) } else { @has_terms_of(old self) }
+
+  // Any other is added to its own card.
+  claim if tap.touch(old @network) is some(touch) {
+    every name: Text {
+      card_named(@cards, name).touches
+          == card_named(old @cards, name).touches + (if name == tap.card { [touch] } else { [] })
+        and card_named(@cards, name).passes == card_named(old @cards, name).passes
+    }
+  }
+
   route = @network.route_number(tap.route)
   stop = match @network.services[route].measure {
     :typical(_) => 0
@@ -63,8 +109,24 @@ pub fn Clearinghouse.add_tap(edit self, tap: Tap) {
   card.touches.push(Touch { at: tap.time, direction: tap.direction, route, stop })
 }
 
-// A sale that's reported twice counts once, and one that's refused changes nothing.
 pub fn Clearinghouse.add_pass(edit self, pass: Pass) {
+  spec same_id = (old @passes_by_id).get(pass.id)
+
+  // Only an unknown seller, or another pass with its id, has a sale refused.
+  claim fails
+    == (@network.find_operator(pass.seller) is none or (same_id is some(other) and other != pass))
+
+  // A sale that's refused or reported again changes nothing. A new one is added to its own card.
+  claim if fails or same_id == pass {
+    identical(self, old self)
+  } else {
+    @has_terms_of(old self) and every name: Text {
+      card_named(@cards, name).passes
+          == card_named(old @cards, name).passes + (if name == pass.card { [pass] } else { [] })
+        and card_named(@cards, name).touches == card_named(old @cards, name).touches
+    }
+  }
+
   _ = @network.operator_number(pass.seller)
   if @passes_by_id.get(pass.id) is some(known) {
     if known != pass { fail Problem.two_passes(pass.id) }

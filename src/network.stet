@@ -32,20 +32,78 @@ pub type Network {
   pub readonly services: List<Service> = [],
 }
 
+pub spec fn Network.find_operator(self, name: Str) -> Size? { @operators.get(name) }
+pub spec fn Network.find_route(self, name: Str) -> Size? { @routes.get(name) }
+
+pub spec fn Network.numbers_operators(self, operators: [Operator]) -> Bool {
+  has_positions(@operators, operators.map(operator => operator.name))
+}
+
+// Each name's number is its position, and no other name has one.
+spec fn has_positions(numbers: Map<Text, Size>, names: [Name]) -> Bool {
+  (every at, name in names { numbers.get(name) == at })
+    and every name, at in numbers { at < names.size and names[at] == name }
+}
+
+// The service has the route's own operator, fares and way of measuring a ride.
+spec fn is_service_for(
+  service: Service,
+  route: Route,
+  operators: [Operator],
+  fares: [Fare],
+) -> Bool {
+  service.operator < operators.size
+    and operators[service.operator].name == route.operator
+    and fares.has(Fare {
+      route: route.name,
+      fare: service.fare,
+      transfer_fare: service.transfer_fare,
+    })
+    and is_measure_for(service.measure, route)
+}
+
+spec fn is_measure_for(measure: Measure, route: Route) -> Bool {
+  match measure {
+    :typical(meters) => route.typical_km is some(km) and km.units == meters
+    :along(_) => route.typical_km is none
+  }
+}
+
 pub fn Network.new(operators: [Operator], routes: [Route], fares: [Fare]) -> Network {
+  claim if succeeds { result.numbers_operators(operators) }
+  claim if succeeds {
+    has_positions(result.routes, routes.map(route => route.name))
+  }
+
+  claim if succeeds {
+    result.services.size == routes.size and every at, service in result.services {
+      is_service_for(service, routes[at], operators, fares)
+    }
+  }
+
   var network = Network { operators: Map() }
   for at, operator in operators {
+    invariant network.numbers_operators(operators[..at])
+
     if network.operators.has(operator.name) { fail Problem.operator_listed_twice(operator.name) }
     network.operators[operator.name] = at
   }
 
   var fare_by_route = Map<Text, Fare>()
   for fare in fares {
+    invariant every route, known in fare_by_route { known.route == route and fares.has(known) }
+
     if fare_by_route.has(fare.route) { fail Problem.two_fares(fare.route) }
     fare_by_route[fare.route] = fare
   }
 
   for at, route in routes {
+    invariant has_positions(network.routes, routes[..at].map(done => done.name))
+    invariant network.services.size == at
+    invariant every done, made in network.services {
+      is_service_for(made, routes[done], operators, fares)
+    }
+
     if network.routes.has(route.name) { fail Problem.route_listed_twice(route.name) }
     fare = fare_by_route.get(route.name) else fail Problem.no_fare(route.name)
     service = Service {
@@ -63,6 +121,8 @@ pub fn Network.new(operators: [Operator], routes: [Route], fares: [Fare]) -> Net
 }
 
 fn measure_of(route: Route) -> Measure {
+  claim if succeeds { is_measure_for(result, route) }
+
   if route.typical_km is some(km) { return :typical(km.units) }
   :along(Track.of(route.lines) else fail Problem.lines_not_joined(route.name))
 }
