@@ -1,16 +1,20 @@
 // The library's entry point. Give a Clearinghouse the agreement, routes and fares, add the taps
 // and pass sales in any order, and then call `settle`.
 
+part proofs/clearinghouse
+
 import csv
 import ./agreement { Agreement, Name }
 import ./charges
 import ./journeys { Journey }
-import ./ledger { Ledger, Receipt }
+import ./ledger { Charge, Ledger, Receipt }
 import ./network { Fare, Network, Route }
 import ./passes { Pass }
 import ./problem { Problem }
+import ./purchases { Figure, Purchase }
 import ./repeats { Direction, Touch }
 import ./statement { Statement }
+import ./travel
 
 // `stop` is only read on a route where riders tap out.
 pub data Tap { card: Name, time: Moment, route: Name, stop: Text, direction: Direction }
@@ -137,7 +141,51 @@ pub fn Clearinghouse.add_pass(edit self, pass: Pass) {
   @cards.get_or_insert(pass.card, Card {}).passes.push(pass)
 }
 
+// Every fare and pass of the period, on every card. Repeated taps have no part in them.
+spec fn Clearinghouse.purchases(self) -> [Purchase] {
+  @cards.entry_list().flat_map(entry => @purchases_on(entry.value))
+}
+
+spec fn Clearinghouse.purchases_on(self, card: Card) -> [Purchase] {
+  touches = repeats.originals(card.touches, 1s * @agreement.repeat_seconds)
+  rides = travel.rides_in(touches, @network.services, 1m * @agreement.max_ride_minutes)
+  purchases.fares_bought(rides, card.passes, @agreement)
+    + purchases.passes_bought(rides, card.passes, @agreement, @network)
+}
+
+spec fn Clearinghouse.total(self, figure: Figure, bought: [Purchase]) -> Int {
+  bought.sum(purchase => purchase.adds_to(figure, @network, @agreement.boarding_percent))
+}
+
+spec fn Clearinghouse.divides_fairly(self, bought: [Purchase]) -> Bool {
+  every purchase in bought {
+    purchase.is_divided_fairly(@network, @agreement.boarding_percent)
+  }
+}
+
 pub fn Clearinghouse.settle(self) -> Settlement {
+  spec bought = @purchases()
+
+  // The fares collected are just those of the taps and passes that were supplied.
+  claim if succeeds {
+    result.statement.collected.units == @total(:collected, bought)
+  }
+
+  // Each is booked to the operator that took it, and shared among those that carried the rider.
+  claim if succeeds {
+    every at, line in result.statement.lines {
+      line.name == @agreement.operators[at].name
+        and line.collected.units == @total(:taken_by(at), bought)
+        and line.earned.units == @total(:earned_by(at), bought)
+    }
+  }
+
+  claim if succeeds {
+    result.statement.reserve.added.units == @total(:to_reserve, bought)
+  }
+
+  claim if succeeds { @divides_fairly(bought) }
+
   // The statement's own claims hold for the reserve and the minimums that were agreed.
   claim if succeeds {
     result.statement.reserve.opening == @agreement.opening_reserve
@@ -148,7 +196,17 @@ pub fn Clearinghouse.settle(self) -> Settlement {
   }
 
   var ledger = Ledger.new(@agreement.operators.size), counts = Counts {}
-  for _, card in @cards { @settle_card(card, edit ledger, edit counts) }
+  spec empty = ledger
+  spec var done = 0
+  for _, card in @cards {
+    invariant 0 <= done <= @cards.size and _rest.entry_list() == @cards.entry_list()[done..]
+    invariant @has_booked(@purchases_before(done), empty, ledger)
+
+    spec so_far = ledger
+    @settle_card(card, edit ledger, edit counts)
+    proof bookings_add_up(self, @purchases_before(done), @purchases_on(card), empty, so_far, ledger)
+    spec done += 1
+  }
 
   Settlement {
     statement: statement.close(ledger, @agreement.operators, @agreement.opening_reserve),
@@ -157,6 +215,8 @@ pub fn Clearinghouse.settle(self) -> Settlement {
 }
 
 fn Clearinghouse.settle_card(self, card: Card, edit ledger: Ledger, edit counts: Counts) {
+  claim if succeeds { @has_booked(@purchases_on(card), old ledger, ledger) }
+
   services = @network.services
   touches = repeats.without_repeats(card.touches, @agreement.repeat_window())
   rides = journeys.rides_of(touches, services, @agreement.max_ride())
@@ -166,17 +226,32 @@ fn Clearinghouse.settle_card(self, card: Card, edit ledger: Ledger, edit counts:
 
   assigned = passes.assign(rides, card.passes)
   pass_ends = card.passes.map(pass => pass.valid_until)
-  for journey in journeys.link(assigned.by_fare, @agreement, pass_ends) {
+  paid_for = journeys.link(assigned.by_fare, @agreement, pass_ends)
+  for at, journey in paid_for {
+    invariant @has_booked(purchases.fares_in_period(paid_for[..at], @agreement), old ledger, ledger)
+
     if not @agreement.settles_journey(journey.start()) {
       counts.other_journeys += 1
       continue
     }
 
-    ledger.book(charges.for_journey(journey, services), @agreement.boarding_percent)
+    spec so_far = ledger
+    @book(charges.for_journey(journey, services), edit ledger, proof_only(Purchase.fare(journey)))
+    spec earlier = purchases.fares_in_period(paid_for[..at], @agreement)
+    proof bookings_add_up(self, earlier, [Purchase.fare(journey)], old ledger, so_far, ledger)
     counts.add_journey(journey)
   }
 
+  spec with_fares = ledger
+  prove @has_booked(purchases.fares_bought(rides, card.passes, @agreement), old ledger, with_fares)
   for at, pass in card.passes {
+    invariant @has_booked(
+      range_list(0, at)
+        .flat_map(done => purchases.pass_in_period(done, rides, card.passes, @agreement, @network)),
+      with_fares,
+      ledger,
+    )
+
     if not @agreement.settles_pass(pass.valid_until) {
       counts.other_passes += 1
       continue
@@ -185,9 +260,25 @@ fn Clearinghouse.settle_card(self, card: Card, edit ledger: Ledger, edit counts:
     seller = @network.operator_number(pass.seller) catch _ { panic("add_pass checked the seller") }
     taken = journeys.link(assigned.by_pass[at], @agreement)
     sale = Receipt { operator: seller, amount: pass.price }
-    ledger.book(charges.for_pass(sale, taken, services), @agreement.boarding_percent)
+    @book(
+      charges.for_pass(sale, taken, services),
+      edit ledger,
+      proof_only(Purchase.pass(sale, taken)),
+    )
     counts.add_pass(taken)
   }
+}
+
+// `purchase` is the fare or pass that the charge is for.
+fn Clearinghouse.book(self, charge: Charge, edit ledger: Ledger, purchase: ProofOnly<Purchase>) {
+  proved require purchase.charge(@network.services) == charge
+  proved require charge.lists_operators_once()
+  proved require charge.receipts == purchase.receipts(@network.services)
+  proved require charges.credits_the_carriers(charge, purchase.journeys(), @network.services)
+
+  claim if succeeds { @has_booked([purchase], old ledger, ledger) }
+
+  ledger.book(charge, @agreement.boarding_percent)
 }
 
 fn Counts.add_journey(edit self, journey: Journey) {

@@ -1,0 +1,134 @@
+// The fares and passes that a settlement has to account for, and what they add up to. Only claims
+// use this module, so keep it apart from the code that it judges.
+
+import ./agreement { Agreement }
+import ./charges
+import ./dues
+import ./journeys { Journey, Ride }
+import ./ledger { Charge, Ledger, Receipt }
+import ./network { Network, Service }
+import ./passes { Pass }
+import ./sharing { Percent }
+import ./travel { max_items }
+
+pub type Purchase = fare(Journey) | pass(sale: Receipt, taken: List<Journey>)
+
+// A fare for each journey that no pass pays for, if it begins in the period.
+pub spec fn fares_bought(rides: [Ride], passes: [Pass], terms: Agreement) -> [Purchase] {
+  require rides.size <= max_items
+
+  pass_ends = passes.map(pass => pass.valid_until)
+  journeys = travel.journeys_in(travel.paid_by(none, rides, passes), terms, pass_ends)
+  fares_in_period(journeys, terms)
+}
+
+pub spec fn fares_in_period(journeys: [Journey], terms: Agreement) -> [Purchase] {
+  journeys.flat_map(journey => fare_in_period(journey, terms))
+}
+
+spec fn fare_in_period(journey: Journey, terms: Agreement) -> [Purchase] {
+  start = journey.rides[0].at
+  if terms.period is some(period) and (start < period.from or start >= period.until) { return [] }
+  [Purchase.fare(journey)]
+}
+
+// Each pass that ends in the period, with the journeys that were taken on it.
+pub spec fn passes_bought(
+  rides: [Ride],
+  passes: [Pass],
+  terms: Agreement,
+  network: Network,
+) -> [Purchase] {
+  require rides.size <= max_items
+
+  range_list(0, passes.size).flat_map(at => pass_in_period(at, rides, passes, terms, network))
+}
+
+// A Clearinghouse claims that it has no pass from an unknown seller.
+pub spec fn pass_in_period(
+  at: Int,
+  rides: [Ride],
+  passes: [Pass],
+  terms: Agreement,
+  network: Network,
+) -> [Purchase] {
+  require rides.size <= max_items
+
+  pass = passes.get(at) else return []
+  end = pass.valid_until
+  if terms.period is some(period) and (end <= period.from or end > period.until) { return [] }
+  sale = Receipt { operator: network.find_operator(pass.seller) else 0, amount: pass.price }
+  [Purchase.pass(sale, travel.journeys_in(travel.paid_by(at, rides, passes), terms, []))]
+}
+
+pub spec fn Purchase.receipts(self, services: [Service]) -> [Receipt] {
+  match self {
+    :fare(journey) => dues.fares_for(journey, services)
+    :pass(sale, _) => [sale]
+  }
+}
+
+pub spec fn Purchase.journeys(self) -> [Journey] {
+  match self {
+    :fare(journey) => [journey]
+    :pass(_, taken) => taken
+  }
+}
+
+// One of a ledger's totals.
+pub type Figure = collected | taken_by(operator: Size) | earned_by(operator: Size) | to_reserve
+
+pub spec fn Figure.in_ledger(self, ledger: Ledger) -> Int? {
+  match self {
+    :collected => ledger.collected.units
+    :taken_by(operator) => (try ledger.accounts.get(operator)).collected.units
+    :earned_by(operator) => (try ledger.accounts.get(operator)).earned.units
+    :to_reserve => ledger.to_reserve.units
+  }
+}
+
+// The centavos that a purchase adds to a figure. A share is rounded by the real code, so this only
+// names it, and `is_divided_fairly` is what says that it's right.
+pub spec fn Purchase.adds_to(self, figure: Figure, network: Network, percent: Percent) -> Int {
+  charge = @charge(network.services)
+  match figure {
+    :collected => dues.price(@receipts(network.services))
+    :taken_by(operator) => dues.taken_by(@receipts(network.services), operator)
+    :earned_by(operator) => if charge is some(made) { made.share_of(operator, percent) } else { 0 }
+    :to_reserve => if charge is some(made) { made.reserve_share(percent) } else { 0 }
+  }
+}
+
+// To a proof, this is none if the call doesn't return.
+pub fn Purchase.charge(self, services: [Service]) -> Charge? {
+  match self {
+    :fare(journey) => charges.for_journey(journey, services)
+    :pass(sale, taken) => charges.for_pass(sale, taken, services)
+  }
+}
+
+// Each operator gets its due for the rides on its own routes, and the reserve for the incomplete
+// journeys.
+pub spec fn Purchase.is_divided_fairly(self, network: Network, percent: Percent) -> Bool {
+  opaque
+
+  paid = dues.price(@receipts(network.services))
+  rides = dues.complete_rides(@journeys())
+  incomplete = dues.count_incomplete_rides(@journeys())
+  dues.is_due_to_reserve(
+    @adds_to(:to_reserve, network, percent),
+    paid,
+    dues.load(rides),
+    incomplete,
+  )
+    and every operator: Size {
+      dues.is_due(
+        @adds_to(:earned_by(operator), network, percent),
+        paid,
+        dues.load_of(operator, rides, network.services),
+        dues.load(rides),
+        incomplete,
+        percent,
+      )
+    }
+}
