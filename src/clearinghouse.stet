@@ -1,7 +1,7 @@
 // The library's entry point. Give a Clearinghouse the agreement, routes and fares, add the taps
 // and pass sales in any order, and then call `settle`.
 
-part proofs/clearinghouse
+part repeat_laws, proofs/clearinghouse
 
 import csv
 import ./agreement { Agreement, Name }
@@ -157,6 +157,12 @@ spec fn Clearinghouse.total(self, figure: Figure, bought: [Purchase]) -> Int {
   bought.sum(purchase => purchase.adds_to(figure, @network, @agreement.boarding_percent))
 }
 
+spec fn Clearinghouse.has_totals(self, ledger: Ledger) -> Bool {
+  ledger.accounts.size == @agreement.operators.size and every figure: Figure {
+    if figure.in_ledger(ledger) is some(amount) { amount == @total(figure, @purchases()) }
+  }
+}
+
 spec fn Clearinghouse.divides_fairly(self, bought: [Purchase]) -> Bool {
   every purchase in bought {
     purchase.is_divided_fairly(@network, @agreement.boarding_percent)
@@ -186,6 +192,15 @@ pub fn Clearinghouse.settle(self) -> Settlement {
 
   claim if succeeds { @divides_fairly(bought) }
 
+  // Nothing else has a say in the top-ups or the payments.
+  claim if succeeds {
+    any totals: Ledger {
+      @has_totals(totals)
+        and statement.close(totals, @agreement.operators, @agreement.opening_reserve) returns closed
+        and closed == result.statement
+    }
+  }
+
   // The statement's own claims hold for the reserve and the minimums that were agreed.
   claim if succeeds {
     result.statement.reserve.opening == @agreement.opening_reserve
@@ -208,6 +223,7 @@ pub fn Clearinghouse.settle(self) -> Settlement {
     spec done += 1
   }
 
+  prove @has_totals(ledger)
   Settlement {
     statement: statement.close(ledger, @agreement.operators, @agreement.opening_reserve),
     counts,

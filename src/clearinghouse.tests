@@ -38,6 +38,19 @@ test "a repeated tap earns nothing more" {
   expect settlement.counts == Counts { taps: 8, repeated_taps: 5, journeys: 1 }
 }
 
+test "a chain of repeats earns nothing more, even with other taps in between" {
+  chain = List.filled_by(45, at => tap_in(at + 1, "bus"))
+  settlement = with_taps(chain + commute()).settle()
+  expect settlement.statement == with_taps(commute()).settle().statement
+  expect settlement.counts == Counts { taps: 48, repeated_taps: 45, journeys: 1 }
+}
+
+test "a repeat that joins two boardings into one chain leaves one fare" {
+  apart = [tap_in(0, "bus"), tap_in(2, "bus")]
+  expect with_taps(apart).settle().earned() == [16.00, 0, 0]
+  expect with_taps(apart + [tap_in(1, "bus")]).settle().earned() == [8.00, 0, 0]
+}
+
 test "two cards at one reader are two fares" {
   expect with_taps([tap_in(0, "bus"), tap_in(0, "bus", card: "beto")]).settle().earned()
     == [16.00, 0, 0]

@@ -30,3 +30,107 @@ spec fn Clearinghouse.purchases_before(self, count: Int) -> [Purchase] {
 
   @cards.entry_list()[..count].flat_map(entry => @purchases_on(entry.value))
 }
+
+proof fn have_the_same_originals(more: [Touch], fewer: [Touch], window: Duration) {
+  require only_adds_repeats(more, fewer, window)
+
+  claim repeats.originals(more, window) == repeats.originals(fewer, window)
+
+  kept = repeats.originals(fewer, window)
+  prove every touch in kept {
+    kept.has(touch) and fewer.has(touch) and not repeats.repeats_any(touch, fewer, window)
+  }
+
+  repeats.are_the_originals(kept, more, window)
+}
+
+spec fn have_the_same_purchases(a: Clearinghouse, b: Clearinghouse) -> Bool {
+  a.has_terms_of(b) and every name: Text {
+    a.cards.has(name) == b.cards.has(name)
+      and a.purchases_on(card_named(a.cards, name)) == b.purchases_on(card_named(b.cards, name))
+  }
+}
+
+proof fn same_purchases_settle_alike(a: Clearinghouse, b: Clearinghouse) {
+  require have_the_same_purchases(a, b)
+
+  claim if a.settle() returns one and b.settle() returns other { one.statement == other.statement }
+
+  prove every figure: Figure {
+    a.total(figure, a.purchases()) == b.total(figure, b.purchases())
+  } by {
+    order_of_cards_is_ignored(a, b, figure)
+  }
+
+  prove every one: Ledger, other: Ledger {
+    if a.has_totals(one) and b.has_totals(other) { one == other }
+  } by {
+    figures_make_the_ledger(one, other)
+  }
+}
+
+proof fn figures_make_the_ledger(a: Ledger, b: Ledger) {
+  require a.accounts.size == b.accounts.size
+  require every figure: Figure { figure.in_ledger(a) == figure.in_ledger(b) }
+
+  claim a == b
+
+  prove Figure.collected.in_ledger(a) == Figure.collected.in_ledger(b)
+  prove Figure.to_reserve.in_ledger(a) == Figure.to_reserve.in_ledger(b)
+  prove every at in 0..a.accounts.size { a.accounts[at] == b.accounts[at] } by {
+    prove Figure.taken_by(at).in_ledger(a) == Figure.taken_by(at).in_ledger(b)
+    prove Figure.earned_by(at).in_ledger(a) == Figure.earned_by(at).in_ledger(b)
+  }
+}
+
+spec fn Clearinghouse.card_names(self) -> [Text] { @cards.entry_list().map(entry => entry.key) }
+
+spec fn Clearinghouse.total_on(self, name: Text, figure: Figure) -> Int {
+  @total(figure, @purchases_on(card_named(@cards, name)))
+}
+
+proof fn order_of_cards_is_ignored(a: Clearinghouse, b: Clearinghouse, figure: Figure) {
+  require have_the_same_purchases(a, b)
+
+  claim a.total(figure, a.purchases()) == b.total(figure, b.purchases())
+
+  prove every name: Text {
+    a.card_names().count_of(name) == b.card_names().count_of(name)
+  } by {
+    names_each_card_once(a, name)
+    names_each_card_once(b, name)
+  }
+
+  prove is_permutation(a.card_names(), b.card_names())
+
+  permutation_sum(a.card_names(), b.card_names(), name => a.total_on(name, figure))
+  sum_same(b.card_names(), name => a.total_on(name, figure), name => b.total_on(name, figure))
+  total_goes_by_card(a, figure, a.cards.size)
+  total_goes_by_card(b, figure, b.cards.size)
+}
+
+proof fn names_each_card_once(house: Clearinghouse, name: Text) {
+  claim house.card_names().count_of(name) == if house.cards.has(name) { 1 } else { 0 }
+
+  counts_once(house.card_names(), name)
+}
+
+proof fn counts_once(names: [Text], name: Text) {
+  require every i in 0..names.size, j in 0..i { names[i] != names[j] }
+
+  claim names.count_of(name) == if names.has(name) { 1 } else { 0 }
+}
+
+proof fn total_goes_by_card(house: Clearinghouse, figure: Figure, count: Int) {
+  require 0 <= count <= house.cards.size
+
+  claim house.total(figure, house.purchases_before(count))
+    == house.card_names()[..count].sum(name => house.total_on(name, figure))
+
+  if count > 0 {
+    total_goes_by_card(house, figure, count - 1)
+    card = card_named(house.cards, house.card_names()[count - 1])
+    prove house.purchases_before(count)
+      == house.purchases_before(count - 1) + house.purchases_on(card)
+  }
+}

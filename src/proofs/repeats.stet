@@ -4,7 +4,7 @@ spec fn is_in_order(touches: [Touch]) -> Bool {
   every i in 0..touches.size, j in 0..i { comes_before(touches[j], touches[i]) }
 }
 
-proof fn are_the_originals(kept: [Touch], touches: [Touch], window: Duration) {
+pub proof fn are_the_originals(kept: [Touch], touches: [Touch], window: Duration) {
   require is_in_order(kept)
   require every touch in kept {
     touches.has(touch) and not repeats_any(touch, touches, window)
