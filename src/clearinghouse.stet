@@ -45,6 +45,11 @@ pub type Clearinghouse {
 }
   claim @network.numbers_operators(@agreement.operators)
 
+  // Every tap can be priced and measured.
+  claim every _, card in @cards {
+    every touch in card.touches { @network.has_place(touch.route, touch.stop) }
+  }
+
   // Each pass that was sold is on its own card, once, and was sold by one of the operators.
   claim every id, pass in @passes_by_id {
     pass.id == id and card_named(@cards, pass.card).passes.has(pass)

@@ -12,7 +12,7 @@ pub spec fn taken_by(receipts: [Receipt], operator: Int) -> Int {
   receipts.sum(receipt => if receipt.operator == operator { receipt.amount.units } else { 0 })
 }
 
-// What the reader takes for a boarding. `add_tap` refuses a route that has no service.
+// What the reader takes for a boarding. A Clearinghouse claims that each tap's route has a service.
 spec fn fare_for(ride: Ride, is_transfer: Bool, services: [Service]) -> Receipt {
   service = services.get(ride.route) else return Receipt { operator: 0, amount: 0 }
   Receipt {

@@ -35,6 +35,11 @@ pub type Network {
 pub spec fn Network.find_operator(self, name: Str) -> Size? { @operators.get(name) }
 pub spec fn Network.find_route(self, name: Str) -> Size? { @routes.get(name) }
 
+pub spec fn Network.has_place(self, route: Size, stop: Size) -> Bool {
+  service = @services.get(route) else return false
+  if service.measure is :along(track) { track.has_stop(stop) } else { stop == 0 }
+}
+
 pub spec fn Network.numbers_operators(self, operators: [Operator]) -> Bool {
   has_positions(@operators, operators.map(operator => operator.name))
 }

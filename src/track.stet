@@ -8,15 +8,23 @@ pub type Km = Decimal(3) where 0 <= it <= 40_000
 // Each stop on a line, and how far along the line it is.
 pub type Line = Map<Text, Km>
 
-// `meters` has a row and a column for each stop.
 pub type Track { stops: Map<Text, Size>, meters: List<List<Size>> }
+  // `meters` has a row and a column for each stop.
+  claim every _, stop in @stops { stop < @meters.size }
+  claim every row in @meters { row.size == @meters.size }
+
+pub spec fn Track.has_stop(self, stop: Size) -> Bool { stop < @meters.size }
 
 // Riders may change lines, without tapping, at a stop that has the same name on both. Returns none
 // if some stop can't be reached from the others.
 pub fn Track.of(lines: [Line]) -> Track? {
   var stops = Map<Text, Size>(), links = List<(Int, Int)>(), lengths = List<u32>()
   for line in lines {
+    invariant every _, stop in stops { stop < stops.size }
+
     for name, _ in line {
+      invariant every _, stop in stops { stop < stops.size }
+
       if not stops.has(name) { stops.put(name, stops.size) }
     }
 
@@ -30,6 +38,8 @@ pub fn Track.of(lines: [Line]) -> Track? {
   network = graph.Network.undirected(stops.size, links) else panic("every link joins two stops")
   var meters = List<List<Size>>()
   for from in 0..stops.size {
+    invariant meters.size == from and every done in meters { done.size == stops.size }
+
     paths = network.shortest_paths([from], lengths)
     var row = List<Size>()
     for to in 0..stops.size { row.push(try paths.cost(to)) }
