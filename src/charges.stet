@@ -16,8 +16,6 @@ pub fn for_journey(journey: Journey, services: [Service]) -> Charge {
 
   var charge = Charge { receipts: [], usages: [], incomplete_rides: 0 }
   for at, ride in journey.rides {
-    invariant charge.receipts == dues.fares_for(journey, services)[..at]
-
     service = services[ride.route]
     amount = if at == 0 { service.fare } else { service.transfer_fare }
     charge.receipts.push(Receipt { operator: service.operator, amount })

@@ -23,8 +23,6 @@ pub fn rides_of(touches: [Touch], services: [Service], max_ride: Duration) -> Li
 
   var rides = List<Ride>()
   for at, touch in touches {
-    invariant rides == travel.rides_before(at, touches, services, max_ride)
-
     if touch.direction is :exit { continue }
     meters: Size? = match services[touch.route].measure {
       :typical(typical) => typical

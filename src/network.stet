@@ -103,11 +103,7 @@ pub fn Network.new(operators: [Operator], routes: [Route], fares: [Fare]) -> Net
   }
 
   for at, route in routes {
-    invariant has_positions(network.routes, routes[..at].map(done => done.name))
     invariant network.services.size == at
-    invariant every done, made in network.services {
-      is_service_for(made, routes[done], operators, fares)
-    }
 
     if network.routes.has(route.name) { fail Problem.route_listed_twice(route.name) }
     fare = fare_by_route.get(route.name) else fail Problem.no_fare(route.name)

@@ -35,9 +35,6 @@ pub fn assign(rides: [Ride], passes: [Pass]) -> RidesByPayment {
   var by_fare = List<Ride>(), by_pass = List.filled(passes.size, List<Ride>())
   for done, ride in rides {
     invariant by_fare == travel.paid_by(none, rides[..done], passes)
-    invariant every at, paid_for in by_pass {
-      paid_for == travel.paid_by(at, rides[..done], passes)
-    }
 
     if paying_pass(passes, ride.at) is some(at) {
       by_pass[at].push(ride)

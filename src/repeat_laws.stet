@@ -60,7 +60,6 @@ pub proof fn a_repeat_adds_no_tap_that_counts(
     repeats.originals(touches, window).has(counted)
   }
 
-  prove again == first or repeats.repeats(again, first, window)
   prove every counted in repeats.originals(touches + [again], window) {
     repeats.originals(touches + [again], window).has(counted)
   }

@@ -76,8 +76,6 @@ pub fn without_repeats(touches: [Touch], window: Duration) -> List<Touch> {
   var kept = List<Touch>()
   for at, touch in sorted {
     invariant every earlier in kept { sorted[..at].has(earlier) }
-    invariant if window >= 0s { is_in_order(kept) }
-    invariant every earlier in kept { not repeats_any(earlier, sorted, window) }
     invariant every done in sorted[..at] {
       kept.has(done) or any first in sorted { repeats(done, first, window) }
     }

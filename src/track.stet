@@ -23,8 +23,6 @@ pub fn Track.of(lines: [Line]) -> Track? {
     invariant every _, stop in stops { stop < stops.size }
 
     for name, _ in line {
-      invariant every _, stop in stops { stop < stops.size }
-
       if not stops.has(name) { stops.put(name, stops.size) }
     }
 

@@ -14,7 +14,7 @@ pub spec fn rides_in(touches: [Touch], services: [Service], max_ride: Duration) 
   rides_before(touches.size, touches, services, max_ride)
 }
 
-pub spec fn rides_before(
+spec fn rides_before(
   end: Int,
   touches: [Touch],
   services: [Service],

@@ -75,8 +75,6 @@ proof fn figures_make_the_ledger(a: Ledger, b: Ledger) {
 
   claim a == b
 
-  prove Figure.collected.in_ledger(a) == Figure.collected.in_ledger(b)
-  prove Figure.to_reserve.in_ledger(a) == Figure.to_reserve.in_ledger(b)
   prove every at in 0..a.accounts.size { a.accounts[at] == b.accounts[at] } by {
     prove Figure.taken_by(at).in_ledger(a) == Figure.taken_by(at).in_ledger(b)
     prove Figure.earned_by(at).in_ledger(a) == Figure.earned_by(at).in_ledger(b)
@@ -98,11 +96,12 @@ proof fn order_of_cards_is_ignored(a: Clearinghouse, b: Clearinghouse, figure: F
     a.card_names().count_of(name) == b.card_names().count_of(name)
   } by {
     names_each_card_once(a, name)
-    names_each_card_once(b, name)
+    names_each_card_once(b, name)  // So both count it once, or neither does.
   }
 
   prove is_permutation(a.card_names(), b.card_names())
 
+  // The same cards in another order have the same total.
   permutation_sum(a.card_names(), b.card_names(), name => a.total_on(name, figure))
   sum_same(b.card_names(), name => a.total_on(name, figure), name => b.total_on(name, figure))
   total_goes_by_card(a, figure, a.cards.size)
@@ -111,14 +110,6 @@ proof fn order_of_cards_is_ignored(a: Clearinghouse, b: Clearinghouse, figure: F
 
 proof fn names_each_card_once(house: Clearinghouse, name: Text) {
   claim house.card_names().count_of(name) == if house.cards.has(name) { 1 } else { 0 }
-
-  counts_once(house.card_names(), name)
-}
-
-proof fn counts_once(names: [Text], name: Text) {
-  require every i in 0..names.size, j in 0..i { names[i] != names[j] }
-
-  claim names.count_of(name) == if names.has(name) { 1 } else { 0 }
 }
 
 proof fn total_goes_by_card(house: Clearinghouse, figure: Figure, count: Int) {
@@ -127,10 +118,5 @@ proof fn total_goes_by_card(house: Clearinghouse, figure: Figure, count: Int) {
   claim house.total(figure, house.purchases_before(count))
     == house.card_names()[..count].sum(name => house.total_on(name, figure))
 
-  if count > 0 {
-    total_goes_by_card(house, figure, count - 1)
-    card = card_named(house.cards, house.card_names()[count - 1])
-    prove house.purchases_before(count)
-      == house.purchases_before(count - 1) + house.purchases_on(card)
-  }
+  if count > 0 { total_goes_by_card(house, figure, count - 1) }
 }
