@@ -83,6 +83,39 @@ test "a mistake is refused with its place, and nothing is printed" with scenario
   })
 }
 
+test "names are matched as they're spelled, and a stop is listed once on a line" with scenarios {
+  with_example(() => {
+    expect run_with(:taps, "Metro", "metro")
+      == refused(`taps.csv: line 4: there's no route "metro"`)
+    expect run_with(:taps, "Estadio", "Estadio ")
+      == refused(`taps.csv: line 4: the route "Metro" has no stop "Estadio "`)
+    expect run_with(:routes, "Teleférico", "Teleferico")
+      == refused(`the agreement has no operator "Teleferico"`)
+    expect run_with(:routes, `"Mercado": 6`, `"Mercado": 6, "Estadio": 9`)
+      == refused(`routes.json: "[1].lines[0].*, line 4": appears twice`)
+
+    // On another card, the repeated tap is a fare of its own.
+    printed = run_with(:taps, "ana,2027-01-04T07:00:04", "Ana,2027-01-04T07:00:04").stdout
+    expect printed.contains("Fares collected        152.00\n")
+  })
+}
+
+test "a distance may be 40,000 km, and no more" with scenarios {
+  with_example(() => {
+    expect run_with(:routes, `"Mercado": 6`, `"Mercado": 40000`).exit_code == 0
+    expect run_with(:routes, `"Mercado": 6`, `"Mercado": 40000.001`)
+      == refused(`routes.json: "[1].lines[0].*, line 4": must be 0 to 40000`)
+    expect run_with(:routes, `"typical_km": 4`, `"typical_km": 40000.001`)
+      == refused(`routes.json: "[0].typical_km": must be 0 to 40000`)
+  })
+}
+
+test "a fare for a route that isn't listed is ignored" with scenarios {
+  with_example(() => {
+    expect run_with(:fares, "Metro,", "Tranvía,1.00,1.00\nMetro,") == settled()
+  })
+}
+
 test "a missing folder or argument exits with 2" with scenarios {
   with_example(() => {
     expect run_command("town") == CommandResult {
