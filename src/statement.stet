@@ -15,13 +15,31 @@ pub data Line {
   top_up: Amount,  // What the reserve pays toward its minimum.
 }
 
-pub fn Line.share(self) -> Amount { @earned + @top_up }
-pub fn Line.shortfall(self) -> Amount { shortfall(@earned, @minimum) }
+pub fn Line.share(self) -> Amount {
+  claim result.units == @earned.units + @top_up.units
+
+  @earned + @top_up
+}
+
+pub fn Line.shortfall(self) -> Amount {
+  claim result.units == lacking(self)
+
+  shortfall(@earned, @minimum)
+}
 
 pub data Reserve { opening: Amount, added: Amount, closing: Amount }
 
-pub fn Reserve.change(self) -> Pesos { @closing - @opening }
-pub fn Reserve.paid_out(self) -> Amount { @opening + @added - @closing }
+pub fn Reserve.change(self) -> Pesos {
+  claim result.units == @closing.units - @opening.units
+
+  @closing - @opening
+}
+
+pub fn Reserve.paid_out(self) -> Amount {
+  claim result.units == @opening.units + @added.units - @closing.units
+
+  @opening + @added - @closing
+}
 
 // The parties to a payment are positions in `lines`, and the reserve is the one after the last.
 pub type Statement {
