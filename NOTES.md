@@ -7,6 +7,7 @@
 - **Who holds the cash before the settlement?** Here, the operator whose reader took the fare, or that sold the pass. The reserve has an account of its own, so it appears in the net payments.
 - **When is a pass settled, if it runs past the end of a period?** Here, whole, in the period in which it ends. Until then its seller keeps the price, which isn't yet among the fares collected.
 - **What is a repeated tap?** Here, one by the same card, on the same route and in the same direction as another, no more than the agreement's `repeat_seconds` after it. So two people can't travel on one card.
+- **May a rider transfer across a pass that's shorter than the time to transfer?** Here, no. One who pays a fare, and then holds such a pass, pays the full fare again after it ends, even if the pass wasn't used.
 
 ## Rules that must always hold
 1. The operators' shares and the change in the reserve equal the fares collected, to the centavo.
@@ -17,7 +18,8 @@
 6. After the net payments, everyone holds exactly what they're due.
 
 ## Other rules
-- A tap that repeats a repeat is dropped too, so tapping over and over counts once however long it goes on.
+- A tap that repeats a repeat is dropped too, so tapping over and over counts once however long it goes on. Two boardings that would each count become one if a tap between them is within `repeat_seconds` of both.
+- Of a card's boardings in one instant, the one on the route that's listed first comes first, and so for its exits. If two differ only in their stop, the stop that's listed first counts.
 - Every time limit in the agreement includes its last instant. A pass or a period includes its start, and not its end.
 - An exit ends a ride only if it's the card's next tap, repeats aside, and is on the same route. Of two taps in the same instant, an exit comes first.
 - An exit that ends no ride is neither charged nor shared. It's counted in the report, unless riders on that route needn't tap out.

@@ -41,13 +41,24 @@ With a period, a journey is settled in the period in which it begins, and a pass
 [NOTES.md](NOTES.md) has the finer rules, and the questions that the planners should confirm.
 
 ## What's proved, and what's tested
-These are proved for every input:
-- In every statement, the operators' shares and the change in the reserve equal the fares collected, to the centavo.
-- The reserve meets every shortfall if it can. Otherwise it's spent in full, and each top-up is within a centavo of the same proportion. It's never overdrawn, and lifts nobody above its minimum.
-- After the net payments, each operator holds its share and the reserve its closing balance. Nobody both pays and receives.
-- Given what each operator carried, its part of a fare or a pass is within a centavo of the exact figure.
-- Dropping a card's repeats leaves no two taps that repeat each other, and loses nothing but repeats. Each later step keeps the count: a boarding is one ride, a ride is paid for by one pass or one fare, and it counts as one boarding when that money is divided.
+These are proved of every settlement that the library returns, whatever the agreement's limits and period:
+- **It balances.** The operators' shares and the change in the reserve equal the fares collected, to the centavo.
+- **Nothing is left out, or counted twice.** Every tap and pass that's accepted is kept on its own card, and a sale that's reported twice is kept once. The fares collected are exactly the prices of the period's passes, and the fares of the period's journeys that no pass paid for.
+- **Money is booked to the operator that took it:** a fare to the operator of the route that was boarded, and a pass to its seller.
+- **Each operator earns its due.** From each fare and pass, it gets within a centavo of the exact figure for the boardings and distance on its own routes in complete journeys, and nothing if there were none. The reserve gets its part for incomplete journeys and unused passes, also to within a centavo.
+- **A repeated tap never earns a second share.** The whole statement is the same with any number of repeats as without them, in whatever order the taps come. The exception is a repeat that comes so soon before a later tap that it makes a repeat of that one too. Even then the repeat doesn't count, and nor does any other tap that didn't before.
+- **Guarantees are met in full, or in one proportion.** If the reserve can't meet every shortfall, it's spent in full, and each top-up is within a centavo of the same proportion. It's never overdrawn, and lifts nobody above its minimum.
+- **The net payments settle everything.** After them, each operator holds its share and the reserve its closing balance. Nobody both pays and receives.
 
-The rest is only tested: that those steps are put together correctly, which rides make a journey, their distances and prices, which pass pays for a ride, crediting each part to the right operator, periods, reading the files and printing the report. The tests compare whole settlements with a separate slow model, and check that repeating or reordering taps changes nothing.
+It's also proved that a tap is refused only for an unknown route or stop, and a pass only for an unknown seller or for another sale with its id.
 
-Totals that are too large for 64 bits are refused at run time.
+The claims take their meaning from definitions that the code doesn't use: `originals` in [repeats.stet](src/repeats.stet) for the taps that count, [travel.stet](src/travel.stet) for rides and journeys, [purchases.stet](src/purchases.stet) for a period's fares and passes, and [dues.stet](src/dues.stet) for what each party is due. The claims themselves are in [clearinghouse.stet](src/clearinghouse.stet), [statement.stet](src/statement.stet) and [repeat_laws.stet](src/repeat_laws.stet).
+
+The proofs stop at these, which are only tested:
+- Finding a stop by its name, and working out the shortest ways from a route's lines. The proofs take each route's table of distances as given.
+- Which party gets an odd centavo.
+- That valid routes and fares are accepted, that contradictory ones are refused, and that `settle` returns an answer. Totals that are too large for 64 bits are refused at run time.
+- The counts of taps, journeys and passes.
+- Reading the files, and printing the report.
+
+The tests compare whole settlements, and the counts that the report prints, with a separate slow model. It varies every limit and the period, and has chains of repeats, repeats with other taps between them, overlapping passes and a route with several lines.
