@@ -83,6 +83,14 @@ test "a mistake is refused with its place, and nothing is printed" with scenario
   })
 }
 
+test "two stray quotes don't swallow the taps between them" with scenarios {
+  damaged = taps_csv.replace("ana,2027-01-04T07:20", `"ana,2027-01-04T07:20`)
+  with_example(() => {
+    write_file("city/taps.csv", damaged.replace("beto", `beto"`))
+    expect run_command("city") == refused("taps.csv: line 4: a quote isn't closed")
+  })
+}
+
 test "names are matched as they're spelled, and a stop is listed once on a line" with scenarios {
   with_example(() => {
     expect run_with(:taps, "Metro", "metro")
