@@ -91,6 +91,24 @@ test "two stray quotes don't swallow the taps between them" with scenarios {
   })
 }
 
+test "no cell of any file takes in the lines below it" with scenarios {
+  file = each(File.fares, File.passes, File.taps)
+
+  // A column that the command doesn't read could hide rows too.
+  var rows = file.contents.utf8_lossy().lines().map(line => csv.rows("{line},note", ',')[0])
+  column = each(0..rows[0].size)
+  opened = each(0..rows.size)
+  closed = each(opened..rows.size)
+  rows[opened][column].insert(0, `"`)
+  rows[closed][column].add(`"`)
+
+  with_example(() => {
+    write_file("city/{file.file_name}", rows.map(row => row.join(",")).join("\n"))
+    unclosed = refused("{file.file_name}: line {opened + 1}: a quote isn't closed")
+    expect run_command("city") == if closed == opened { settled() } else { unclosed }
+  })
+}
+
 test "names are matched as they're spelled, and a stop is listed once on a line" with scenarios {
   with_example(() => {
     expect run_with(:taps, "Metro", "metro")
