@@ -10,7 +10,7 @@ That settles the files in example/, and prints [example/report.txt](example/repo
 To use the library, make a `Clearinghouse`, call `add_tap` and `add_pass` in any order, and then `settle`. [example/library.stet](example/library.stet) is a whole program that does so.
 
 ## The files
-Amounts are in pesos, with at most two decimal places. Times carry their offset, as in `2027-01-04T07:00:00-06:00`.
+Amounts are in pesos, with at most two decimal places. Times carry their offset, as in `2027-01-04T07:00:00-06:00`. Each row of a CSV file is one line, so a cell can't hold a line break.
 
 | File | What it holds |
 |-|-|

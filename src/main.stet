@@ -38,8 +38,6 @@ fn each_record<T: csv.Csv + Owned>(folder: Path, file: Str, handle: fn(T) fails 
     handle(record) catch e { fail Invalid { file, reason: "line {rows.line}: {e}" } }
   })
 
-  _ = has_row(rows.end(), rows, file)
-
   // Otherwise an empty file, or one row with no header, would pass for a file with no records.
   for column in csv.column_names<T>() {
     if not rows.names.has(column) {
@@ -48,12 +46,16 @@ fn each_record<T: csv.Csv + Owned>(folder: Path, file: Str, handle: fn(T) fails 
   }
 }
 
+// A row has to end on its own line, or two stray quotes would hide all the rows between them.
 fn has_row(outcome: csv.LineResult, rows: csv.LineReader, file: Str) -> Bool {
-  match outcome {
-    :row => true
-    :need_input => false
-    :invalid(kind) => fail Invalid { file, reason: "line {rows.error_line()}: {kind.message()}" }
+  mistake: csv.ErrorKind = match outcome {
+    :row => return true
+    :need_input if rows.is_mid_row() => :unclosed_quote
+    :need_input => return false
+    :invalid(kind) => kind
   }
+
+  fail Invalid { file, reason: "line {rows.line}: {mistake.message()}" }
 }
 
 fn settle_folder(folder: Path) -> Settlement {
