@@ -126,6 +126,13 @@ test "names are matched as they're spelled, and a stop is listed once on a line"
   })
 }
 
+test "a space after a card doesn't turn a repeated tap into a second fare" with scenarios {
+  with_example(() => {
+    expect run_with(:taps, "ana,2027-01-04T07:00:04", "ana ,2027-01-04T07:00:04")
+      == refused("taps.csv: card: has a space at one end, or an invisible character, on line 3")
+  })
+}
+
 test "a distance may be 40,000 km, and no more" with scenarios {
   with_example(() => {
     expect run_with(:routes, `"Mercado": 6`, `"Mercado": 40000`).exit_code == 0
