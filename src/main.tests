@@ -133,6 +133,33 @@ test "a space after a card doesn't turn a repeated tap into a second fare" with 
   })
 }
 
+test "nothing that can't be seen makes another card or sale" with scenarios {
+  (file, column, id, line) = each(
+    (File.taps, "card", "beto", 8),
+    (File.passes, "card", "carla", 2),
+    (File.passes, "id", "P-1", 2),
+  )
+  unseen =
+    each(" ", "\t", "\u{0}", "\u{a0}", "\u{ad}", "\u{200b}", "\u{200e}", "\u{3164}", "\u{feff}")
+  at = each(0, 1, id.size)
+  message = "{column}: has a space at one end, or an invisible character, on line {line}"
+  with_example(() => {
+    outcome = run_with(file, id, "{id[..at]}{unseen}{id[at..]}")
+
+    // A plain space in the middle does show, and card numbers are often written with some.
+    if unseen == " " and at == 1 {
+      expect outcome.exit_code == 0
+    } else {
+      expect outcome == refused("{file.file_name}: {message}")
+    }
+  })
+}
+
+test "a card may have any characters that show" with scenarios {
+  card = each("0", "0412 7730 9921", "04:A2:9F/b", "Muñoz", "Jose\u{301}")
+  with_example(() => { expect run_with(:taps, "beto", card) == settled() })
+}
+
 test "a distance may be 40,000 km, and no more" with scenarios {
   with_example(() => {
     expect run_with(:routes, `"Mercado": 6`, `"Mercado": 40000`).exit_code == 0
