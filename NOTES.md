@@ -31,6 +31,6 @@
 - Shares are rounded down, and the centavos left go to those that lost the most. A tie goes to the operator that was boarded first, with the reserve last. Among top-ups, it goes to the operator that's listed first.
 - A pass sale that's listed twice counts once. Two different sales with one id are refused.
 - An unknown route, stop or operator, a name that's listed twice or a route with no fare stops the whole settlement. A fare for a route that isn't listed is ignored.
-- Cards, routes, stops and operators are matched exactly as they're spelled.
+- Cards, routes, stops and operators are matched exactly as they're spelled. A card or a pass's id that has a space at either end, or an invisible character, stops the whole settlement.
 - No stop's kilometer mark, and no typical ride, may be over 40,000 km.
 - The report's counts of taps cover the whole file, even when a period is set.

@@ -6,6 +6,7 @@ part repeat_laws, proofs/clearinghouse
 import csv
 import ./agreement { Agreement, Name }
 import ./charges
+import ./ids { Id }
 import ./journeys { Journey }
 import ./ledger { Charge, Ledger, Receipt }
 import ./network { Fare, Network, Route }
@@ -17,7 +18,7 @@ import ./statement { Statement }
 import ./travel
 
 // `stop` is only read on a route where riders tap out.
-pub data Tap { card: Name, time: Moment, route: Name, stop: Text, direction: Direction }
+pub data Tap { card: Id, time: Moment, route: Name, stop: Text, direction: Direction }
 
 pub Tap is csv.Csv
 

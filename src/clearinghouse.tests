@@ -2,11 +2,11 @@ import ./agreement { Period }
 import ./city { minute, terms }
 import ./money { Amount }
 
-fn tap_in(at: Int, route: Name, stop: Text = "", card: Name = "ana") -> Tap {
+fn tap_in(at: Int, route: Name, stop: Text = "", card: Id = "ana") -> Tap {
   Tap { card, time: minute(at), route, stop, direction: :entry }
 }
 
-fn tap_out(at: Int, route: Name, stop: Text, card: Name = "ana") -> Tap {
+fn tap_out(at: Int, route: Name, stop: Text, card: Id = "ana") -> Tap {
   Tap { card, time: minute(at), route, stop, direction: :exit }
 }
 
@@ -76,7 +76,7 @@ test "a tap at an unknown place is refused, and changes nothing" {
   expect house == with_taps([])
 }
 
-fn pass(id: Name, price: Amount, from: Int, until: Int) -> Pass {
+fn pass(id: Id, price: Amount, from: Int, until: Int) -> Pass {
   Pass {
     id,
     card: "ana",

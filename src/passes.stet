@@ -2,14 +2,15 @@
 
 import csv
 import ./agreement { Name }
+import ./ids { Id }
 import ./journeys { Ride }
 import ./money { Amount }
 import ./travel
 
 // A pass pays for every boarding from `valid_from`, up to but not including `valid_until`.
 pub data Pass {
-  id: Name,
-  card: Name,
+  id: Id,
+  card: Id,
   seller: Name,
   price: Amount,
   valid_from: Moment,
