@@ -1,0 +1,64 @@
+// Settles each period with only the taps and passes that README.md says to supply for it.
+
+import ./agreement { Agreement, Name, Period }
+import ./city { minute, terms }
+import ./clearinghouse { Clearinghouse, Tap }
+import ./ids { Id }
+import ./passes { Pass }
+import ./statement { Statement }
+
+data Records { taps: List<Tap>, passes: List<Pass> }
+
+// Keep this in step with README.md.
+fn Records.supplied_for(self, period: Period) -> Records {
+  passes = @passes.filter(pass => period.from < pass.valid_until and pass.valid_from < period.until)
+  from = min(period.from, passes.map(pass => pass.valid_from).min() else period.from) - 24h
+  until = period.until + 24h
+  Records { taps: @taps.filter(tap => from <= tap.time < until), passes }
+}
+
+fn Records.settle(self, period: Period) -> Statement {
+  var house = Clearinghouse.new(Agreement { ..terms, period }, city.routes(), city.fares)
+  for tap in @taps { house.add_tap(tap) }
+  for pass in @passes { house.add_pass(pass) }
+  house.settle().statement
+}
+
+fn midnight(day: Int) -> Moment { minute(day * 24 * 60) }
+fn days(from: Int, until: Int) -> Period { Period { from: midnight(from), until: midnight(until) } }
+
+fn tap_in(time: Moment, route: Name) -> Tap {
+  Tap { card: "ana", time, route, stop: "A", direction: :entry }
+}
+
+fn sale(id: Id, valid: Period) -> Pass {
+  Pass {
+    id,
+    card: "ana",
+    seller: "Cable",
+    price: 30.00,
+    valid_from: valid.from,
+    valid_until: valid.until,
+  }
+}
+
+test "a fare just after last month's pass ended is collected" {
+  taps = [tap_in(midnight(30) - 10m, "feeder"), tap_in(midnight(30) + 10m, "bus")]
+  records = Records { taps, passes: [sale("old", days(0, 30))] }
+  month = days(30, 60)
+  expect records.supplied_for(month).settle(month).collected == 8.00
+}
+
+test "a ride on next month's pass isn't charged this month too" {
+  taps = [tap_in(midnight(30) - 10m, "feeder"), tap_in(midnight(30) + 10m, "bus")]
+  records = Records { taps, passes: [sale("new", days(30, 60))] }
+  month = days(0, 30)
+  expect records.supplied_for(month).settle(month).collected == 4.01
+}
+
+test "a ride on last month's pass earns nothing from its renewal" {
+  passes = [sale("old", days(0, 28)), sale("new", days(25, 55))]
+  records = Records { taps: [tap_in(midnight(26), "bus")], passes }
+  month = days(30, 60)
+  expect records.supplied_for(month).settle(month).reserve.added == 30.00
+}
