@@ -1,5 +1,6 @@
 // Settles each period with only the taps and passes that README.md says to supply for it.
 
+import random
 import ./agreement { Agreement, Name, Period }
 import ./city { minute, terms }
 import ./clearinghouse { Clearinghouse, Tap }
@@ -61,4 +62,32 @@ test "a ride on last month's pass earns nothing from its renewal" {
   records = Records { taps: [tap_in(midnight(26), "bus")], passes }
   month = days(30, 60)
   expect records.supplied_for(month).settle(month).reserve.added == 30.00
+}
+
+// Twelve nights of rides within three hours of midnight, when passes and periods begin and end.
+fn late_nights(seed: Int) -> Records {
+  var rng = random.new(u64(seed)), taps = List<Tap>()
+  for _ in 0..60 {
+    time = midnight(rng.below(12)) + 1m * rng.between(-180, 180)
+    entry = tap_in(time, city.fares[rng.below(city.fares.size)].route)
+    taps.push(entry)
+    if rng.chance(0.3) { taps.push(Tap { ..entry, time: time + 1m }) }
+    if rng.chance(0.8) {
+      taps.push(Tap { ..entry, time: time + 15m, stop: "C", direction: :exit })
+    }
+  }
+
+  passes = List.filled_by(rng.below(5), at => {
+    from = rng.below(12)
+    sale("P{at}", days(from, from + rng.between(1, 5)))
+  })
+
+  Records { taps, passes }
+}
+
+test "a period settles as it would with every tap and pass that there ever was" {
+  records = late_nights(each(0..100))
+  from = each(0..12)
+  period = days(from, from + each(1, 3))
+  expect records.supplied_for(period).settle(period) == records.settle(period)
 }
