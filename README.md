@@ -30,7 +30,11 @@ Amounts are in pesos, with at most two decimal places. Times carry their offset,
 | `repeat_seconds` | A card that taps again within this time, on the same route and in the same direction, has tapped once. |
 | `period` | Optional: `{"from": TIME, "until": TIME}`. Without it, everything in the files is settled. |
 
-With a period, a journey is settled in the period in which it begins, and a pass in the one in which it ends. So supply every pass that's valid during the period, the taps since the earliest of those passes began, and the taps of the days on either side. Nothing that belongs to another period is counted twice.
+With a period, a journey is settled in the period in which it begins, and a pass in the one in which it ends. So supply:
+- **The taps** of the period, of the whole life of each pass that ends in it, and of a day more on either side. A day is enough if no journey lasts longer, and each card rests at some time in it for longer than `transfer_minutes` and `repeat_seconds`.
+- **Every pass that's valid on any of those days,** even one that's settled in another period. If a pass is left out, its rides are taken for paid ones, or for another pass's, and nothing can warn you.
+
+More than that does no harm, since what belongs to another period is left to it.
 
 ## How the money is divided
 - **A journey's fare** goes to its operators by boardings and distance. With `boarding_percent` at 40, a fare of 10.00 for 2 km by bus and 8 km by metro gives the bus 2.00 + 1.20, and the metro 2.00 + 4.80.

@@ -12,10 +12,13 @@ data Records { taps: List<Tap>, passes: List<Pass> }
 
 // Keep this in step with README.md.
 fn Records.supplied_for(self, period: Period) -> Records {
-  passes = @passes.filter(pass => period.from < pass.valid_until and pass.valid_from < period.until)
-  from = min(period.from, passes.map(pass => pass.valid_from).min() else period.from) - 24h
+  ending = @passes.filter(pass => period.from < pass.valid_until <= period.until)
+  from = min(period.from, ending.map(pass => pass.valid_from).min() else period.from) - 24h
   until = period.until + 24h
-  Records { taps: @taps.filter(tap => from <= tap.time < until), passes }
+  Records {
+    taps: @taps.filter(tap => from <= tap.time < until),
+    passes: @passes.filter(pass => from < pass.valid_until and pass.valid_from < until),
+  }
 }
 
 fn Records.settle(self, period: Period) -> Statement {
