@@ -1,9 +1,7 @@
 // Settles one journey through the library, with no files.
 
 import time
-import /src/agreement { Agreement, Operator }
-import /src/clearinghouse { Clearinghouse, Tap }
-import /src/network { Fare, Route }
+import /one_fare { Agreement, Clearinghouse, Fare, Operator, Route, Tap }
 
 fn main() {
   agreement = Agreement {

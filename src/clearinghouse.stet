@@ -9,6 +9,7 @@ import ./charges
 import ./ids { Id }
 import ./journeys { Journey }
 import ./ledger { Charge, Ledger, Receipt }
+import ./money { TooLarge }
 import ./network { Fare, Network, Route }
 import ./passes { Pass }
 import ./problem { Problem }
@@ -68,11 +69,8 @@ data Card { touches: List<Touch> = [], passes: List<Pass> = [] }
 
 spec fn card_named(cards: Map<Text, Card>, name: Str) -> Card { cards.get(name) else Card {} }
 
-pub fn Clearinghouse.new(
-  take agreement: Agreement,
-  routes: [Route],
-  fares: [Fare],
-) -> Clearinghouse {
+pub fn Clearinghouse.new(take agreement: Agreement, routes: [Route], fares: [Fare]) -> Clearinghouse
+    fails Problem {
   claim if succeeds {
     result.agreement == agreement
       and identical(result.network, Network.new(agreement.operators, routes, fares))
@@ -95,7 +93,7 @@ spec fn Clearinghouse.has_terms_of(self, other: Clearinghouse) -> Bool {
   @agreement == other.agreement and identical(@network, other.network)
 }
 
-pub fn Clearinghouse.add_tap(edit self, tap: Tap) {
+pub fn Clearinghouse.add_tap(edit self, tap: Tap) fails Problem {
   // Only a tap at an unknown place is refused, and that changes nothing.
   claim fails == (tap.touch(old @network) is none)
   claim if fails { identical(self, old self) } else { @has_terms_of(old self) }
@@ -119,7 +117,7 @@ pub fn Clearinghouse.add_tap(edit self, tap: Tap) {
   card.touches.push(Touch { at: tap.time, direction: tap.direction, route, stop })
 }
 
-pub fn Clearinghouse.add_pass(edit self, pass: Pass) {
+pub fn Clearinghouse.add_pass(edit self, pass: Pass) fails Problem {
   spec same_id = (old @passes_by_id).get(pass.id)
 
   // Only an unknown seller, or another pass with its id, has a sale refused.
@@ -175,7 +173,7 @@ spec fn Clearinghouse.divides_fairly(self, bought: [Purchase]) -> Bool {
   }
 }
 
-pub fn Clearinghouse.settle(self) -> Settlement {
+pub fn Clearinghouse.settle(self) -> Settlement fails TooLarge {
   spec bought = @purchases()
 
   // The fares collected are just those of the taps and passes that were supplied.

@@ -7,12 +7,7 @@ import csv
 import io
 import json { Json }
 import system
-import ./agreement { Agreement }
-import ./clearinghouse { Clearinghouse, Settlement, Tap }
-import ./network { Fare, Route }
-import ./passes { Pass }
-import ./problem { Problem }
-import ./report
+import /one_fare { Agreement, Clearinghouse, Fare, Pass, Problem, Route, Settlement, Tap }
 
 // Divides fares and passes among operators, and prints the net payments between them.
 data Options {
@@ -85,7 +80,7 @@ fn main() -> u8 {
     }
   }
 
-  io.write_stdout(report.text(settlement)) catch e {
+  io.write_stdout(one_fare.report_text(settlement)) catch e {
     return report_error(3, "the report is incomplete: {e}")
   }
 
