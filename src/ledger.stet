@@ -88,6 +88,13 @@ pub fn Ledger.new(operator_count: Size) -> Ledger {
 pub fn Ledger.book(edit self, charge: Charge, boarding_percent: Percent) {
   proved require charge.lists_operators_once()
 
+  // A charge is refused only if the total, or the weights that divide it, won't fit in 64 bits.
+  claim fails
+    == (old @collected.units + dues.price(charge.receipts) > Int.max_value()
+      or (charge.usages.size > 0
+        and 100 * (charge.load().boardings + charge.incomplete_rides) * max(charge.load().meters, 1)
+          > Int.max_value()))
+
   claim @accounts.size == old @accounts.size
   claim if fails {
     self == old self

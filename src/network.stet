@@ -70,11 +70,27 @@ spec fn is_service_for(
 spec fn is_measure_for(measure: Measure, route: Route) -> Bool {
   match measure {
     :typical(meters) => route.typical_km is some(km) and km.units == meters
-    :along(_) => route.typical_km is none
+    :along(measured) => route.typical_km is none and Track.of(route.lines) == measured
   }
 }
 
+// Nothing is listed twice, and every route can be used.
+spec fn are_consistent(operators: [Operator], routes: [Route], fares: [Fare]) -> Bool {
+  (every i in 0..operators.size, j in 0..i { operators[i].name != operators[j].name })
+    and (every i in 0..fares.size, j in 0..i { fares[i].route != fares[j].route })
+    and (every i in 0..routes.size, j in 0..i { routes[i].name != routes[j].name })
+    and every route in routes { is_usable(route, operators, fares) }
+}
+
+// The route has an operator, a fare and a way to measure its rides.
+spec fn is_usable(route: Route, operators: [Operator], fares: [Fare]) -> Bool {
+  (any operator in operators { operator.name == route.operator })
+    and (any fare in fares { fare.route == route.name })
+    and (route.typical_km is not none or Track.of(route.lines) is not none)
+}
+
 pub fn Network.new(operators: [Operator], routes: [Route], fares: [Fare]) -> Network {
+  claim succeeds == are_consistent(operators, routes, fares)
   claim if succeeds { result.numbers_operators(operators) }
   claim if succeeds {
     has_positions(result.routes, routes.map(route => route.name))
@@ -95,8 +111,13 @@ pub fn Network.new(operators: [Operator], routes: [Route], fares: [Fare]) -> Net
   }
 
   var fare_by_route = Map<Text, Fare>()
-  for fare in fares {
-    invariant every route, known in fare_by_route { known.route == route and fares.has(known) }
+  for at, fare in fares {
+    invariant every route, known in fare_by_route {
+      known.route == route and fares[..at].has(known)
+    }
+
+    invariant every done in fares[..at] { fare_by_route.has(done.route) }
+    invariant every i in 0..at, j in 0..i { fares[i].route != fares[j].route }
 
     if fare_by_route.has(fare.route) { fail Problem.two_fares(fare.route) }
     fare_by_route[fare.route] = fare
@@ -104,6 +125,8 @@ pub fn Network.new(operators: [Operator], routes: [Route], fares: [Fare]) -> Net
 
   for at, route in routes {
     invariant network.services.size == at
+    invariant every i in 0..at { network.routes.get(routes[i].name) == i }
+    invariant every done in routes[..at] { is_usable(done, operators, fares) }
 
     if network.routes.has(route.name) { fail Problem.route_listed_twice(route.name) }
     fare = fare_by_route.get(route.name) else fail Problem.no_fare(route.name)
@@ -122,6 +145,7 @@ pub fn Network.new(operators: [Operator], routes: [Route], fares: [Fare]) -> Net
 }
 
 fn measure_of(route: Route) -> Measure {
+  claim fails == (route.typical_km is none and Track.of(route.lines) is none)
   claim if succeeds { is_measure_for(result, route) }
 
   if route.typical_km is some(km) { return :typical(km.units) }

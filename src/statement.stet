@@ -64,6 +64,9 @@ pub type Statement {
   }
   claim @reserve.opening.units + net_received(@payments, @lines.size) == @reserve.closing.units
 
+  // Money goes only between those parties.
+  claim every payment in @payments { payment.from <= @lines.size and payment.to <= @lines.size }
+
   // Nobody both pays and receives.
   claim every paid in @payments, received in @payments { paid.from != received.to }
 
