@@ -7,6 +7,10 @@
 - **Who holds the cash before the settlement?** Here, the operator whose reader took the fare, or that sold the pass. The reserve has an account of its own, so it appears in the net payments.
 - **When is a pass settled, if it runs past the end of a period?** Here, whole, in the period in which it ends. Until then its seller keeps the price, which isn't yet among the fares collected.
 - **What is a repeated tap?** Here, one by the same card, on the same route and in the same direction as another, no more than the agreement's `repeat_seconds` after it. So two people can't travel on one card.
+- **Is a tap that repeats a repeat dropped too?** Here, yes, so tapping over and over counts once however long it goes on. With `repeat_seconds` at 60, boardings 100 seconds apart are two fares, but one if there's another tap halfway between, so that repeat changes the shares. The alternative is to measure only from a tap that counted, which would charge a second fare for a tap 50 seconds after the last.
+- **Is a boarding a repeat if the rider tapped out in between?** Here, yes. One who enters, leaves and enters again within `repeat_seconds` pays once, for a ride of no distance, and the real ride earns its operator nothing. The alternative is a second fare.
+- **Should an exit on a route where riders needn't tap out interrupt another ride?** Here, it does, like any other tap. If a bus's clock is ahead, so that its exit falls just after a metro boarding, the whole fare goes to the reserve. The alternative is to ignore such exits.
+- **Should the odd centavos even out over a settlement?** Here, each fare is rounded by itself, so journeys that are alike all favor the same operator. A million fares of 12.00, for 4.5 km by bus and 6 km by metro with 40% by boardings, give the bus 4,285.71 more than its exact due. The alternative is to round only each operator's total.
 - **May a rider transfer across a pass that's shorter than the time to transfer?** Here, no. One who pays a fare, and then holds such a pass, pays the full fare again after it ends, even if the pass wasn't used.
 
 ## Rules that must always hold
@@ -18,7 +22,6 @@
 6. After the net payments, everyone holds exactly what they're due.
 
 ## Other rules
-- A tap that repeats a repeat is dropped too, so tapping over and over counts once however long it goes on. Two boardings that would each count become one if a tap between them is within `repeat_seconds` of both.
 - Of a card's boardings in one instant, the one on the route that's listed first comes first, and so for its exits. If two differ only in their stop, the stop that's listed first counts.
 - Every time limit in the agreement includes its last instant. A pass or a period includes its start, and not its end.
 - An exit ends a ride only if it's the card's next tap, repeats aside, and is on the same route. Of two taps in the same instant, an exit comes first.

@@ -50,19 +50,21 @@ These are proved of every settlement that the library returns, whatever the agre
 - **Nothing is left out, or counted twice.** Every tap and pass that's accepted is kept on its own card, and a sale that's reported twice is kept once. The fares collected are exactly the prices of the period's passes, and the fares of the period's journeys that no pass paid for.
 - **Money is booked to the operator that took it:** a fare to the operator of the route that was boarded, and a pass to its seller.
 - **Each operator earns its due.** From each fare and pass, it gets within a centavo of the exact figure for the boardings and distance on its own routes in complete journeys, and nothing if there were none. The reserve gets its part for incomplete journeys and unused passes, also to within a centavo.
-- **A repeated tap never earns a second share.** The whole statement is the same with any number of repeats as without them, in whatever order the taps come. The exception is a repeat that comes so soon before a later tap that it makes a repeat of that one too. Even then the repeat doesn't count, and nor does any other tap that didn't before.
+- **A repeated tap never earns a second share.** The whole statement is the same with any number of repeats as without them, in whatever order the taps come. The exception is a repeat that comes so soon before a later tap that it makes a repeat of that one too. Even then the repeat doesn't count, and nor does any other tap that didn't before. But the later tap no longer counts, so the journeys change, and an operator's share may rise or fall.
 - **Guarantees are met in full, or in one proportion.** If the reserve can't meet every shortfall, it's spent in full, and each top-up is within a centavo of the same proportion. It's never overdrawn, and lifts nobody above its minimum.
 - **The net payments settle everything.** After them, each operator holds its share and the reserve its closing balance. Nobody both pays and receives.
 
-It's also proved that a tap is refused only for an unknown route or stop, and a pass only for an unknown seller or for another sale with its id.
+It's also proved that `add_tap` refuses only an unknown route or stop, and `add_pass` only an unknown seller or another sale with the same id. The operators, routes and fares are refused exactly when one is listed twice, or a route has an unknown operator, no fare or no table of distances.
 
 The claims take their meaning from definitions that the code doesn't use: `originals` in [repeats.stet](src/repeats.stet) for the taps that count, [travel.stet](src/travel.stet) for rides and journeys, [purchases.stet](src/purchases.stet) for a period's fares and passes, and [dues.stet](src/dues.stet) for what each party is due. The claims themselves are in [clearinghouse.stet](src/clearinghouse.stet), [statement.stet](src/statement.stet) and [repeat_laws.stet](src/repeat_laws.stet).
 
 The proofs stop at these, which are only tested:
-- Finding a stop by its name, and working out the shortest ways from a route's lines. The proofs take each route's table of distances as given.
+- Finding a stop by its name, seeing whether a route's lines join up, and working out the shortest ways along them. The proofs take each route's table of distances as given.
 - Which party gets an odd centavo.
-- That valid routes and fares are accepted, that contradictory ones are refused, and that `settle` returns an answer. Totals that are too large for 64 bits are refused at run time.
+- That `settle` returns an answer. Totals that are too large for 64 bits are refused at run time.
+- That the order of the passes doesn't matter.
+- That one period after another adds up to the whole, and that the taps and passes asked for above are enough for a period.
 - The counts of taps, journeys and passes.
-- Reading the files, and printing the report.
+- Reading the files, refusing ids with characters that can't be seen, and printing the report.
 
 The tests compare whole settlements, and the counts that the report prints, with a separate slow model. It varies every limit and the period, and has chains of repeats, repeats with other taps between them, overlapping passes and a route with several lines.
