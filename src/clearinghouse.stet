@@ -10,7 +10,7 @@ import ./ids { Id }
 import ./journeys { Journey }
 import ./ledger { Charge, Ledger, Receipt }
 import ./money { TooLarge }
-import ./network { Fare, Network, Route }
+import ./network { Fare, Network, Route, are_consistent }
 import ./passes { Pass }
 import ./problem { Problem }
 import ./purchases { Figure, Purchase }
@@ -71,6 +71,7 @@ spec fn card_named(cards: Map<Text, Card>, name: Str) -> Card { cards.get(name) 
 
 pub fn Clearinghouse.new(take agreement: Agreement, routes: [Route], fares: [Fare]) -> Clearinghouse
     fails Problem {
+  claim succeeds == are_consistent(agreement.operators, routes, fares)
   claim if succeeds {
     result.agreement == agreement
       and identical(result.network, Network.new(agreement.operators, routes, fares))

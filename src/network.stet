@@ -75,7 +75,7 @@ spec fn is_measure_for(measure: Measure, route: Route) -> Bool {
 }
 
 // Nothing is listed twice, and every route can be used.
-spec fn are_consistent(operators: [Operator], routes: [Route], fares: [Fare]) -> Bool {
+pub spec fn are_consistent(operators: [Operator], routes: [Route], fares: [Fare]) -> Bool {
   (every i in 0..operators.size, j in 0..i { operators[i].name != operators[j].name })
     and (every i in 0..fares.size, j in 0..i { fares[i].route != fares[j].route })
     and (every i in 0..routes.size, j in 0..i { routes[i].name != routes[j].name })
