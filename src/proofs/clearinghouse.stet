@@ -99,6 +99,7 @@ proof fn order_of_cards_is_ignored(a: Clearinghouse, b: Clearinghouse, figure: F
     names_each_card_once(b, name)  // So both count it once, or neither does.
   }
 
+  // So the two list the same cards, perhaps in another order.
   prove is_permutation(a.card_names(), b.card_names())
 
   // The same cards in another order have the same total.
