@@ -2,16 +2,8 @@
 
 ## Open questions about the spec
 - **What is an incomplete journey, and how much of its fare goes to the reserve?** Here it's a journey with a ride that has no exit tap, on a route where riders tap out. All of its fare goes to the reserve, even if its other rides are complete, and no operator can claim it back except through a guarantee.
-- **What limits the reserve?** Here, only its balance: what it opened with, plus what this settlement adds. It has no ceiling, and takes no levy on ordinary fares.
-- **Who gets the price of a pass that's never used?** Here, the reserve.
-- **Who holds the cash before the settlement?** Here, the operator whose reader took the fare, or that sold the pass. The reserve has an account of its own, so it appears in the net payments.
-- **When is a pass settled, if it runs past the end of a period?** Here, whole, in the period in which it ends. Until then its seller keeps the price, which isn't yet among the fares collected.
-- **What is a repeated tap?** Here, one by the same card, on the same route and in the same direction as another, no more than the agreement's `repeat_seconds` after it. So two people can't travel on one card.
-- **Is a tap that repeats a repeat dropped too?** Here, yes, so tapping over and over counts once however long it goes on. With `repeat_seconds` at 60, boardings 100 seconds apart are two fares, but one if there's another tap halfway between, so that repeat changes the shares. The alternative is to measure only from a tap that counted, which would charge a second fare for a tap 50 seconds after the last.
 - **Is a boarding a repeat if the rider tapped out in between?** Here, yes. One who enters, leaves and enters again within `repeat_seconds` pays once, for a ride of no distance, and the real ride earns its operator nothing. The alternative is a second fare.
 - **Should an exit on a route where riders needn't tap out interrupt another ride?** Here, it does, like any other tap. If a bus's clock is ahead, so that its exit falls just after a metro boarding, the whole fare goes to the reserve. The alternative is to ignore such exits.
-- **Should the odd centavos even out over a settlement?** Here, each fare is rounded by itself, so journeys that are alike all favor the same operator. A million fares of 12.00, for 4.5 km by bus and 6 km by metro with 40% by boardings, give the bus 4,285.71 more than its exact due. The alternative is to round only each operator's total.
-- **May a rider transfer across a pass that's shorter than the time to transfer?** Here, no. One who pays a fare, and then holds such a pass, pays the full fare again after it ends, even if the pass wasn't used.
 
 ## Rules that must always hold
 1. The operators' shares and the change in the reserve equal the fares collected, to the centavo.
@@ -22,15 +14,21 @@
 6. After the net payments, everyone holds exactly what they're due.
 
 ## Other rules
+- Only its balance limits the reserve: what it opened with, plus what this settlement adds. It has no ceiling, and takes no levy on ordinary fares.
+- Before the settlement, the cash is with the operator whose reader took the fare, or that sold the pass. The reserve has an account of its own, so it appears in the net payments.
+- A pass that runs past the end of a period is settled whole when it ends. Until then its seller keeps the price, which isn't yet among the fares collected. If it was never used, the price goes to the reserve.
+- A repeated tap is one by the same card, on the same route and in the same direction as another, no more than `repeat_seconds` after it. So two people can't travel on one card.
+- A tap that repeats a repeat is dropped too, so a chain of repeats counts once however long it goes on. With `repeat_seconds` at 60, boardings 100 seconds apart are two fares, but one if there's another tap halfway between.
 - Of a card's boardings in one instant, the one on the route that's listed first comes first, and so for its exits. If two differ only in their stop, the stop that's listed first counts.
 - Every time limit in the agreement includes its last instant. A pass or a period includes its start, and not its end.
 - An exit ends a ride only if it's the card's next tap, repeats aside, and is on the same route. Of two taps in the same instant, an exit comes first.
 - An exit that ends no ride is neither charged nor shared. It's counted in the report, unless riders on that route needn't tap out.
 - A ride's distance is the shortest way between its stops, changing lines where they have a stop of the same name. A route's lines must all join up.
 - Boarding a route that the journey has already used begins a new journey, at the full fare.
-- A ride on a pass and a ride that's paid for are never one journey. So the first boarding after a pass ends pays the full fare.
+- A ride on a pass and a ride that's paid for are never one journey. So the first boarding after a pass ends pays the full fare, even if the pass was never used and a paid journey could still have had a transfer.
 - Where a card's passes overlap, a ride counts for the one that ends first, then the one that began first, then the one whose id sorts first.
 - If the rides that a fare paid for cover no distance, it's divided by boardings alone.
+- Each fare and pass is rounded by itself. Journeys that are alike all favor the same operator, so the odd centavos don't even out over a settlement.
 - Shares are rounded down, and the centavos left go to those that lost the most. A tie goes to the operator that was boarded first, with the reserve last. Among top-ups, it goes to the operator that's listed first.
 - A pass sale that's listed twice counts once. Two different sales with one id are refused.
 - An unknown route, stop or operator, a name that's listed twice or a route with no fare stops the whole settlement. A fare for a route that isn't listed is ignored.
