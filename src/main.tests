@@ -226,3 +226,84 @@ test "a period leaves out the pass that's still running, and says so" with scena
     expect printed.contains("Fares collected         23.00\n")
   })
 }
+
+// What a report says. The amounts are what was earned, and what the reserve got before guarantees.
+data Outcome {
+  autobuses: Text = "0.00",
+  metro: Text = "0.00",
+  teleferico: Text = "0.00",
+  reserve: Text = "0.00",
+  taps: Int,
+  repeated: Int = 0,
+  stray_exits: Int = 0,
+  journeys: Int = 1,
+  incomplete: Int = 0,
+}
+
+// Settles one card's day in the example city. Each tap is `clock,route,stop,direction`.
+fn settle_day(taps: [Str], pass_price: Str? = none) -> Outcome {
+  var taps_file: Text = "card,time,route,stop,direction\n"
+  for tap in taps { taps_file.add("ana,2027-01-04T{tap[..8]}-06:00{tap[8..]}\n") }
+  write_file("city/taps.csv", taps_file)
+
+  var passes_file: Text = "id,card,seller,price,valid_from,valid_until\n"
+  if pass_price is some(price) {
+    passes_file.add("P,ana,Metro,{price},2027-01-04T00:00:00-06:00,2027-01-05T00:00:00-06:00\n")
+  }
+
+  write_file("city/passes.csv", passes_file)
+  report = run_command("city").stdout
+  Outcome {
+    autobuses: figure(report, "Autobuses", 1),
+    metro: figure(report, "Metro", 1),
+    teleferico: figure(report, "Teleférico", 1),
+    reserve: figure(report, "from incomplete journeys and unused passes"),
+    taps: count(report, "Taps"),
+    repeated: count(report, "repeated"),
+    stray_exits: count(report, "exits with no boarding"),
+    journeys: count(report, "Journeys"),
+    incomplete: count(report, "incomplete"),
+  }
+}
+
+// A figure from the first row that has this label.
+fn figure(report: Str, label: Str, column: Int = 0) -> Text {
+  rows = report.lines().filter_map(line => line.trim().strip_prefix(label))
+  rows[0].words().list()[column]
+}
+
+fn count(report: Str, label: Str) -> Int {
+  figure(report, label).to_int() else panic("it's a count")
+}
+
+const by_bus = "07:00:00,Ruta 12,,entry"
+const into_metro = "07:15:00,Metro,Estadio,entry"
+
+test "a missed metro exit doesn't cost the bus its part" with scenarios {
+  with_example(() => {
+    expect settle_day([by_bus, into_metro])
+      == Outcome { autobuses: "6.00", reserve: "6.00", taps: 2, incomplete: 1 }
+  })
+}
+
+test "the rides on both sides of a missed exit share the rest of the fare" with scenarios {
+  taps = [by_bus, into_metro, "07:40:00,Cable 1,Mercado,entry", "07:50:00,Cable 1,Mirador,exit"]
+  with_example(() => {
+    expect settle_day(taps)
+      == Outcome { autobuses: "6.00", teleferico: "4.00", reserve: "5.00", taps: 4, incomplete: 1 }
+  })
+}
+
+test "a missed exit takes only its own ride's part of a pass" with scenarios {
+  taps = [by_bus, into_metro, "18:00:00,Cable 1,Mercado,entry", "18:10:00,Cable 1,Mirador,exit"]
+  with_example(() => {
+    expect settle_day(taps, pass_price: "100.00") == Outcome {
+      autobuses: "40.00",
+      teleferico: "26.67",
+      reserve: "33.33",
+      taps: 4,
+      journeys: 2,
+      incomplete: 1,
+    }
+  })
+}
