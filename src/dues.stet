@@ -26,24 +26,20 @@ pub spec fn fares_for(journey: Journey, services: [Service]) -> [Receipt] {
     + journey.rides[1..].map(ride => fare_for(ride, true, services))
 }
 
-// What one operator carried in complete journeys, or what they all did.
+// What one operator carried in complete rides, or what they all did.
 pub spec data Load { boardings: Int, meters: Int }
 
 pub spec fn Load.plus(self, other: Load) -> Load {
   Load { boardings: @boardings + other.boardings, meters: @meters + other.meters }
 }
 
-spec fn lacks_an_exit(journey: Journey) -> Bool {
-  any ride in journey.rides { ride.meters is none }
-}
-
-// Only the rides of complete journeys earn their operators anything.
+// A ride is complete unless it lacks its own exit, whatever the journey's other rides lack.
 pub spec fn complete_rides(journeys: [Journey]) -> [Ride] {
-  journeys.flat_map(journey => if lacks_an_exit(journey) { [] } else { journey.rides })
+  journeys.flat_map(journey => journey.rides.filter(ride => ride.meters is not none))
 }
 
 pub spec fn count_incomplete_rides(journeys: [Journey]) -> Int {
-  journeys.sum(journey => if lacks_an_exit(journey) { journey.rides.size } else { 0 })
+  journeys.sum(journey => journey.rides.count(ride => ride.meters is none))
 }
 
 pub spec fn load(rides: [Ride]) -> Load {
@@ -75,8 +71,8 @@ pub spec fn is_due(
   is_within_a_centavo(share, paid, weight, 100 * rides * all.meters)
 }
 
-// The reserve is due an equal part for each ride of an incomplete journey, or everything if no
-// journey was complete.
+// The reserve is due an equal part for each ride that lacks its exit, or everything if no ride was
+// complete.
 pub spec fn is_due_to_reserve(share: Int, paid: Int, all: Load, incomplete_rides: Int) -> Bool {
   if all.boardings == 0 { return share == paid }
   is_within_a_centavo(share, paid, incomplete_rides, all.boardings + incomplete_rides)

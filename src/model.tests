@@ -266,8 +266,7 @@ fn Books.share(edit self, amount: Int, paid_for: [List<Leg>], percent: Int) {
   @counts.incomplete_journeys += paid_for.count(chain => chain.any(leg => leg.meters is none))
 
   all_rides = paid_for.sum(chain => chain.size)
-  known =
-    paid_for.filter(chain => chain.all(leg => leg.meters is not none)).flat_map(chain => chain)
+  known = paid_for.flat_map(chain => chain).filter(leg => leg.meters is not none)
   if known.is_empty() {
     @to_reserve += amount
     return

@@ -107,8 +107,8 @@ pub fn Purchase.charge(self, services: [Service]) -> Charge? {
   }
 }
 
-// Each operator gets its due for the rides on its own routes, and the reserve for the incomplete
-// journeys.
+// Each operator gets its due for the rides on its own routes, and the reserve for the rides that
+// lack an exit.
 pub spec fn Purchase.is_divided_fairly(self, network: Network, percent: Percent) -> Bool {
   opaque
 
