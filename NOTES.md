@@ -1,7 +1,6 @@
 # Notes
 
 ## Open questions about the spec
-- **What is an incomplete journey, and how much of its fare goes to the reserve?** Here it's a journey with a ride that has no exit tap, on a route where riders tap out. All of its fare goes to the reserve, even if its other rides are complete, and no operator can claim it back except through a guarantee.
 - **Is a boarding a repeat if the rider tapped out in between?** Here, yes. One who enters, leaves and enters again within `repeat_seconds` pays once, for a ride of no distance, and the real ride earns its operator nothing. The alternative is a second fare.
 - **Should an exit on a route where riders needn't tap out interrupt another ride?** Here, it does, like any other tap. If a bus's clock is ahead, so that its exit falls just after a metro boarding, the whole fare goes to the reserve. The alternative is to ignore such exits.
 
@@ -12,6 +11,7 @@
 4. Every guarantee is met if the reserve can cover them all. If it can't, all the shortfalls are met in the same proportion.
 5. The reserve is never overdrawn, and never lifts an operator above its minimum.
 6. After the net payments, everyone holds exactly what they're due.
+7. The reserve gets only the parts of rides that lack an exit, and the prices of unused passes.
 
 ## Other rules
 - Only its balance limits the reserve: what it opened with, plus what this settlement adds. It has no ceiling, and takes no levy on ordinary fares.
@@ -27,9 +27,10 @@
 - Boarding a route that the journey has already used begins a new journey, at the full fare.
 - A ride on a pass and a ride that's paid for are never one journey. So the first boarding after a pass ends pays the full fare, even if the pass was never used and a paid journey could still have had a transfer.
 - Where a card's passes overlap, a ride counts for the one that ends first, then the one that began first, then the one whose id sorts first.
-- If the rides that a fare paid for cover no distance, it's divided by boardings alone.
+- A ride lacks its exit if riders tap out on its route, and no exit ends it. The report counts its journey as incomplete, though the journey's other rides earn. No operator can claim the reserve's part back, except through a guarantee.
+- If the rides that earn from a fare cover no distance, their part is divided by boardings alone.
 - Each fare and pass is rounded by itself. Journeys that are alike all favor the same operator, so the odd centavos don't even out over a settlement.
-- Shares are rounded down, and the centavos left go to those that lost the most. A tie goes to the operator that was boarded first, with the reserve last. Among top-ups, it goes to the operator that's listed first.
+- Shares are rounded down, and the centavos left go to those that lost the most. A tie goes to the operator that was boarded first among the rides that earn, with the reserve last. Among top-ups, it goes to the operator that's listed first.
 - A pass sale that's listed twice counts once. Two different sales with one id are refused.
 - An unknown route, stop or operator, a name that's listed twice or a route with no fare stops the whole settlement. A fare for a route that isn't listed is ignored.
 - Cards, routes, stops and operators are matched exactly as they're spelled. A card or a pass's id that has a space at either end, or an invisible character, stops the whole settlement.

@@ -39,7 +39,7 @@ More than that does no harm, since what belongs to another period is left to it.
 ## How the money is divided
 - **A journey's fare** goes to its operators by boardings and distance. With `boarding_percent` at 40, a fare of 10.00 for 2 km by bus and 8 km by metro gives the bus 2.00 + 1.20, and the metro 2.00 + 4.80.
 - **A pass** is divided in the same way, as one fare for all the rides that were taken on it.
-- **The reserve** gets the fare of a journey that lacks an exit tap, and the price of a pass that's never used. From a pass that was used, it gets an equal part for each ride of an incomplete journey.
+- **The reserve** gets an equal part of a fare or a pass for each ride that lacks its exit tap, and the price of a pass that's never used. The other rides divide the rest, so if that metro ride has no exit, the bus gets 5.00 and the reserve 5.00.
 - **Guarantees** are then paid from the reserve. If it can't cover them all, it meets the same proportion of each shortfall.
 
 [NOTES.md](NOTES.md) has the finer rules, and the questions that the planners should confirm.
@@ -49,7 +49,7 @@ These are proved of every settlement that the library returns, whatever the agre
 - **It balances.** The operators' shares and the change in the reserve equal the fares collected, to the centavo.
 - **Nothing is left out, or counted twice.** Every tap and pass that's accepted is kept on its own card, and a sale that's reported twice is kept once. The fares collected are exactly the prices of the period's passes, and the fares of the period's journeys that no pass paid for.
 - **Money is booked to the operator that took it:** a fare to the operator of the route that was boarded, and a pass to its seller.
-- **Each operator earns its due.** From each fare and pass, it gets within a centavo of the exact figure for the boardings and distance on its own routes in complete journeys, and nothing if there were none. The reserve gets its part for incomplete journeys and unused passes, also to within a centavo.
+- **Each operator earns its due.** From each fare and pass, it gets within a centavo of the exact figure for the boardings and distance of the rides on its own routes that don't lack an exit, and nothing if there were none. The reserve gets only the parts of the rides that do, also to within a centavo, and the prices of unused passes.
 - **A repeated tap never earns a second share.** The whole statement is the same with any number of repeats as without them, in whatever order the taps come. The exception is a repeat that comes so soon before a later tap that it makes a repeat of that one too. Even then the repeat doesn't count, and nor does any other tap that didn't before. But the later tap no longer counts, so the journeys change, and an operator's share may rise or fall.
 - **Guarantees are met in full, or in one proportion.** If the reserve can't meet every shortfall, it's spent in full, and each top-up is within a centavo of the same proportion. It's never overdrawn, and lifts nobody above its minimum.
 - **The net payments settle everything.** After them, each operator holds its share and the reserve its closing balance. Nobody both pays and receives.

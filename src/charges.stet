@@ -67,7 +67,7 @@ fn add_rides(edit charge: Charge, journey: Journey, services: [Service]) {
   claim charge.receipts == old charge.receipts
   claim if (old charge).lists_operators_once() { charge.lists_operators_once() }
 
-  // It counts for the operator of its route, unless the journey is incomplete.
+  // It counts for the operator of its route, unless it lacks its exit.
   claim charge.incomplete_rides
     == old charge.incomplete_rides + dues.count_incomplete_rides([journey])
   claim charge.load() == (old charge).load().plus(dues.load(rides))
@@ -76,21 +76,22 @@ fn add_rides(edit charge: Charge, journey: Journey, services: [Service]) {
       == (old charge).load_of(carrier).plus(dues.load_of(carrier, rides, services))
   }
 
-  if not journey.is_complete() {
-    charge.incomplete_rides += journey.rides.size
-    return
-  }
-
-  prove rides == journey.rides
   for at, ride in journey.rides {
-    invariant charge.load() == (old charge).load().plus(dues.load(journey.rides[..at]))
+    invariant charge.incomplete_rides
+      == old charge.incomplete_rides + journey.rides[..at].count(done => done.meters is none)
+    invariant charge.load()
+      == (old charge).load().plus(dues.load(dues.complete(journey.rides[..at])))
     invariant every carrier: Size {
-      charge.load_of(carrier)
-        == (old charge).load_of(carrier).plus(dues.load_of(carrier, journey.rides[..at], services))
+      charge.load_of(carrier) == (old charge).load_of(carrier)
+        .plus(dues.load_of(carrier, dues.complete(journey.rides[..at]), services))
+    }
+
+    meters = ride.meters else {
+      charge.incomplete_rides += 1
+      continue
     }
 
     operator = services[ride.route].operator
-    meters = ride.meters else panic("the journey is complete")
     if edit charge.usages.first_where(usage => usage.operator == operator) is some(usage) {
       usage.boardings += 1
       usage.meters += meters

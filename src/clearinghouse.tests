@@ -1,6 +1,6 @@
 import ./agreement { Period }
 import ./city { minute, terms }
-import ./money { Amount }
+import ./money { Amount, Pesos }
 
 fn tap_in(at: Int, route: Name, stop: Text = "", card: Id = "ana") -> Tap {
   Tap { card, time: minute(at), route, stop, direction: :entry }
@@ -56,11 +56,25 @@ test "two cards at one reader are two fares" {
     == [16.00, 0, 0]
 }
 
-test "the whole fare of an incomplete journey goes to the reserve" {
+test "the reserve takes a fare's part for a ride that lacks its exit" {
   settlement = with_taps([tap_in(0, "bus"), tap_in(20, "metro", "A")]).settle()
-  expect settlement.earned() == [0, 0, 0]
-  expect settlement.statement.reserve.closing == 10.00
+  expect settlement.earned() == [5.00, 0, 0]
+  expect settlement.statement.reserve.closing == 5.00
   expect settlement.counts == Counts { taps: 2, journeys: 1, incomplete_journeys: 1 }
+}
+
+test "a tie goes to the operator of the first ride that earns, and to the reserve last" {
+  // The cable car was boarded first, but that ride earns nothing.
+  taps = [
+    tap_in(0, "cable", "A"),
+    tap_in(10, "bus"),
+    tap_in(500, "cable", "A"),
+    tap_out(510, "cable", "B"),
+  ]
+  (price, earned) = each((1, [1, 0, 0]), (2, [1, 0, 1]))
+  var house = with_taps(taps, Agreement { ..terms, boarding_percent: 100 })
+  house.add_pass(pass("p", Pesos.units(price), 0, 1000))
+  expect house.settle().earned().map(amount => amount.units) == earned[..]
 }
 
 test "an exit with no boarding is counted, and not charged" {
@@ -101,7 +115,7 @@ test "a pass is spread over the rides that were taken on it" {
   expect settlement.counts == Counts { taps: 4, journeys: 2, passes: 1 }
 }
 
-test "the reserve takes a pass's part for its incomplete journeys" {
+test "the reserve takes a pass's part for a ride that lacks its exit" {
   settlement = settled(commute() + [tap_in(500, "cable", "A")], [pass("p", 30.00, 0, 1000)])
   expect settlement.earned() == [6.40, 13.60, 0]
   expect settlement.statement.reserve.added == 10.00

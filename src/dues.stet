@@ -34,8 +34,10 @@ pub spec fn Load.plus(self, other: Load) -> Load {
 }
 
 // A ride is complete unless it lacks its own exit, whatever the journey's other rides lack.
+pub spec fn complete(rides: [Ride]) -> [Ride] { rides.filter(ride => ride.meters is not none) }
+
 pub spec fn complete_rides(journeys: [Journey]) -> [Ride] {
-  journeys.flat_map(journey => journey.rides.filter(ride => ride.meters is not none))
+  journeys.flat_map(journey => complete(journey.rides))
 }
 
 pub spec fn count_incomplete_rides(journeys: [Journey]) -> Int {

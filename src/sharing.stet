@@ -4,15 +4,15 @@ import ./money { Amount, TooLarge, is_within_a_centavo }
 
 pub type Percent = Int where 0 <= it <= 100
 
-// What one operator carried, in the complete journeys that a fare paid for.
+// What one operator carried, in the complete rides that a fare paid for.
 pub data Usage { operator: Size, boardings: Size, meters: Size } where boardings > 0
 
 // There's a share for each Usage, in the same order.
 pub data Division { shares: List<Amount>, to_reserve: Amount }
 
-// The reserve takes an equal part of the fare for each ride of an incomplete journey, or all of it
-// if there were no complete journeys. Of the rest, `boarding_percent` goes by boardings and the
-// remainder by distance. If nobody was carried any distance, it all goes by boardings.
+// The reserve takes an equal part of the fare for each ride that lacks its exit, or all of it if
+// no ride was complete. Of the rest, `boarding_percent` goes by boardings and the remainder by
+// distance. If nobody was carried any distance, it all goes by boardings.
 pub fn divide(
   fare: Amount,
   usages: [Usage],

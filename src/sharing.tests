@@ -15,7 +15,7 @@ test "with no distance, a fare goes by boardings alone" {
   expect divide(9.00, [carried(2, 0), carried(1, 0)], 0, 0).shares == [6.00, 3.00]
 }
 
-test "the reserve takes the part of the rides in incomplete journeys" {
+test "the reserve takes the part of the rides that lack an exit" {
   expect divide(100.00, [carried(2, 1000), carried(1, 3000)], 1, 60)
     == Division { shares: [37.50, 37.50], to_reserve: 25.00 }
   expect divide(7.50, [], 2, 40) == Division { shares: [], to_reserve: 7.50 }
