@@ -307,3 +307,19 @@ test "a missed exit takes only its own ride's part of a pass" with scenarios {
     }
   })
 }
+
+const out_of_metro = "07:32:00,Metro,Mercado,exit"
+
+test "a bus exit just after a metro boarding doesn't spoil the metro ride" with scenarios {
+  with_example(() => {
+    expect settle_day([by_bus, into_metro, "07:15:30,Ruta 12,,exit", out_of_metro])
+      == Outcome { autobuses: "5.28", metro: "6.72", taps: 4 }
+  })
+}
+
+test "a bus exit that's made again still counts as a repeated tap" with scenarios {
+  taps = [by_bus, into_metro, "07:15:30,Ruta 12,,exit", "07:15:35,Ruta 12,,exit", out_of_metro]
+  with_example(() => {
+    expect settle_day(taps) == Outcome { autobuses: "5.28", metro: "6.72", taps: 5, repeated: 1 }
+  })
+}
