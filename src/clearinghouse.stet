@@ -1,7 +1,7 @@
 // The library's entry point. Give a Clearinghouse the agreement, routes and fares, add the taps
 // and pass sales in any order, and then call `settle`.
 
-part repeat_laws, proofs/clearinghouse
+part exit_laws, repeat_laws, proofs/clearinghouse
 
 import csv
 import ./agreement { Agreement, Name }
@@ -10,7 +10,7 @@ import ./ids { Id }
 import ./journeys { Journey }
 import ./ledger { Charge, Ledger, Receipt }
 import ./money { TooLarge }
-import ./network { Fare, Network, Route, are_consistent }
+import ./network { Fare, Network, Route, Service, are_consistent }
 import ./passes { Pass }
 import ./problem { Problem }
 import ./purchases { Figure, Purchase }
@@ -146,13 +146,15 @@ pub fn Clearinghouse.add_pass(edit self, pass: Pass) fails Problem {
   @cards.get_or_insert(pass.card, Card {}).passes.push(pass)
 }
 
-// Every fare and pass of the period, on every card. Repeated taps have no part in them.
+// Every fare and pass of the period, on every card. Repeated taps and needless exits have no part
+// in them.
 spec fn Clearinghouse.purchases(self) -> [Purchase] {
   @cards.entry_list().flat_map(entry => @purchases_on(entry.value))
 }
 
 spec fn Clearinghouse.purchases_on(self, card: Card) -> [Purchase] {
-  touches = repeats.originals(card.touches, 1s * @agreement.repeat_seconds)
+  counted = repeats.originals(card.touches, 1s * @agreement.repeat_seconds)
+  touches = travel.needed(counted, @network.services)
   rides = travel.rides_in(touches, @network.services, 1m * @agreement.max_ride_minutes)
   purchases.fares_bought(rides, card.passes, @agreement)
     + purchases.passes_bought(rides, card.passes, @agreement, @network)

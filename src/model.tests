@@ -211,12 +211,13 @@ fn Day.counted_taps(self, rider: Rider) -> List<Event> {
   @runs(rider).map(run => run[0]).sorted_by(tap => (tap.second, tap.is_entry, Int(tap.way)))
 }
 
-fn Day.legs(self, taps: [Event]) -> List<Leg> {
+fn Day.legs(self, counted: [Event]) -> List<Leg> {
+  taps = counted.filter(tap => tap.is_entry or tap.way.typical is none)
   var found = List<Leg>()
   for at, tap in taps {
     if tap.is_entry {
       found.push(Leg { second: tap.second, way: tap.way, meters: tap.way.typical })
-    } else if at > 0 and tap.way.typical is none {
+    } else if at > 0 {
       before = taps[at - 1]
       if before.is_entry
           and before.way == tap.way
@@ -477,6 +478,23 @@ test "a busy day settles as it would with no repeats, and in any order" (seed: u
   rng.shuffle(edit shuffled)
   counted = Rider.all.flat_map(rider => day.counted_taps(rider))
   expect day.settle(shuffled) == day.settle(counted.map(event => event.tap()))
+}
+
+test "exits where riders needn't tap out move no money" (seed: u32) {
+  day = busy_day(seed)
+  needed = day.events().filter(event => event.is_entry or event.way.typical is none)
+  var taps = needed.map(event => event.tap()), rng = random.new(seed)
+  without = day.settle(taps)
+  expect day.settle(day.taps()) == without
+
+  // One falls at or near each other tap, sometimes on a card that has nothing else.
+  for event in needed {
+    way = if rng.chance(0.5) { Way.bus } else { :feeder }
+    exit = Event { ..event, second: event.second + rng.between(-2, 2), is_entry: false, way }.tap()
+    taps.push(if rng.chance(0.1) { Tap { ..exit, card: "carla" } } else { exit })
+  }
+
+  expect day.settle(taps) == without
 }
 
 test "two periods add up to the whole" (day: Day, cut: Quarter) {

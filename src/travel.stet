@@ -7,6 +7,17 @@ import ./network { Service }
 import ./passes { Pass }
 import ./repeats { Touch }
 
+// An exit on a route where riders needn't tap out.
+pub spec fn is_needless(touch: Touch, services: [Service]) -> Bool {
+  touch.direction is :exit
+    and services.get(touch.route) is some(service)
+    and service.measure is :typical(_)
+}
+
+pub spec fn needed(touches: [Touch], services: [Service]) -> [Touch] {
+  touches.filter(touch => not is_needless(touch, services))
+}
+
 // A ride for each boarding.
 pub spec fn rides_in(touches: [Touch], services: [Service], max_ride: Duration) -> [Ride] {
   claim result.size <= touches.size

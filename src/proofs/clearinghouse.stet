@@ -44,10 +44,24 @@ proof fn have_the_same_originals(more: [Touch], fewer: [Touch], window: Duration
   repeats.are_the_originals(kept, more, window)
 }
 
+proof fn need_the_same_taps(a: [Touch], b: [Touch], services: [Service], window: Duration) {
+  require differ_in_needless_exits(a, b, services)
+
+  claim travel.needed(repeats.originals(a, window), services)
+    == travel.needed(repeats.originals(b, window), services)
+
+  // Only a needless exit can make a repeat of another.
+  prove every touch: Touch {
+    travel.is_needless(touch, services)
+      or repeats.repeats_any(touch, a, window) == repeats.repeats_any(touch, b, window)
+  }
+
+  repeats.originals_agree_on(a, b, window, touch => not travel.is_needless(touch, services))
+}
+
 spec fn have_the_same_purchases(a: Clearinghouse, b: Clearinghouse) -> Bool {
   a.has_terms_of(b) and every name: Text {
-    a.cards.has(name) == b.cards.has(name)
-      and a.purchases_on(card_named(a.cards, name)) == b.purchases_on(card_named(b.cards, name))
+    a.purchases_on(card_named(a.cards, name)) == b.purchases_on(card_named(b.cards, name))
   }
 }
 
@@ -92,21 +106,35 @@ proof fn order_of_cards_is_ignored(a: Clearinghouse, b: Clearinghouse, figure: F
 
   claim a.total(figure, a.purchases()) == b.total(figure, b.purchases())
 
-  prove every name: Text {
-    a.card_names().count_of(name) == b.card_names().count_of(name)
-  } by {
+  in_a = a.card_names().filter(name => b.cards.has(name))
+  in_b = b.card_names().filter(name => a.cards.has(name))
+  prove every name: Text { in_a.count_of(name) == in_b.count_of(name) } by {
     names_each_card_once(a, name)
     names_each_card_once(b, name)  // So both count it once, or neither does.
   }
 
-  // So the two list the same cards, perhaps in another order.
-  prove is_permutation(a.card_names(), b.card_names())
+  // So the two list the cards that they share, perhaps in another order.
+  prove is_permutation(in_a, in_b)
 
   // The same cards in another order have the same total.
-  permutation_sum(a.card_names(), b.card_names(), name => a.total_on(name, figure))
-  sum_same(b.card_names(), name => a.total_on(name, figure), name => b.total_on(name, figure))
+  permutation_sum(in_a, in_b, name => a.total_on(name, figure))
+  sum_same(in_b, name => a.total_on(name, figure), name => b.total_on(name, figure))
+  only_shared_cards_count(a, b, figure)
+  only_shared_cards_count(b, a, figure)
+}
+
+// A card that only one of the two has bought nothing.
+proof fn only_shared_cards_count(a: Clearinghouse, b: Clearinghouse, figure: Figure) {
+  require have_the_same_purchases(a, b)
+
+  claim a.total(figure, a.purchases())
+    == a.card_names().filter(name => b.cards.has(name)).sum(name => a.total_on(name, figure))
+
+  prove b.purchases_on(Card {}).size == 0
+  prove every name: Text { b.cards.has(name) or a.total_on(name, figure) == 0 }
+
+  filter_sum(a.card_names(), name => b.cards.has(name), name => a.total_on(name, figure))
   total_goes_by_card(a, figure, a.cards.size)
-  total_goes_by_card(b, figure, b.cards.size)
 }
 
 proof fn names_each_card_once(house: Clearinghouse, name: Text) {

@@ -21,3 +21,25 @@ pub proof fn are_the_originals(kept: [Touch], touches: [Touch], window: Duration
 
   same_members_sorted(kept, expected, comes_before)
 }
+
+// If the same taps of some sort count in two lists, they count in the same order.
+pub proof fn originals_agree_on(
+  a: [Touch],
+  b: [Touch],
+  window: Duration,
+  is_kept: fn(Touch) -> Bool,
+) {
+  require every touch: Touch {
+    if is_kept(touch) {
+      originals(a, window).has(touch) == originals(b, window).has(touch)
+    }
+  }
+
+  claim originals(a, window).filter(is_kept) == originals(b, window).filter(is_kept)
+
+  same_members_sorted(
+    originals(a, window).filter(is_kept),
+    originals(b, window).filter(is_kept),
+    comes_before,
+  )
+}
