@@ -2,7 +2,6 @@
 
 ## Open questions about the spec
 - **Is a boarding a repeat if the rider tapped out in between?** Here, yes. One who enters, leaves and enters again within `repeat_seconds` pays once, for a ride of no distance, and the real ride earns its operator nothing. The alternative is a second fare.
-- **Should an exit on a route where riders needn't tap out interrupt another ride?** Here, it does, like any other tap. If a bus's clock is ahead, so that its exit falls just after a metro boarding, the whole fare goes to the reserve. The alternative is to ignore such exits.
 
 ## Rules that must always hold
 1. The operators' shares and the change in the reserve equal the fares collected, to the centavo.
@@ -12,6 +11,7 @@
 5. The reserve is never overdrawn, and never lifts an operator above its minimum.
 6. After the net payments, everyone holds exactly what they're due.
 7. The reserve gets only the parts of rides that lack an exit, and the prices of unused passes.
+8. Adding or removing exits on routes where riders needn't tap out never moves a centavo.
 
 ## Other rules
 - Only its balance limits the reserve: what it opened with, plus what this settlement adds. It has no ceiling, and takes no levy on ordinary fares.
@@ -21,8 +21,9 @@
 - A tap that repeats a repeat is dropped too, so a chain of repeats counts once however long it goes on. With `repeat_seconds` at 60, boardings 100 seconds apart are two fares, but one if there's another tap halfway between.
 - Of a card's boardings in one instant, the one on the route that's listed first comes first, and so for its exits. If two differ only in their stop, the stop that's listed first counts.
 - Every time limit in the agreement includes its last instant. A pass or a period includes its start, and not its end.
-- An exit ends a ride only if it's the card's next tap, repeats aside, and is on the same route. Of two taps in the same instant, an exit comes first.
-- An exit that ends no ride is neither charged nor shared. It's counted in the report, unless riders on that route needn't tap out.
+- An exit on a route where riders needn't tap out is needless. It interrupts no ride, and counts only among the report's taps, and among the repeated ones if it's a repeat.
+- An exit ends a ride only if it's the card's next tap, repeats and needless exits aside, and is on the same route. Of two taps in the same instant, an exit comes first.
+- Any other exit is neither charged nor shared. Unless it's a repeat or needless, the report counts it as an exit with no boarding.
 - A ride's distance is the shortest way between its stops, changing lines where they have a stop of the same name. A route's lines must all join up.
 - Boarding a route that the journey has already used begins a new journey, at the full fare.
 - A ride on a pass and a ride that's paid for are never one journey. So the first boarding after a pass ends pays the full fare, even if the pass was never used and a paid journey could still have had a transfer.

@@ -51,12 +51,13 @@ These are proved of every settlement that the library returns, whatever the agre
 - **Money is booked to the operator that took it:** a fare to the operator of the route that was boarded, and a pass to its seller.
 - **Each operator earns its due.** From each fare and pass, it gets within a centavo of the exact figure for the boardings and distance of the rides on its own routes that don't lack an exit, and nothing if there were none. The reserve gets only the parts of the rides that do, also to within a centavo, and the prices of unused passes.
 - **A repeated tap never earns a second share.** The whole statement is the same with any number of repeats as without them, in whatever order the taps come. The exception is a repeat that comes so soon before a later tap that it makes a repeat of that one too. Even then the repeat doesn't count, and nor does any other tap that didn't before. But the later tap no longer counts, so the journeys change, and an operator's share may rise or fall.
+- **A needless exit never moves a centavo.** The whole statement is the same with any exits added or removed on routes where riders needn't tap out.
 - **Guarantees are met in full, or in one proportion.** If the reserve can't meet every shortfall, it's spent in full, and each top-up is within a centavo of the same proportion. It's never overdrawn, and lifts nobody above its minimum.
 - **The net payments settle everything.** After them, each operator holds its share and the reserve its closing balance. Nobody both pays and receives.
 
 It's also proved that `add_tap` refuses only an unknown route or stop, and `add_pass` only an unknown seller or another sale with the same id. The operators, routes and fares are refused exactly when one is listed twice, or a route has an unknown operator, no fare or no table of distances.
 
-The claims take their meaning from definitions that the code doesn't use: `originals` in [repeats.stet](src/repeats.stet) for the taps that count, [travel.stet](src/travel.stet) for rides and journeys, [purchases.stet](src/purchases.stet) for a period's fares and passes, and [dues.stet](src/dues.stet) for what each party is due. The claims themselves are in [clearinghouse.stet](src/clearinghouse.stet), [statement.stet](src/statement.stet) and [repeat_laws.stet](src/repeat_laws.stet).
+The claims take their meaning from definitions that the code doesn't use: `originals` in [repeats.stet](src/repeats.stet) for the taps that count, [travel.stet](src/travel.stet) for rides and journeys, [purchases.stet](src/purchases.stet) for a period's fares and passes, and [dues.stet](src/dues.stet) for what each party is due. The claims themselves are in [clearinghouse.stet](src/clearinghouse.stet), [statement.stet](src/statement.stet), [repeat_laws.stet](src/repeat_laws.stet) and [exit_laws.stet](src/exit_laws.stet).
 
 The proofs stop at these, which are only tested:
 - Finding a stop by its name, seeing whether a route's lines join up, and working out the shortest ways along them. The proofs take each route's table of distances as given.

@@ -241,11 +241,13 @@ fn Clearinghouse.settle_card(self, card: Card, edit ledger: Ledger, edit counts:
   claim if succeeds { @has_booked(@purchases_on(card), old ledger, ledger) }
 
   services = @network.services
-  touches = repeats.without_repeats(card.touches, @agreement.repeat_window())
-  rides = journeys.rides_of(touches, services, @agreement.max_ride())
+  counted = repeats.without_repeats(card.touches, @agreement.repeat_window())
   counts.taps += card.touches.size
-  counts.repeated_taps += card.touches.size - touches.size
-  counts.stray_exits += journeys.count_stray_exits(touches, services, @agreement.max_ride())
+  counts.repeated_taps += card.touches.size - counted.size
+
+  touches = journeys.without_needless_exits(counted, services)
+  rides = journeys.rides_of(touches, services, @agreement.max_ride())
+  counts.stray_exits += journeys.count_stray_exits(touches, @agreement.max_ride())
 
   assigned = passes.assign(rides, card.passes)
   pass_ends = card.passes.map(pass => pass.valid_until)

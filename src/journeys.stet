@@ -14,8 +14,16 @@ pub data Journey { rides: List<Ride> } where rides.size > 0
 pub fn Journey.start(self) -> Moment { @rides[0].at }
 pub fn Journey.is_complete(self) -> Bool { @rides.all(ride => ride.meters is not none) }
 
-// `touches` are in time order. An exit that ends no ride is passed over, as nothing was paid for
-// it.
+// An exit on a route where riders needn't tap out means nothing, and could interrupt another ride.
+pub fn without_needless_exits(take touches: List<Touch>, services: [Service]) -> List<Touch> {
+  claim result == travel.needed(old touches, services)
+
+  touches.retain(touch => touch.direction is :entry or services[touch.route].measure is :along(_))
+  touches
+}
+
+// `touches` are in time order, with no repeats or needless exits. An exit that ends no ride is
+// passed over, as nothing was paid for it.
 pub fn rides_of(touches: [Touch], services: [Service], max_ride: Duration) -> List<Ride> {
   // Each boarding is one ride.
   claim result.size == touches.count(touch => touch.direction is :entry)
@@ -39,12 +47,11 @@ pub fn rides_of(touches: [Touch], services: [Service], max_ride: Duration) -> Li
   rides
 }
 
-// An exit with no boarding may mean that a reader's taps are missing. One on a route where riders
-// needn't tap out means nothing.
-pub fn count_stray_exits(touches: [Touch], services: [Service], max_ride: Duration) -> Size {
+// An exit with no boarding may mean that a reader's taps are missing.
+pub fn count_stray_exits(touches: [Touch], max_ride: Duration) -> Size {
   var count = 0
   for at, touch in touches {
-    if touch.direction is :entry or services[touch.route].measure is :typical(_) { continue }
+    if touch.direction is :entry { continue }
     if at == 0 or not is_ride(touches[at - 1], touch, max_ride) { count += 1 }
   }
 
