@@ -323,3 +323,37 @@ test "a bus exit that's made again still counts as a repeated tap" with scenario
     expect settle_day(taps) == Outcome { autobuses: "5.28", metro: "6.72", taps: 5, repeated: 1 }
   })
 }
+
+const steps_out = "07:15:20,Metro,Estadio,exit"
+
+test "a false start doesn't wipe out the real ride, with or without a second entry" with scenarios {
+  with_example(() => {
+    expect settle_day([by_bus, into_metro, steps_out, "07:15:50,Metro,Estadio,entry", out_of_metro])
+      == Outcome { autobuses: "5.28", metro: "6.72", taps: 5, repeated: 1 }
+    expect settle_day([by_bus, into_metro, steps_out, out_of_metro])
+      == Outcome { autobuses: "5.28", metro: "6.72", taps: 4 }
+  })
+}
+
+test "stepping out after a minute is a false start, and a second later it isn't" with scenarios {
+  with_example(() => {
+    expect settle_day([by_bus, into_metro, "07:16:00,Metro,Estadio,exit", out_of_metro])
+      == Outcome { autobuses: "5.28", metro: "6.72", taps: 4 }
+    expect settle_day([by_bus, into_metro, "07:16:01,Metro,Estadio,exit", out_of_metro])
+      == Outcome { autobuses: "9.60", metro: "2.40", taps: 4, stray_exits: 1 }
+  })
+}
+
+test "an entry after a false start begins a second journey if it's no repeat" with scenarios {
+  with_example(() => {
+    expect settle_day([by_bus, into_metro, steps_out, "07:16:01,Metro,Estadio,entry", out_of_metro])
+      == Outcome { autobuses: "9.60", metro: "10.40", taps: 5, journeys: 2 }
+  })
+}
+
+test "a false start with no later exit is a ride of no distance" with scenarios {
+  with_example(() => {
+    expect settle_day([by_bus, into_metro, steps_out, "07:15:50,Metro,Estadio,entry"])
+      == Outcome { autobuses: "9.60", metro: "2.40", taps: 4, repeated: 1 }
+  })
+}
