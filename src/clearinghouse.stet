@@ -155,7 +155,7 @@ spec fn Clearinghouse.purchases(self) -> [Purchase] {
 spec fn Clearinghouse.purchases_on(self, card: Card) -> [Purchase] {
   counted = repeats.originals(card.touches, 1s * @agreement.repeat_seconds)
   touches = travel.needed(counted, @network.services)
-  rides = travel.rides_in(touches, @network.services, 1m * @agreement.max_ride_minutes)
+  rides = travel.rides_in(touches, @network.services, @agreement)
   purchases.fares_bought(rides, card.passes, @agreement)
     + purchases.passes_bought(rides, card.passes, @agreement, @network)
 }
@@ -246,7 +246,7 @@ fn Clearinghouse.settle_card(self, card: Card, edit ledger: Ledger, edit counts:
   counts.repeated_taps += card.touches.size - counted.size
 
   touches = journeys.without_needless_exits(counted, services)
-  rides = journeys.rides_of(touches, services, @agreement.max_ride())
+  rides = journeys.rides_of(touches, services, @agreement)
   counts.stray_exits += journeys.count_stray_exits(touches, @agreement.max_ride())
 
   assigned = passes.assign(rides, card.passes)

@@ -9,7 +9,7 @@ fn tap_out(at: Int, route: Size, stop: Size) -> Touch {
 }
 
 fn distances(touches: [Touch]) -> List<Size?> {
-  rides_of(touches, city_network().services, 2h).map(ride => ride.meters)
+  rides_of(touches, city_network().services, terms).map(ride => ride.meters)
 }
 
 test "a ride is measured to its exit, or has its route's typical length" {

@@ -66,8 +66,16 @@ fn Gap.seconds(self, window: Window) -> Int {
 // One of the taps so far is made again, and again, each time after a gap and at any stop.
 data Burst { which: u8, again: List<(Gap, Stop)> }
 
-// A boarding, and the exit if there is one.
-data Trip { rider: Rider, start: Quarter, way: Way, from: Stop, exit: (Quarter, Stop)? }
+// A boarding, and the exit if there is one. The rider may also tap out soon after boarding.
+data Trip {
+  rider: Rider,
+  start: Quarter,
+  way: Way,
+  from: Stop,
+  early_exit: (Gap, Stop)?,
+  exit: (Quarter, Stop)?,
+}
+
 data Span { start: Quarter, more: Quarter }
 data Sale { rider: Rider, seller: Stop, price: u16, valid: Span }
 
@@ -102,6 +110,11 @@ fn Day.events(self) -> List<Event> {
     }
 
     events.push(entry)
+    if trip.early_exit is some((gap, stop)) {
+      second = entry.second + gap.seconds(@window)
+      events.push(Event { ..entry, second, is_entry: false, stop })
+    }
+
     if trip.exit is some((length, stop)) {
       second = entry.second + length * quarter_seconds
       events.push(Event { ..entry, second, is_entry: false, stop })
@@ -182,7 +195,7 @@ fn Day.settle(self, taps: [Tap], period: Period? = none) -> Statement {
 
 // The model
 
-data Leg { second: Int, way: Way, meters: Int? }
+data Leg { second: Int, way: Way, from: Int, meters: Int?, exits: Int = 0 }
 
 data Books {
   collected: [Int; 3] = [0; 3],
@@ -214,17 +227,23 @@ fn Day.counted_taps(self, rider: Rider) -> List<Event> {
 fn Day.legs(self, counted: [Event]) -> List<Leg> {
   taps = counted.filter(tap => tap.is_entry or tap.way.typical is none)
   var found = List<Leg>()
-  for at, tap in taps {
+  var on_board: Event? = none
+  for tap in taps {
     if tap.is_entry {
-      found.push(Leg { second: tap.second, way: tap.way, meters: tap.way.typical })
-    } else if at > 0 {
-      before = taps[at - 1]
-      if before.is_entry
-          and before.way == tap.way
-          and tap.second <= before.second + @max_ride * quarter_seconds {
-        found[found.size - 1].meters = tap.way.meters(before.stop, tap.stop)
-      }
+      found.push(Leg { second: tap.second, way: tap.way, from: tap.stop, meters: tap.way.typical })
+      on_board = tap
+      continue
     }
+
+    boarding = on_board.take() else continue
+    waited = tap.second - boarding.second
+    if tap.way != boarding.way or waited > @max_ride * quarter_seconds { continue }
+    edit leg = found[found.size - 1]
+    leg.meters = tap.way.meters(boarding.stop, tap.stop)
+    leg.exits += 1
+
+    // After a false start, the rider may still be on board.
+    if tap.stop == boarding.stop and waited <= @window.seconds { on_board = boarding }
   }
 
   found
@@ -305,10 +324,8 @@ fn Day.books(self) -> Books {
     var unpaid = @legs(taps)
     books.counts.repeated_taps += @runs(rider).sum(run => run.size - 1)
 
-    // Each ride that was measured used up one exit.
     exits = taps.count(tap => tap.way.typical is none and not tap.is_entry)
-    measured = unpaid.count(leg => leg.way.typical is none and leg.meters is not none)
-    books.counts.stray_exits += exits - measured
+    books.counts.stray_exits += exits - unpaid.sum(leg => leg.exits)
 
     for sale in @sales
         .filter(held => held.rider == rider)
@@ -407,6 +424,11 @@ fn busy_day(seed: Int) -> Day {
     start: rng.below(17),
     way: Way.all[rng.below(Way.all.size)],
     from: rng.below(3),
+    early_exit: if rng.chance(0.6) {
+      (Gap.all[rng.below(Gap.all.size)], rng.below(3))
+    } else {
+      none
+    },
     exit: if rng.chance(0.8) { (rng.between(1, 2), rng.below(3)) } else { none },
   })
 
@@ -456,11 +478,28 @@ test "the busy days have chains of repeats, and repeats with another tap in betw
   expect chains >= 50 and interrupted >= 50
 }
 
+test "the busy days have false starts that a later exit follows" {
+  var resumed = 0
+  for seed in 0..busy_days {
+    day = busy_day(seed)
+    for rider in Rider.all {
+      resumed += day.legs(day.counted_taps(rider)).count(leg => leg.exits == 2)
+    }
+  }
+
+  expect resumed >= 50
+}
+
 // Trips are a quarter of an hour apart, so a repeat this soon can't join one to the next.
 type Delay = Int where 0 <= it <= 60
 
+fn Day.on_the_quarters(self) -> Day {
+  trips = @trips.map(trip => Trip { ..trip, early_exit: none })
+  Day { ..self, trips, bursts: [], window: :usual }
+}
+
 test "repeating any taps, in any order, changes nothing" (drawn: Day, repeated: List<(u8, Delay)>) {
-  day = Day { ..drawn, bursts: [], window: :usual }
+  day = drawn.on_the_quarters()
   taps = day.taps()
   if taps.is_empty() { return }
   var with_repeats = copy taps
@@ -495,6 +534,22 @@ test "exits where riders needn't tap out move no money" (seed: u32) {
   }
 
   expect day.settle(taps) == without
+}
+
+test "a false start before any ride that has its exit moves no money" (seed: u32) {
+  day = busy_day(seed).on_the_quarters()
+  var taps = day.taps(), rng = random.new(seed)
+  for rider in Rider.all {
+    for leg in day.legs(day.counted_taps(rider)).filter(leg => leg.exits == 1) {
+      boarding = Event { rider, second: leg.second, is_entry: true, way: leg.way, stop: leg.from }
+      delay = rng.between(1, 60)
+      taps.push(Event { ..boarding, second: leg.second + delay, is_entry: false }.tap())
+      again = Event { ..boarding, second: leg.second + rng.between(delay, 60) }
+      if rng.chance(0.5) { taps.push(again.tap()) }
+    }
+  }
+
+  expect day.settle(taps) == day.settle(day.taps())
 }
 
 test "two periods add up to the whole" (day: Day, cut: Quarter) {

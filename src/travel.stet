@@ -19,40 +19,47 @@ pub spec fn needed(touches: [Touch], services: [Service]) -> [Touch] {
 }
 
 // A ride for each boarding.
-pub spec fn rides_in(touches: [Touch], services: [Service], max_ride: Duration) -> [Ride] {
+pub spec fn rides_in(touches: [Touch], services: [Service], terms: Agreement) -> [Ride] {
   claim result.size <= touches.size
 
-  rides_before(touches.size, touches, services, max_ride)
+  rides_before(touches.size, touches, services, terms)
 }
 
-spec fn rides_before(
-  end: Int,
-  touches: [Touch],
-  services: [Service],
-  max_ride: Duration,
-) -> [Ride] {
+spec fn rides_before(end: Int, touches: [Touch], services: [Service], terms: Agreement) -> [Ride] {
   require 0 <= end <= touches.size
   claim result.size <= end
 
   if end == 0 { return [] }
-  earlier = rides_before(end - 1, touches, services, max_ride)
+  earlier = rides_before(end - 1, touches, services, terms)
   touch = touches[end - 1]
   if touch.direction is :exit { return earlier }
-  meters = length_of(touch, touches.get(end), services, max_ride)
+  meters = length_of(touch, touches[end..], services, terms)
   earlier + [Ride { at: touch.at, route: touch.route, meters }]
 }
 
-// Where riders tap out, only the card's next tap can end a ride.
-spec fn length_of(boarding: Touch, next: Touch?, services: [Service], max_ride: Duration) -> Size? {
+// Where riders tap out, the card's next tap has to be an exit that can end the ride. If it's a
+// false start, and the tap after it can end the ride too, that one does.
+spec fn length_of(boarding: Touch, later: [Touch], services: [Service], terms: Agreement) -> Size? {
   match (try services.get(boarding.route)).measure {
     :typical(meters) => meters
     :along(track) => {
-      exit = try next
-      if exit.direction is :entry or exit.route != boarding.route { return none }
-      if exit.at - boarding.at > max_ride { return none }
+      exit = try later.get(0)
+      if not can_end(boarding, exit, terms) { return none }
+      is_false_start =
+        exit.stop == boarding.stop and exit.at - boarding.at <= 1s * terms.repeat_seconds
+      if is_false_start and later.get(1) is some(next) and can_end(boarding, next, terms) {
+        return track.distance(boarding.stop, next.stop)
+      }
+
       track.distance(boarding.stop, exit.stop)
     }
   }
+}
+
+spec fn can_end(boarding: Touch, touch: Touch, terms: Agreement) -> Bool {
+  touch.direction is :exit
+    and touch.route == boarding.route
+    and touch.at - boarding.at <= 1m * terms.max_ride_minutes
 }
 
 // The most items that a list can hold.
