@@ -1,7 +1,7 @@
 # Notes
 
 ## Open questions about the spec
-- **Is a boarding a repeat if the rider tapped out in between?** Here, yes. One who enters, leaves and enters again within `repeat_seconds` pays once, for a ride of no distance, and the real ride earns its operator nothing. The alternative is a second fare.
+None.
 
 ## Rules that must always hold
 1. The operators' shares and the change in the reserve equal the fares collected, to the centavo.
@@ -17,12 +17,13 @@
 - Only its balance limits the reserve: what it opened with, plus what this settlement adds. It has no ceiling, and takes no levy on ordinary fares.
 - Before the settlement, the cash is with the operator whose reader took the fare, or that sold the pass. The reserve has an account of its own, so it appears in the net payments.
 - A pass that runs past the end of a period is settled whole when it ends. Until then its seller keeps the price, which isn't yet among the fares collected. If it was never used, the price goes to the reserve.
-- A repeated tap is one by the same card, on the same route and in the same direction as another, no more than `repeat_seconds` after it. So two people can't travel on one card.
+- A repeated tap is one by the same card, on the same route and in the same direction as another, no more than `repeat_seconds` after it, even if the rider tapped out in between. So two people can't travel on one card.
 - A tap that repeats a repeat is dropped too, so a chain of repeats counts once however long it goes on. With `repeat_seconds` at 60, boardings 100 seconds apart are two fares, but one if there's another tap halfway between.
 - Of a card's boardings in one instant, the one on the route that's listed first comes first, and so for its exits. If two differ only in their stop, the stop that's listed first counts.
 - Every time limit in the agreement includes its last instant. A pass or a period includes its start, and not its end.
 - An exit on a route where riders needn't tap out is needless. It interrupts no ride, and counts only among the report's taps, and among the repeated ones if it's a repeat.
 - An exit ends a ride only if it's the card's next tap, repeats and needless exits aside, and is on the same route. Of two taps in the same instant, an exit comes first.
+- The exception is the exit after a false start, as README.md says. Both exits are then the ride's, and it's timed and measured from the first boarding, whether or not a second entry was recorded.
 - Any other exit is neither charged nor shared. Unless it's a repeat or needless, the report counts it as an exit with no boarding.
 - A ride's distance is the shortest way between its stops, changing lines where they have a stop of the same name. A route's lines must all join up.
 - Boarding a route that the journey has already used begins a new journey, at the full fare.

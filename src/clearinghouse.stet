@@ -247,7 +247,7 @@ fn Clearinghouse.settle_card(self, card: Card, edit ledger: Ledger, edit counts:
 
   touches = journeys.without_needless_exits(counted, services)
   rides = journeys.rides_of(touches, services, @agreement)
-  counts.stray_exits += journeys.count_stray_exits(touches, @agreement.max_ride())
+  counts.stray_exits += journeys.count_stray_exits(touches, @agreement)
 
   assigned = passes.assign(rides, card.passes)
   pass_ends = card.passes.map(pass => pass.valid_until)

@@ -219,6 +219,29 @@ test "a ride may last for exactly the agreed time" {
     == Counts { taps: 2, stray_exits: 1, journeys: 1, incomplete_journeys: 1 }
 }
 
+test "stepping out is a false start for exactly the agreed time" {
+  limit = each(limits[1..])
+  agreement = Agreement { ..terms, repeat_seconds: limit, max_ride_minutes: u32.max_value() }
+  entry = tap_in(0, "metro", "A")
+  stepped_out = tap_out(0, "metro", "A").later(1s * limit)
+  exit = tap_out(1, "metro", "C").later(2s * limit)
+  expect with_taps([entry, stepped_out, exit], agreement).settle().counts.stray_exits == 0
+  expect with_taps([entry, stepped_out.later(1us), exit], agreement).settle().counts.stray_exits
+    == 1
+}
+
+test "an exit that repeats a false start's doesn't end the ride" {
+  taps = [
+    tap_in(0, "bus"),
+    tap_in(20, "metro", "A"),
+    tap_out(21, "metro", "A"),
+    tap_out(22, "metro", "C"),
+  ]
+  settlement = with_taps(taps).settle()
+  expect settlement.earned() == [8.00, 2.00, 0]
+  expect settlement.counts == Counts { taps: 4, repeated_taps: 1, journeys: 1 }
+}
+
 test "a journey has as many transfers as were agreed" {
   (max_transfers, centavos) = each((0, 2401), (1, 1700), (2, 1751), (3, 1350), (1 << 56, 1350))
   taps = [tap_in(0, "bus"), tap_in(5, "metro", "A"), tap_in(10, "cable", "A"), tap_in(15, "feeder")]

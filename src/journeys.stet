@@ -29,14 +29,13 @@ pub fn rides_of(touches: [Touch], services: [Service], agreement: Agreement) -> 
   claim result.size == touches.count(touch => touch.direction is :entry)
   claim result == travel.rides_in(touches, services, agreement)
 
-  max_ride = agreement.max_ride()
   var rides = List<Ride>()
   for at, touch in touches {
     if touch.direction is :exit { continue }
     meters: Size? = match services[touch.route].measure {
       :typical(typical) => typical
-      :along(track) => if touches.get(at + 1) is some(next) and is_ride(touch, next, max_ride) {
-        track.meters_between(touch.stop, next.stop)
+      :along(track) => if exits_of(touch, touches[at + 1..], agreement).last() is some(exit) {
+        track.meters_between(touch.stop, exit.stop)
       } else {
         none
       }
@@ -49,21 +48,33 @@ pub fn rides_of(touches: [Touch], services: [Service], agreement: Agreement) -> 
 }
 
 // An exit with no boarding may mean that a reader's taps are missing.
-pub fn count_stray_exits(touches: [Touch], max_ride: Duration) -> Size {
-  var count = 0
+pub fn count_stray_exits(touches: [Touch], agreement: Agreement) -> Size {
+  var in_rides = 0
   for at, touch in touches {
-    if touch.direction is :entry { continue }
-    if at == 0 or not is_ride(touches[at - 1], touch, max_ride) { count += 1 }
+    if touch.direction is :entry {
+      in_rides += exits_of(touch, touches[at + 1..], agreement).size
+    }
   }
 
-  count
+  touches.count(touch => touch.direction is :exit) - in_rides
 }
 
-fn is_ride(first: Touch, next: Touch, max_ride: Duration) -> Bool {
-  first.direction is :entry
-    and next.direction is :exit
-    and next.route == first.route
-    and next.at - first.at <= max_ride
+// The taps at the start of `later` that are this ride's exits. The last of them ends it.
+fn exits_of(boarding: Touch, later: [Touch], agreement: Agreement) -> [Touch] {
+  if later.size < 1 or not is_ride(boarding, later[0], agreement) { return later[..0] }
+  is_false_start =
+    later[0].stop == boarding.stop and later[0].at - boarding.at <= agreement.repeat_window()
+  if is_false_start and later.size > 1 and is_ride(boarding, later[1], agreement) {
+    return later[..2]
+  }
+
+  later[..1]
+}
+
+fn is_ride(boarding: Touch, next: Touch, agreement: Agreement) -> Bool {
+  next.direction is :exit
+    and next.route == boarding.route
+    and next.at - boarding.at <= agreement.max_ride()
 }
 
 // `rides` are in time order. The first boarding at or after each of `breaks` begins a new journey.

@@ -28,6 +28,19 @@ test "an exit with no boarding is no ride" {
   expect distances([tap_in(0, metro), tap_out(10, metro, 1), tap_out(20, metro, 2)]) == [3000]
 }
 
+test "after a false start, only the next tap can end the ride, and only in time" {
+  false_start: List<Touch> = [tap_in(0, metro), tap_out(1, metro, 0)]
+  expect distances(false_start + [tap_out(120, metro, 2)]) == [8000]
+  expect distances(false_start + [tap_out(121, metro, 2)]) == [0]
+  expect distances(false_start + [tap_out(10, metro, 1), tap_out(20, metro, 2)]) == [3000]
+  expect distances(false_start + [tap_out(10, cable, 1), tap_out(20, metro, 2)]) == [0]
+  expect distances(false_start + [tap_in(10, bus), tap_out(20, metro, 2)]) == [0, 2000]
+}
+
+test "a quick exit at another stop is no false start" {
+  expect distances([tap_in(0, metro), tap_out(1, metro, 1), tap_out(20, metro, 2)]) == [3000]
+}
+
 // Links boardings, each a minute and a route, and returns how many rides each journey has.
 fn journey_sizes(boardings: [(Int, Size)]) -> List<Int> {
   rides = boardings.map(((at, route)) => Ride { at: minute(at), route, meters: 0 })

@@ -75,6 +75,10 @@ fn late_nights(seed: Int) -> Records {
     entry = tap_in(time, city.fares[rng.below(city.fares.size)].route)
     taps.push(entry)
     if rng.chance(0.3) { taps.push(Tap { ..entry, time: time + 1m }) }
+    if rng.chance(0.3) {
+      taps.push(Tap { ..entry, time: time + 20s, direction: :exit })
+    }
+
     if rng.chance(0.8) {
       taps.push(Tap { ..entry, time: time + 15m, stop: "C", direction: :exit })
     }
