@@ -1,4 +1,4 @@
-import ./agreement { Period }
+import ./agreement { Operator, Period }
 import ./city { minute, terms }
 import ./money { Amount, Pesos }
 
@@ -247,4 +247,9 @@ test "a journey has as many transfers as were agreed" {
   taps = [tap_in(0, "bus"), tap_in(5, "metro", "A"), tap_in(10, "cable", "A"), tap_in(15, "feeder")]
   settlement = with_taps(taps, Agreement { ..terms, max_transfers }).settle()
   expect settlement.statement.collected.units == centavos
+}
+
+test "an agreement that has an operator named as the reserve is refused" {
+  operators = terms.operators + [Operator { name: "(reserve)" }]
+  expect with_taps([], Agreement { ..terms, operators }) fails _
 }

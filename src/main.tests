@@ -357,3 +357,10 @@ test "a false start with no later exit is a ride of no distance" with scenarios 
       == Outcome { autobuses: "9.60", metro: "2.40", taps: 4, repeated: 1 }
   })
 }
+
+test "an operator can't be named as the reserve is" with scenarios {
+  with_example(() => {
+    expect run_with(:agreement, `60.00}`, `60.00}, {"name": "(reserve)"}`)
+      == refused(`the name "(reserve)" is taken by the reserve, so no operator can have it`)
+  })
+}
