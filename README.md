@@ -22,7 +22,7 @@ Amounts are in pesos, with at most two decimal places. Times carry their offset,
 
 | Term | Meaning |
 |-|-|
-| `operators` | Each one's `name`, and the `minimum` that it's guaranteed in this settlement, if any. |
+| `operators` | Each one's `name`, and the `minimum` that it's guaranteed in this settlement, if any. The name `(reserve)` is taken, and is refused. |
 | `opening_reserve` | The reserve's balance, which is the last settlement's closing balance. |
 | `boarding_percent` | How much of a fare goes by boardings. The rest goes by distance. |
 | `transfer_minutes`, `max_transfers` | How long after a journey's first boarding a rider may transfer, and how often. |
@@ -56,9 +56,9 @@ These are proved of every settlement that the library returns, whatever the agre
 - **Guarantees are met in full, or in one proportion.** If the reserve can't meet every shortfall, it's spent in full, and each top-up is within a centavo of the same proportion. It's never overdrawn, and lifts nobody above its minimum.
 - **The net payments settle everything.** After them, each operator holds its share and the reserve its closing balance. Nobody both pays and receives.
 
-It's also proved that `add_tap` refuses only an unknown route or stop, and `add_pass` only an unknown seller or another sale with the same id. The operators, routes and fares are refused exactly when one is listed twice, or a route has an unknown operator, no fare or no table of distances.
+It's also proved that `add_tap` refuses only an unknown route or stop, and `add_pass` only an unknown seller or another sale with the same id. The operators, routes and fares are refused exactly when one is listed twice, an operator is named `(reserve)`, or a route has an unknown operator, no fare or no table of distances. So no two parties to the payments have exactly the same name.
 
-The claims take their meaning from definitions that the code doesn't use: `originals` in [repeats.stet](src/repeats.stet) for the taps that count, [travel.stet](src/travel.stet) for rides and journeys, [purchases.stet](src/purchases.stet) for a period's fares and passes, and [dues.stet](src/dues.stet) for what each party is due. The claims themselves are in [clearinghouse.stet](src/clearinghouse.stet), [statement.stet](src/statement.stet), [repeat_laws.stet](src/repeat_laws.stet) and [exit_laws.stet](src/exit_laws.stet).
+The claims take their meaning from definitions that the code doesn't use: `originals` in [repeats.stet](src/repeats.stet) for the taps that count, [travel.stet](src/travel.stet) for rides and journeys, [purchases.stet](src/purchases.stet) for a period's fares and passes, and [dues.stet](src/dues.stet) for what each party is due. The claims themselves are in [clearinghouse.stet](src/clearinghouse.stet), [statement.stet](src/statement.stet), [repeat_laws.stet](src/repeat_laws.stet), [exit_laws.stet](src/exit_laws.stet) and [report.stet](src/report.stet).
 
 The proofs stop at these, which are only tested:
 - Finding a stop by its name, seeing whether a route's lines join up, and working out the shortest ways along them. The proofs take each route's table of distances as given.

@@ -6,6 +6,9 @@ import ./sharing { Percent }
 
 pub type Name = Text where not it.is_blank(), "can't be blank"
 
+// What the report calls the reserve. No operator may have this name.
+pub const reserve_name = "(reserve)"
+
 pub type Minutes = u32
 pub type Seconds = u32
 

@@ -4,7 +4,7 @@
 part exit_laws, repeat_laws, proofs/clearinghouse
 
 import csv
-import ./agreement { Agreement, Name }
+import ./agreement { Agreement, Name, reserve_name }
 import ./charges
 import ./ids { Id }
 import ./journeys { Journey }
@@ -46,6 +46,7 @@ pub type Clearinghouse {
   passes_by_id: Map<Text, Pass> = Map(),
 }
   claim @network.numbers_operators(@agreement.operators)
+  claim every operator in @agreement.operators { operator.name != reserve_name }
 
   // Every tap can be priced and measured.
   claim every _, card in @cards {

@@ -251,5 +251,10 @@ test "a journey has as many transfers as were agreed" {
 
 test "an agreement that has an operator named as the reserve is refused" {
   operators = terms.operators + [Operator { name: "(reserve)" }]
-  expect with_taps([], Agreement { ..terms, operators }) fails _
+  expect with_taps([], Agreement { ..terms, operators }) fails Problem.name_taken("(reserve)")
+}
+
+test "only exactly the reserve's name is taken" {
+  operators = terms.operators + [Operator { name: each("reserve", "(Reserve)", "(reserve) 2") }]
+  expect with_taps([], Agreement { ..terms, operators }).settle().statement.lines.size == 4
 }

@@ -3,6 +3,7 @@
 
 pub type Problem =
   | operator_listed_twice(Text)
+  | name_taken(Text)
   | unknown_operator(Text)
   | route_listed_twice(Text)
   | unknown_route(Text)
@@ -16,6 +17,7 @@ Problem is Shown {
   fn text(self) -> Text {
     match self {
       :operator_listed_twice(name) => "the agreement lists the operator \"{name}\" twice"
+      :name_taken(name) => "the name \"{name}\" is taken by the reserve, so no operator can have it"
       :unknown_operator(name) => "the agreement has no operator \"{name}\""
       :route_listed_twice(route) => "the route \"{route}\" is listed twice"
       :unknown_route(route) => "there's no route \"{route}\""

@@ -1,6 +1,7 @@
 // Lays a settlement out for people to read.
 
 import unicode
+import ./agreement { reserve_name }
 import ./clearinghouse { Clearinghouse, Counts, Settlement }
 import ./money { Pesos }
 import ./statement { Statement }
@@ -83,7 +84,7 @@ fn payments(statement: Statement) -> Text {
 }
 
 fn party(statement: Statement, number: Size) -> Text {
-  if number == statement.lines.size { "(reserve)" } else { statement.lines[number].name }
+  if number == statement.lines.size { reserve_name } else { statement.lines[number].name }
 }
 
 // No two parties to the payments have the same name, so nobody can pass for another.
