@@ -39,8 +39,8 @@ More than that does no harm, since what belongs to another period is left to it.
 ## How the money is divided
 - **A journey's fare** goes to its operators by boardings and distance. With `boarding_percent` at 40, a fare of 10.00 for 2 km by bus and 8 km by metro gives the bus 2.00 + 1.20, and the metro 2.00 + 4.80.
 - **A pass** is divided in the same way, as one fare for all the rides that were taken on it.
+- **The reserve** gets an equal part of a fare or a pass for each ride that lacks its exit tap, and the price of a pass that's never used. The other rides divide the rest, so if the metro exit is missed in the journey above, the bus gets 5.00 and the reserve 5.00.
 - **A false start** is a ride whose exit is at the stop where it was boarded, no more than `repeat_seconds` after the boarding. If the card's next tap is another exit on that route, no more than `max_ride_minutes` after the boarding, that later exit ends the ride. Repeats, and exits on routes where riders needn't tap out, don't count as the next tap. **With no such later exit, it's a ride of no distance,** even if the rider went in again and traveled: its operator earns only for the boarding, and the reserve gets nothing for it. That's also so if the later exit comes within `repeat_seconds` of the first, since it's then a repeat.
-- **The reserve** gets an equal part of a fare or a pass for each ride that lacks its exit tap, and the price of a pass that's never used. The other rides divide the rest, so if that metro ride has no exit, the bus gets 5.00 and the reserve 5.00.
 - **Guarantees** are then paid from the reserve. If it can't cover them all, it meets the same proportion of each shortfall.
 
 [NOTES.md](NOTES.md) has the finer rules.
