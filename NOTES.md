@@ -1,26 +1,28 @@
 # Notes
 
 ## Open questions about the spec
-None.
+- How far is a reduced fare ignored if its route isn't listed? For now, it needs no ordinary fare and may be above one. But a class that's given twice for that route is refused, as two ordinary fares are, and the row counts for the order in which fares.csv first names the classes.
 
 ## Rules that must always hold
-1. The operators' shares and the change in the reserve equal the fares collected, to the centavo.
-2. A repeated tap never earns a second share.
-3. Each operator gets its due from every fare and pass, by boardings and distance, to within a centavo.
+1. The operators' shares and the change in the reserve equal the fares collected, to the centavo. Those include the city's subsidy.
+2. A repeated tap never earns a second share or a second subsidy.
+3. Each operator gets its due from every fare and pass, by boardings and distance, to within a centavo. A journey's discount is divided in the same way.
 4. Every guarantee is met if the reserve can cover them all. If it can't, all the shortfalls are met in the same proportion.
 5. The reserve is never overdrawn, and never lifts an operator above its minimum.
 6. After the net payments, everyone holds exactly what they're due.
-7. The reserve gets only the parts of rides that lack an exit, and the prices of unused passes.
+7. The reserve gets only the parts of rides that lack an exit, with the subsidy for those parts, and the prices of unused passes.
 8. Adding or removing exits on routes where riders needn't tap out never moves a centavo.
+9. The city pays all the discounts or exactly its limit, whichever is less.
+10. Every party gets the same proportion of its discounts, to within a centavo, and never more than them.
 
 ## Other rules
 - Only its balance limits the reserve: what it opened with, plus what this settlement adds. It has no ceiling, and takes no levy on ordinary fares.
-- Before the settlement, the cash is with the operator whose reader took the fare, or that sold the pass. The reserve has an account of its own, so it appears in the net payments.
+- Before the settlement, the cash is with the operator whose reader took the fare, or that sold the pass. The reserve has an account of its own, so it appears in the net payments. The city holds the subsidy, and is the last to pay.
 - A pass that runs past the end of a period is settled whole when it ends. Until then its seller keeps the price, which isn't yet among the fares collected. If it was never used, the price goes to the reserve.
 - A repeated tap is one by the same card, on the same route and in the same direction as another, no more than `repeat_seconds` after it, even if the rider tapped out in between. So two people can't travel on one card.
 - A tap that repeats a repeat is dropped too, so a chain of repeats counts once however long it goes on. With `repeat_seconds` at 60, boardings 100 seconds apart are two fares, but one if there's another tap halfway between.
 - Of a card's boardings in one instant, the one on the route that's listed first comes first, and so for its exits. If two differ only in their stop, the stop that's listed first counts.
-- Every time limit in the agreement includes its last instant. A pass or a period includes its start, and not its end.
+- Every time limit in the agreement includes its last instant. A pass, a period or a row of cards.csv includes its start, and not its end.
 - An exit on a route where riders needn't tap out is needless. It interrupts no ride, and counts only among the report's taps, and among the repeated ones if it's a repeat.
 - An exit ends a ride only if it's the card's next tap, repeats and needless exits aside, and is on the same route. Of two taps in the same instant, an exit comes first.
 - The exception is the exit after a false start, as README.md says. Both exits are then the ride's, and it's timed and measured from the first boarding, whether or not a second entry was recorded.
@@ -31,10 +33,13 @@ None.
 - Where a card's passes overlap, a ride counts for the one that ends first, then the one that began first, then the one whose id sorts first.
 - A ride lacks its exit if riders tap out on its route, and no exit ends it. The report counts its journey as incomplete, though the journey's other rides earn. No operator can claim the reserve's part back, except through a guarantee.
 - If the rides that earn from a fare cover no distance, their part is divided by boardings alone.
-- Each fare and pass is rounded by itself. Journeys that are alike all favor the same operator, so the odd centavos don't even out over a settlement.
-- Shares are rounded down, and the centavos left go to those that lost the most. A tie goes to the operator that was boarded first among the rides that earn, with the reserve last. Among top-ups, it goes to the operator that's listed first.
+- A boarding is priced by the card's class at the instant of the tap that counts, and not of a repeat. So one journey can have boardings in several classes.
+- A class that's empty or all spaces in fares.csv is the ordinary fare. In cards.csv it's refused.
+- A card that's in two classes at one instant is refused even if it has no taps, or that instant is outside the period.
+- Each fare, pass and discount is rounded by itself. Journeys that are alike all favor the same operator, so the odd centavos don't even out over a settlement.
+- Shares are rounded down, and the centavos left go to those that lost the most. A tie goes to the operator that was boarded first among the rides that earn, with the reserve last. Among top-ups and subsidies, it goes to the operator that's listed first, with the reserve last.
 - A pass sale that's listed twice counts once. Two different sales with one id are refused.
-- An unknown route, stop or operator, a name that's listed twice or a route with no fare stops the whole settlement. A fare for a route that isn't listed is ignored.
-- Cards, routes, stops and operators are matched exactly as they're spelled. A card or a pass's id that has a space at either end, or an invisible character, stops the whole settlement.
+- An unknown route, stop or operator, a name that's listed twice or a route with no ordinary fare stops the whole settlement. A fare for a route that isn't listed is ignored.
+- Cards, classes, routes, stops and operators are matched exactly as they're spelled. A card or a pass's id that has a space at either end, or an invisible character, stops the whole settlement.
 - No stop's kilometer mark, and no typical ride, may be over 40,000 km.
 - The report's counts of taps cover the whole file, even when a period is set.
