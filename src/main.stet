@@ -25,17 +25,23 @@ fn read_json<T: Json + Owned>(folder: Path, file: Str) -> T {
 }
 
 // Reads a row at a time, since a city's taps can run to gigabytes.
-fn each_record<T: csv.Csv + Owned>(folder: Path, file: Str, handle: fn(T) fails Problem) {
+fn each_record<T: csv.Csv + Owned>(
+  folder: Path,
+  file: Str,
+  handle: fn(T) fails Problem,
+  optional_columns: [Str] = [],
+) {
+  options = csv.RecordOptions { allow_missing: optional_columns }
   var rows = csv.named_line_reader(',')
   io.reader("{folder}/{file}").each_line(line => {
     if not has_row(rows.add_line(concat([line, "\n"])), rows, file) { return }
-    record = rows.decode<T>() catch e { fail Invalid { file, reason: "{e}" } }
+    record = rows.decode<T>(options) catch e { fail Invalid { file, reason: "{e}" } }
     handle(record) catch e { fail Invalid { file, reason: "line {rows.line}: {e}" } }
   })
 
   // Otherwise an empty file, or one row with no header, would pass for a file with no records.
   for column in csv.column_names<T>() {
-    if not rows.names.has(column) {
+    if not rows.names.has(column) and not optional_columns.has(column) {
       fail Invalid { file, reason: "the header has no column \"{column}\"" }
     }
   }
@@ -57,7 +63,7 @@ fn settle_folder(folder: Path) -> Settlement {
   terms = read_json<Agreement>(folder, "agreement.json")
   routes = read_json<List<Route>>(folder, "routes.json")
   var fares = List<Fare>()
-  each_record<Fare>(folder, "fares.csv", fare => fares.push(fare))
+  each_record<Fare>(folder, "fares.csv", fare => fares.push(fare), optional_columns: ["class"])
 
   var house = Clearinghouse.new(terms, routes, fares)
   each_record<Pass>(folder, "passes.csv", pass => house.add_pass(pass))

@@ -364,3 +364,34 @@ test "an operator can't be named as the reserve is" with scenarios {
       == refused(`the name "(reserve)" is taken by the reserve, so no operator can have it`)
   })
 }
+
+// Reduced fares
+
+const reduced_fares = """
+  route,fare,transfer_fare,class
+  Ruta 12,9.00,4.00,
+  Metro,8.00,3.00,
+  Cable 1,7.00,3.00,
+  Ruta 12,4.50,2.00,student
+  Metro,4.00,1.50,student
+  Metro,0.00,0.00,senior
+
+  """
+
+fn run_with_fares(more: Str) -> CommandResult {
+  write_file("city/fares.csv", reduced_fares + more)
+  run_command("city")
+}
+
+test "reduced fares that no card has change nothing" with scenarios {
+  with_example(() => { expect run_with_fares("") == settled() })
+}
+
+test "a reduced fare that's too high, or given twice, is refused" with scenarios {
+  with_example(() => {
+    expect run_with_fares("Cable 1,7.00,3.01,student")
+      == refused(`the route "Cable 1" has a "student" fare that's above its ordinary one`)
+    expect run_with_fares("Metro,1.00,1.00,senior")
+      == refused(`the route "Metro" has two "senior" fares`)
+  })
+}

@@ -17,12 +17,21 @@ pub data Route {
 pub Route is Json
 
 // `fare` is what it costs to begin a journey on the route, and `transfer_fare` to continue one.
-pub data Fare { route: Name, fare: Amount, transfer_fare: Amount }
+// With a blank `class` it's the route's ordinary fare, and otherwise that class's reduced one.
+pub data Fare { route: Name, fare: Amount, transfer_fare: Amount, class: Text = "" }
 
 pub Fare is csv.Csv
 
+fn Fare.is_ordinary(self) -> Bool { @class.is_blank() }
+
 // A route, with all that's needed to price and measure a ride on it.
-pub data Service { operator: Size, fare: Amount, transfer_fare: Amount, measure: Measure }
+pub data Service {
+  operator: Size,
+  fare: Amount,
+  transfer_fare: Amount,
+  reduced: List<Fare> = [],
+  measure: Measure,
+} where every lower in reduced { lower.fare <= fare and lower.transfer_fare <= transfer_fare }
 
 pub type Measure = typical(meters: Size) | along(Track)
 
@@ -59,12 +68,23 @@ spec fn is_service_for(
 ) -> Bool {
   service.operator < operators.size
     and operators[service.operator].name == route.operator
-    and fares.has(Fare {
-      route: route.name,
-      fare: service.fare,
-      transfer_fare: service.transfer_fare,
+    and (any fare in fares {
+      is_ordinary_on(route, fare)
+        and fare.fare == service.fare
+        and fare.transfer_fare == service.transfer_fare
+    })
+    and (every fare: Fare {
+      service.reduced.has(fare) == (fares.has(fare) and is_reduced_on(route, fare))
     })
     and is_measure_for(service.measure, route)
+}
+
+spec fn is_ordinary_on(route: Route, fare: Fare) -> Bool {
+  fare.route == route.name and fare.class.is_blank()
+}
+
+spec fn is_reduced_on(route: Route, fare: Fare) -> Bool {
+  fare.route == route.name and not fare.class.is_blank()
 }
 
 spec fn is_measure_for(measure: Measure, route: Route) -> Bool {
@@ -78,15 +98,26 @@ spec fn is_measure_for(measure: Measure, route: Route) -> Bool {
 pub spec fn are_consistent(operators: [Operator], routes: [Route], fares: [Fare]) -> Bool {
   (every i in 0..operators.size, j in 0..i { operators[i].name != operators[j].name })
     and (every operator in operators { operator.name != reserve_name })
-    and (every i in 0..fares.size, j in 0..i { fares[i].route != fares[j].route })
+    and (every i in 0..fares.size, j in 0..i { not are_rivals(fares[i], fares[j]) })
     and (every i in 0..routes.size, j in 0..i { routes[i].name != routes[j].name })
     and every route in routes { is_usable(route, operators, fares) }
 }
 
-// The route has an operator, a fare and a way to measure its rides.
+// They price the same route for the same riders.
+spec fn are_rivals(a: Fare, b: Fare) -> Bool {
+  a.route == b.route and (a.class == b.class or (a.class.is_blank() and b.class.is_blank()))
+}
+
+// The route has an operator, an ordinary fare that no reduced one is above, and a way to measure
+// its rides.
 spec fn is_usable(route: Route, operators: [Operator], fares: [Fare]) -> Bool {
   (any operator in operators { operator.name == route.operator })
-    and (any fare in fares { fare.route == route.name })
+    and (any fare in fares { is_ordinary_on(route, fare) })
+    and (every ordinary in fares, lower in fares {
+      if is_ordinary_on(route, ordinary) and is_reduced_on(route, lower) {
+        lower.fare <= ordinary.fare and lower.transfer_fare <= ordinary.transfer_fare
+      }
+    })
     and (route.typical_km is not none or Track.of(route.lines) is not none)
 }
 
@@ -113,30 +144,21 @@ pub fn Network.new(operators: [Operator], routes: [Route], fares: [Fare]) -> Net
     network.operators[operator.name] = at
   }
 
-  var fare_by_route = Map<Text, Fare>()
-  for at, fare in fares {
-    invariant every route, known in fare_by_route {
-      known.route == route and fares[..at].has(known)
-    }
-
-    invariant every done in fares[..at] { fare_by_route.has(done.route) }
-    invariant every i in 0..at, j in 0..i { fares[i].route != fares[j].route }
-
-    if fare_by_route.has(fare.route) { fail Problem.two_fares(fare.route) }
-    fare_by_route[fare.route] = fare
-  }
-
+  refuse_rivals(fares)
+  fares_by_route = fares.group_by(fare => fare.route)
   for at, route in routes {
     invariant network.services.size == at
     invariant every i in 0..at { network.routes.get(routes[i].name) == i }
     invariant every done in routes[..at] { is_usable(done, operators, fares) }
 
     if network.routes.has(route.name) { fail Problem.route_listed_twice(route.name) }
-    fare = fare_by_route.get(route.name) else fail Problem.no_fare(route.name)
+    own_fares = fares_by_route.get(route.name) else fail Problem.no_fare(route.name)
+    ordinary = ordinary_fare(route.name, own_fares)
     service = Service {
       operator: network.operator_number(route.operator),
-      fare: fare.fare,
-      transfer_fare: fare.transfer_fare,
+      fare: ordinary.fare,
+      transfer_fare: ordinary.transfer_fare,
+      reduced: own_fares.filter(fare => not fare.is_ordinary()),
       measure: measure_of(route),
     }
 
@@ -145,6 +167,31 @@ pub fn Network.new(operators: [Operator], routes: [Route], fares: [Fare]) -> Net
   }
 
   network
+}
+
+fn refuse_rivals(fares: [Fare]) {
+  claim succeeds == every i in 0..fares.size, j in 0..i { not are_rivals(fares[i], fares[j]) }
+
+  var seen = Set<(Text, Text)>()
+  for fare in fares {
+    if fare.is_ordinary() {
+      if not seen.add((fare.route, "")) { fail Problem.two_fares(fare.route) }
+    } else if not seen.add((fare.route, fare.class)) {
+      fail Problem.class_listed_twice(fare.route, fare.class)
+    }
+  }
+}
+
+// Picks it out of one route's fares, and checks that none of them is above it.
+fn ordinary_fare(route: Str, fares: [Fare]) -> Fare {
+  ordinary = fares.first_where(fare => fare.is_ordinary()) else fail Problem.no_ordinary_fare(route)
+  for fare in fares {
+    if fare.fare > ordinary.fare or fare.transfer_fare > ordinary.transfer_fare {
+      fail Problem.above_ordinary_fare(route, fare.class)
+    }
+  }
+
+  ordinary
 }
 
 fn measure_of(route: Route) -> Measure {

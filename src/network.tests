@@ -35,3 +35,35 @@ test "a route has exactly one way to measure its rides" {
     `{"name": "R1", "operator": "Buses", "typical_km": 1, "lines": [{"A": 0}]}`
   ) fails json.Error { .. }
 }
+
+fn student(route: Name, fare: Amount = 4.00, transfer_fare: Amount = 1.00) -> Fare {
+  Fare { route, fare, transfer_fare, class: "student" }
+}
+
+fn bus_network(fares: [Fare]) -> Network { Network.new(operators, routes(bus), fares) }
+
+test "a route keeps its own reduced fares apart from its ordinary one" {
+  ordinary = Fare { ..fare("R1"), class: each("", " ") }
+  service = bus_network([student("R1"), student("M"), ordinary]).services[0]
+  expect (service.fare, service.transfer_fare) == (8.00, 2.00)
+  expect service.reduced == [student("R1")]
+}
+
+test "a reduced fare may equal the ordinary one, and no more" {
+  expect bus_network([fare("R1"), student("R1", 8.00, 2.00)]).services[0].reduced.size == 1
+  higher = each(student("R1", 8.01, 2.00), student("R1", 8.00, 2.01))
+  expect bus_network([higher, fare("R1")]) fails Problem.above_ordinary_fare("R1", "student")
+}
+
+test "a route needs one ordinary fare, and has each class once" {
+  expect bus_network([student("R1")]) fails Problem.no_ordinary_fare("R1")
+  expect bus_network([fare("R1"), Fare { ..fare("R1"), class: " " }]) fails Problem.two_fares("R1")
+
+  route: Name = each("R1", "unlisted")
+  twice = [student(route), fare("R1"), student(route)]
+  expect bus_network(twice) fails Problem.class_listed_twice(route, "student")
+}
+
+test "a reduced fare on a route that isn't listed isn't compared with anything" {
+  expect bus_network([fare("R1"), fare("M"), student("M", 9.00)]).services[0].reduced.is_empty()
+}

@@ -10,7 +10,10 @@ pub type Problem =
   | unknown_stop(route: Text, stop: Text)
   | lines_not_joined(route: Text)
   | no_fare(route: Text)
+  | no_ordinary_fare(route: Text)
   | two_fares(route: Text)
+  | class_listed_twice(route: Text, class: Text)
+  | above_ordinary_fare(route: Text, class: Text)
   | two_passes(id: Text)
 
 Problem is Shown {
@@ -24,7 +27,12 @@ Problem is Shown {
       :unknown_stop(route, stop) => "the route \"{route}\" has no stop \"{stop}\""
       :lines_not_joined(route) => "the lines of the route \"{route}\" don't all join up"
       :no_fare(route) => "the route \"{route}\" has no fare"
+      :no_ordinary_fare(route) => "the route \"{route}\" has no ordinary fare"
       :two_fares(route) => "the route \"{route}\" has two fares"
+      :class_listed_twice(route, class) => "the route \"{route}\" has two \"{class}\" fares"
+      :above_ordinary_fare(route, class) => {
+        "the route \"{route}\" has a \"{class}\" fare that's above its ordinary one"
+      }
       :two_passes(id) => "two different passes have the id \"{id}\""
     }
   }
