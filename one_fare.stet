@@ -1,11 +1,12 @@
 // Divides transfer fares and travel passes among bus, metro and cable car operators.
 //
-// Give a Clearinghouse the agreement, routes and fares, add the taps and pass sales in any order,
-// and then call `settle`.
+// Give a Clearinghouse the agreement, routes and fares, add the taps, pass sales and cards' classes
+// in any order, and then call `settle`.
 
 pub module
 
 import ./src/agreement
+import ./src/classes
 import ./src/clearinghouse
 import ./src/ids
 import ./src/money
@@ -28,6 +29,7 @@ pub type Period = agreement.Period
 pub type Route = network.Route
 pub type Fare = network.Fare
 pub type Pass = passes.Pass
+pub type CardClass = classes.CardClass
 pub type Tap = clearinghouse.Tap
 pub type Direction = repeats.Direction
 

@@ -39,6 +39,15 @@ pub const fares: List<Fare> = [
   Fare { route: "feeder", fare: 4.01, transfer_fare: 0 },
 ]
 
+// A senior's transfer to the bus is no cheaper than anyone else's.
+pub const reduced_fares: List<Fare> = [
+  Fare { route: "metro", fare: 2.50, transfer_fare: 1.00, class: "student" },
+  Fare { route: "metro", fare: 0, transfer_fare: 0, class: "senior" },
+  Fare { route: "bus", fare: 4.01, transfer_fare: 1.50, class: "student" },
+  Fare { route: "bus", fare: 2.33, transfer_fare: 3.00, class: "senior" },
+  Fare { route: "cable", fare: 7.00, transfer_fare: 0.07, class: "senior" },
+]
+
 pub fn city_network() -> Network { Network.new(terms.operators, routes(), fares) }
 
 pub fn minute(count: Int) -> Moment { Moment.epoch() + 1m * count }

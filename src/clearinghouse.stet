@@ -1,11 +1,12 @@
-// The library's entry point. Give a Clearinghouse the agreement, routes and fares, add the taps
-// and pass sales in any order, and then call `settle`.
+// The library's entry point. Give a Clearinghouse the agreement, routes and fares, add the taps,
+// pass sales and cards' classes in any order, and then call `settle`.
 
 part exit_laws, repeat_laws, proofs/clearinghouse
 
 import csv
 import ./agreement { Agreement, Name, reserve_name }
 import ./charges
+import ./classes { CardClass, clash }
 import ./ids { Id }
 import ./journeys { Journey }
 import ./ledger { Charge, Ledger, Receipt }
@@ -66,7 +67,12 @@ pub type Clearinghouse {
     }
   }
 
-data Card { touches: List<Touch> = [], passes: List<Pass> = [] }
+  // No card is in two different classes at one instant.
+  claim every _, card in @cards {
+    every row in card.classes, other in card.classes { not clash(row, other) }
+  }
+
+data Card { touches: List<Touch> = [], passes: List<Pass> = [], classes: List<CardClass> = [] }
 
 spec fn card_named(cards: Map<Text, Card>, name: Str) -> Card { cards.get(name) else Card {} }
 
@@ -106,6 +112,7 @@ pub fn Clearinghouse.add_tap(edit self, tap: Tap) fails Problem {
       card_named(@cards, name).touches
           == card_named(old @cards, name).touches + (if name == tap.card { [touch] } else { [] })
         and card_named(@cards, name).passes == card_named(old @cards, name).passes
+        and card_named(@cards, name).classes == card_named(old @cards, name).classes
     }
   }
 
@@ -134,6 +141,7 @@ pub fn Clearinghouse.add_pass(edit self, pass: Pass) fails Problem {
       card_named(@cards, name).passes
           == card_named(old @cards, name).passes + (if name == pass.card { [pass] } else { [] })
         and card_named(@cards, name).touches == card_named(old @cards, name).touches
+        and card_named(@cards, name).classes == card_named(old @cards, name).classes
     }
   }
 
@@ -145,6 +153,32 @@ pub fn Clearinghouse.add_pass(edit self, pass: Pass) fails Problem {
 
   @passes_by_id[pass.id] = pass
   @cards.get_or_insert(pass.card, Card {}).passes.push(pass)
+}
+
+pub fn Clearinghouse.add_card_class(edit self, row: CardClass) fails Problem {
+  // Only an unknown class, or a second one at some instant, is refused, and that changes nothing.
+  claim fails
+    == (not @network.classes.has(row.class)
+      or any other in card_named(old @cards, row.card).classes { clash(row, other) })
+  claim if fails { identical(self, old self) } else { @has_terms_of(old self) }
+
+  // Any other is added to its own card.
+  claim if succeeds {
+    every name: Text {
+      card_named(@cards, name).classes
+          == card_named(old @cards, name).classes + (if name == row.card { [row] } else { [] })
+        and card_named(@cards, name).touches == card_named(old @cards, name).touches
+        and card_named(@cards, name).passes == card_named(old @cards, name).passes
+    }
+  }
+
+  if not @network.classes.has(row.class) { fail Problem.unknown_class(row.class) }
+  if @cards.get(row.card) is some(card)
+      and card.classes.first_where(other => row.clashes_with(other)) is some(rival) {
+    fail Problem.two_classes(row.card, rival.class, row.class)
+  }
+
+  @cards.get_or_insert(row.card, Card {}).classes.push(row)
 }
 
 // Every fare and pass of the period, on every card. Repeated taps and needless exits have no part

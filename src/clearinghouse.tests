@@ -11,7 +11,7 @@ fn tap_out(at: Int, route: Name, stop: Text, card: Id = "ana") -> Tap {
 }
 
 fn with_taps(taps: [Tap], agreement: Agreement = terms) -> Clearinghouse {
-  var house = Clearinghouse.new(agreement, city.routes(), city.fares)
+  var house = Clearinghouse.new(agreement, city.routes(), city.fares + city.reduced_fares)
   for tap in taps { house.add_tap(tap) }
   house
 }
@@ -257,4 +257,34 @@ test "an agreement that has an operator named as the reserve is refused" {
 test "only exactly the reserve's name is taken" {
   operators = terms.operators + [Operator { name: each("reserve", "(Reserve)", "(reserve) 2") }]
   expect with_taps([], Agreement { ..terms, operators }).settle().statement.lines.size == 4
+}
+
+fn in_class(class: Name, from: Int, until: Int, card: Id = "ana") -> CardClass {
+  CardClass { card, class, valid_from: minute(from), valid_until: minute(until) }
+}
+
+test "a card can't be in two classes at one instant, and a refusal changes nothing" {
+  var house = with_taps([])
+  house.add_card_class(in_class("student", 10, 20))
+  before = copy house
+  (from, until) = each((0, 11), (19, 30), (12, 13), (10, 20), (0, 30))
+  expect house.add_card_class(in_class("senior", from, until)) fails Problem.two_classes(
+    "ana",
+    "student",
+    "senior",
+  )
+  expect house.add_card_class(in_class("studnet", 0, 5, "carla")) fails Problem.unknown_class(
+    "studnet"
+  )
+  expect house == before
+}
+
+test "rows of one class may overlap, and rows of two may touch or be on other cards" {
+  var house = with_taps([])
+  house.add_card_class(in_class("student", 10, 20))
+  house.add_card_class(in_class("student", 15, 25))
+  house.add_card_class(in_class("senior", 0, 10))
+  house.add_card_class(in_class("senior", 25, 30))
+  house.add_card_class(in_class("senior", 10, 20, "beto"))
+  expect house.cards.values().map(card => card.classes.size) == [4, 1]
 }

@@ -7,11 +7,14 @@ import csv
 import io
 import json { Json }
 import system
-import /one_fare { Agreement, Clearinghouse, Fare, Pass, Problem, Route, Settlement, Tap }
+import /one_fare {
+  Agreement, CardClass, Clearinghouse, Fare, Pass, Problem, Route, Settlement, Tap,
+}
 
 // Divides fares and passes among operators, and prints the net payments between them.
 data Options {
-  folder: cli.File,  // holds agreement.json, routes.json, fares.csv, passes.csv and taps.csv
+  // holds agreement.json, routes.json, fares.csv, passes.csv, taps.csv and any cards.csv
+  folder: cli.File,
 }
 
 Options is cli.Cli { folder as "FOLDER" }
@@ -66,6 +69,10 @@ fn settle_folder(folder: Path) -> Settlement {
   each_record<Fare>(folder, "fares.csv", fare => fares.push(fare), optional_columns: ["class"])
 
   var house = Clearinghouse.new(terms, routes, fares)
+  if io.exists("{folder}/cards.csv") {
+    each_record<CardClass>(folder, "cards.csv", row => house.add_card_class(row))
+  }
+
   each_record<Pass>(folder, "passes.csv", pass => house.add_pass(pass))
   each_record<Tap>(folder, "taps.csv", tap => house.add_tap(tap))
   house.settle()

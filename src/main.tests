@@ -395,3 +395,44 @@ test "a reduced fare that's too high, or given twice, is refused" with scenarios
       == refused(`the route "Metro" has two "senior" fares`)
   })
 }
+
+const cards_header = "card,class,valid_from,valid_until\n"
+const january = "2027-01-01T00:00:00-06:00,2027-02-01T00:00:00-06:00"
+const january_cards = "{cards_header}ana,student,{january}\nbeto,senior,{january}\n"
+
+fn run_with_cards(contents: Str) -> CommandResult {
+  write_file("city/cards.csv", contents)
+  run_with_fares("")
+}
+
+test "a card that has a class and no taps changes nothing" with scenarios {
+  with_example(() => {
+    expect run_with_cards(cards_header) == settled()
+    expect run_with_cards("{cards_header}dora,student,{january}") == settled()
+  })
+}
+
+test "an unknown class, or a second one at some instant, is refused" with scenarios {
+  with_example(() => {
+    expect run_with_cards("{january_cards}carla,studnet,{january}")
+      == refused(`cards.csv: line 4: the class "studnet" has no fare on any listed route`)
+
+    overlap = "{january_cards}ana,senior,2027-01-31T00:00:00-06:00,2027-02-28T00:00:00-06:00"
+    expect run_with_cards(overlap) == refused(
+      `cards.csv: line 4: the card "ana" is in the classes "student" and "senior" at the same time`
+    )
+    expect run_with_cards(overlap.replace("01-31", "02-01")).exit_code == 0
+  })
+}
+
+test "cards.csv is checked as passes.csv is" with scenarios {
+  with_example(() => {
+    expect run_with_cards("") == refused(`cards.csv: the header has no column "card"`)
+    expect run_with_cards(january_cards.replace("beto", "beto "))
+      == refused("cards.csv: card: has a space at one end, or an invisible character, on line 3")
+    expect run_with_cards(january_cards.replace("senior", ""))
+      == refused("cards.csv: class: can't be blank, on line 3")
+    expect run_with_cards(january_cards.replace("02-01", "01-01"))
+      == refused("cards.csv: valid_until has to be later than valid_from, on line 2")
+  })
+}

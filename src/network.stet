@@ -39,6 +39,7 @@ pub type Network {
   operators: Map<Text, Size>,
   routes: Map<Text, Size> = Map(),
   pub readonly services: List<Service> = [],
+  pub readonly classes: List<Text> = [],
 }
 
 pub spec fn Network.find_operator(self, name: Str) -> Size? { @operators.get(name) }
@@ -121,6 +122,10 @@ spec fn is_usable(route: Route, operators: [Operator], fares: [Fare]) -> Bool {
     and (route.typical_km is not none or Track.of(route.lines) is not none)
 }
 
+spec fn has_a_fare(class: Text, routes: [Route], fares: [Fare]) -> Bool {
+  any fare in fares, route in routes { is_reduced_on(route, fare) and fare.class == class }
+}
+
 pub fn Network.new(operators: [Operator], routes: [Route], fares: [Fare]) -> Network {
   claim succeeds == are_consistent(operators, routes, fares)
   claim if succeeds { result.numbers_operators(operators) }
@@ -134,7 +139,13 @@ pub fn Network.new(operators: [Operator], routes: [Route], fares: [Fare]) -> Net
     }
   }
 
-  var network = Network { operators: Map() }
+  claim if succeeds {
+    every class: Text {
+      result.classes.has(class) == has_a_fare(class, routes, fares)
+    }
+  }
+
+  var network = Network { operators: Map(), classes: classes_on(routes, fares) }
   for at, operator in operators {
     invariant network.numbers_operators(operators[..at])
     invariant every done in operators[..at] { done.name != reserve_name }
@@ -167,6 +178,16 @@ pub fn Network.new(operators: [Operator], routes: [Route], fares: [Fare]) -> Net
   }
 
   network
+}
+
+// The classes that have a fare on any of these routes, in the order that `fares` first names them.
+fn classes_on(routes: [Route], fares: [Fare]) -> List<Text> {
+  claim every class: Text { result.has(class) == has_a_fare(class, routes, fares) }
+
+  listed = Set<Text>.of(routes.map(route => route.name))
+  offered = fares.filter(fare => not fare.is_ordinary() and listed.has(fare.route))
+  in_use = Set.of(offered.map(fare => fare.class))
+  Set.of(fares.map(fare => fare.class)).keys().filter(class => in_use.has(class))
 }
 
 fn refuse_rivals(fares: [Fare]) {

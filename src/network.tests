@@ -67,3 +67,9 @@ test "a route needs one ordinary fare, and has each class once" {
 test "a reduced fare on a route that isn't listed isn't compared with anything" {
   expect bus_network([fare("R1"), fare("M"), student("M", 9.00)]).services[0].reduced.is_empty()
 }
+
+test "the classes are those with a fare on a listed route, as the fares first name them" {
+  rows = [("M", "child"), ("M", "senior"), ("R1", "student"), ("R1", "senior"), ("R1", "")]
+  fares = rows.map(((route, class)) => Fare { ..fare(route), class })
+  expect bus_network(fares).classes == ["senior", "student"]
+}

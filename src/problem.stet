@@ -15,6 +15,8 @@ pub type Problem =
   | class_listed_twice(route: Text, class: Text)
   | above_ordinary_fare(route: Text, class: Text)
   | two_passes(id: Text)
+  | unknown_class(Text)
+  | two_classes(card: Text, class: Text, other: Text)
 
 Problem is Shown {
   fn text(self) -> Text {
@@ -34,6 +36,10 @@ Problem is Shown {
         "the route \"{route}\" has a \"{class}\" fare that's above its ordinary one"
       }
       :two_passes(id) => "two different passes have the id \"{id}\""
+      :unknown_class(class) => "the class \"{class}\" has no fare on any listed route"
+      :two_classes(card, class, other) => {
+        "the card \"{card}\" is in the classes \"{class}\" and \"{other}\" at the same time"
+      }
     }
   }
 }

@@ -27,6 +27,16 @@ echo 'dora,2027-01-04T09:00:00-06:00,Tranvía,,entry' >> city/taps.csv
 expect_exit 1 "$PROGRAM" city
 expect_text err 'taps.csv: line 14: there'"'"'s no route "Tranvía"'
 
+# A cards.csv that can't be read mustn't pass for none at all.
+cp -R "$example" unreadable
+ln -s nowhere unreadable/cards.csv
+expect_exit 2 "$PROGRAM" unreadable
+expect_text err cards.csv
+rm unreadable/cards.csv
+mkdir unreadable/cards.csv
+expect_exit 2 "$PROGRAM" unreadable
+expect_text err cards.csv
+
 expect_exit 2 "$PROGRAM" missing
 expect_text err 'no such file or folder'
 
