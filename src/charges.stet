@@ -1,28 +1,41 @@
 // Says what was paid for a journey or a pass, and what each operator carried for that money.
 
+import ./classes { CardClass }
 import ./dues
 import ./journeys { Journey }
 import ./ledger { Charge, Receipt }
+import ./money { Amount }
 import ./network { Service }
 import ./sharing { Usage }
 
-// The first reader takes its route's full fare, and each later one its transfer fare.
-pub fn for_journey(journey: Journey, services: [Service]) -> Charge {
+// The first reader takes its route's full fare, and each later one its transfer fare. `rows` are
+// the card's classes.
+pub fn for_journey(journey: Journey, services: [Service], rows: [CardClass]) -> Charge {
   claim result.receipts.size == journey.rides.size
   claim rides_paid_for(result) == journey.rides.size
   claim result.lists_operators_once()
-  claim result.receipts == dues.fares_for(journey, services)
+  claim result.receipts == dues.fares_for(journey, services, rows)
   claim credits_the_carriers(result, [journey], services)
 
   var charge = Charge { receipts: [], usages: [], incomplete_rides: 0 }
   for at, ride in journey.rides {
     service = services[ride.route]
-    amount = if at == 0 { service.fare } else { service.transfer_fare }
+    amount = price(service, ride.at, rows, is_transfer: at > 0)
     charge.receipts.push(Receipt { operator: service.operator, amount })
   }
 
   add_rides(edit charge, journey, services)
   charge
+}
+
+// A card pays the ordinary fare unless the route has one for its class at that instant.
+fn price(service: Service, boarded: Moment, rows: [CardClass], is_transfer: Bool) -> Amount {
+  if classes.in_force(rows, boarded) is some(row)
+      and service.reduced.first_where(fare => fare.class == row.class) is some(reduced) {
+    return if is_transfer { reduced.transfer_fare } else { reduced.fare }
+  }
+
+  if is_transfer { service.transfer_fare } else { service.fare }
 }
 
 // A pass is one fare for all the rides that were taken on it.

@@ -20,3 +20,8 @@ pub fn CardClass.clashes_with(self, other: CardClass) -> Bool {
 
   @valid_from < other.valid_until and other.valid_from < @valid_until and @class != other.class
 }
+
+// The row, of one card's, that gives its class at this instant. Any others that do agree with it.
+pub fn in_force(rows: [CardClass], moment: Moment) -> read CardClass? {
+  rows.first_where(row => row.valid_from <= moment < row.valid_until)
+}

@@ -191,7 +191,7 @@ spec fn Clearinghouse.purchases_on(self, card: Card) -> [Purchase] {
   counted = repeats.originals(card.touches, 1s * @agreement.repeat_seconds)
   touches = travel.needed(counted, @network.services)
   rides = travel.rides_in(touches, @network.services, @agreement)
-  purchases.fares_bought(rides, card.passes, @agreement)
+  purchases.fares_bought(rides, card.passes, card.classes, @agreement)
     + purchases.passes_bought(rides, card.passes, @agreement, @network)
 }
 
@@ -288,7 +288,11 @@ fn Clearinghouse.settle_card(self, card: Card, edit ledger: Ledger, edit counts:
   pass_ends = card.passes.map(pass => pass.valid_until)
   paid_for = journeys.link(assigned.by_fare, @agreement, pass_ends)
   for at, journey in paid_for {
-    invariant @has_booked(purchases.fares_in_period(paid_for[..at], @agreement), old ledger, ledger)
+    invariant @has_booked(
+      purchases.fares_in_period(paid_for[..at], card.classes, @agreement),
+      old ledger,
+      ledger,
+    )
 
     if not @agreement.settles_journey(journey.start()) {
       counts.other_journeys += 1
@@ -296,14 +300,19 @@ fn Clearinghouse.settle_card(self, card: Card, edit ledger: Ledger, edit counts:
     }
 
     spec so_far = ledger
-    @book(charges.for_journey(journey, services), edit ledger, proof_only(Purchase.fare(journey)))
-    spec earlier = purchases.fares_in_period(paid_for[..at], @agreement)
-    proof bookings_add_up(self, earlier, [Purchase.fare(journey)], old ledger, so_far, ledger)
+    spec bought = Purchase.fare(journey, card.classes)
+    @book(charges.for_journey(journey, services, card.classes), edit ledger, proof_only(bought))
+    spec earlier = purchases.fares_in_period(paid_for[..at], card.classes, @agreement)
+    proof bookings_add_up(self, earlier, [bought], old ledger, so_far, ledger)
     counts.add_journey(journey)
   }
 
   spec with_fares = ledger
-  prove @has_booked(purchases.fares_bought(rides, card.passes, @agreement), old ledger, with_fares)
+  prove @has_booked(
+    purchases.fares_bought(rides, card.passes, card.classes, @agreement),
+    old ledger,
+    with_fares,
+  )
   for at, pass in card.passes {
     invariant @has_booked(
       range_list(0, at)

@@ -288,3 +288,29 @@ test "rows of one class may overlap, and rows of two may touch or be on other ca
   house.add_card_class(in_class("senior", 10, 20, "beto"))
   expect house.cards.values().map(card => card.classes.size) == [4, 1]
 }
+
+fn settled_in(rows: [CardClass], taps: [Tap]) -> Settlement {
+  var house = with_taps(taps)
+  for row in rows { house.add_card_class(row) }
+  house.settle()
+}
+
+test "each boarding is priced by the card's class at that instant" {
+  expect settled_in([in_class("student", 0, 21)], commute()).collected() == [4.01, 1.00, 0]
+  expect settled_in([in_class("student", 0, 20)], commute()).collected() == [4.01, 2.00, 0]
+  expect settled_in([in_class("student", 20, 21)], commute()).collected() == [8.00, 1.00, 0]
+  expect settled_in([in_class("student", 0, 21, "beto")], commute()).collected() == [8.00, 2.00, 0]
+
+  both = settled_in([in_class("senior", 20, 30), in_class("student", 0, 20)], commute())
+  expect both.collected() == [4.01, 0, 0]
+  expect both.counts.journeys == 1
+}
+
+test "a class pays the ordinary fare where it has none of its own" {
+  expect settled_in([in_class("student", 0, 9)], [tap_in(0, "feeder")]).collected() == [4.01, 0, 0]
+}
+
+test "a repeat after a class begins doesn't reduce the fare" {
+  taps = [tap_in(0, "bus"), tap_in(1, "bus")]
+  expect settled_in([in_class("senior", 1, 9)], taps).collected() == [8.00, 0, 0]
+}

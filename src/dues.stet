@@ -1,10 +1,11 @@
 // What each party is due from one fare or pass, in exact centavos. Only claims use this module, so
 // keep it apart from the code that it judges.
 
+import ./classes { CardClass }
 import ./journeys { Journey, Ride }
 import ./ledger { Receipt }
 import ./money { is_within_a_centavo }
-import ./network { Service }
+import ./network { Fare, Service }
 
 pub spec fn price(receipts: [Receipt]) -> Int { receipts.sum(receipt => receipt.amount.units) }
 
@@ -12,18 +13,30 @@ pub spec fn taken_by(receipts: [Receipt], operator: Int) -> Int {
   receipts.sum(receipt => if receipt.operator == operator { receipt.amount.units } else { 0 })
 }
 
+// The route's fare for the card's class at the instant of boarding, if there's such a fare. A
+// Clearinghouse claims that the rows that cover one instant all have the same class.
+spec fn reduced_fare(service: Service, boarded: Moment, rows: [CardClass]) -> Fare? {
+  row = try rows.first_where(row => row.valid_from <= boarded and boarded < row.valid_until)
+  service.reduced.first_where(fare => fare.class == row.class)
+}
+
 // What the reader takes for a boarding. A Clearinghouse claims that each tap's route has a service.
-spec fn fare_for(ride: Ride, is_transfer: Bool, services: [Service]) -> Receipt {
+spec fn fare_for(ride: Ride, is_transfer: Bool, services: [Service], rows: [CardClass]) -> Receipt {
   service = services.get(ride.route) else return Receipt { operator: 0, amount: 0 }
+  if reduced_fare(service, ride.at, rows) is some(reduced) {
+    amount = if is_transfer { reduced.transfer_fare } else { reduced.fare }
+    return Receipt { operator: service.operator, amount }
+  }
+
   Receipt {
     operator: service.operator,
     amount: if is_transfer { service.transfer_fare } else { service.fare },
   }
 }
 
-pub spec fn fares_for(journey: Journey, services: [Service]) -> [Receipt] {
-  [fare_for(journey.rides[0], false, services)]
-    + journey.rides[1..].map(ride => fare_for(ride, true, services))
+pub spec fn fares_for(journey: Journey, services: [Service], rows: [CardClass]) -> [Receipt] {
+  [fare_for(journey.rides[0], false, services, rows)]
+    + journey.rides[1..].map(ride => fare_for(ride, true, services, rows))
 }
 
 // What one operator carried in complete rides, or what they all did.

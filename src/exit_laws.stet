@@ -15,6 +15,7 @@ pub proof fn needless_exits_change_no_statement(a: Clearinghouse, b: Clearinghou
   require a.has_terms_of(b)
   require every name: Text {
     card_named(a.cards, name).passes == card_named(b.cards, name).passes
+      and card_named(a.cards, name).classes == card_named(b.cards, name).classes
       and differ_in_needless_exits(
         card_named(a.cards, name).touches,
         card_named(b.cards, name).touches,

@@ -5,6 +5,7 @@ import json
 import random
 import ./agreement { Agreement, Operator, Period }
 import ./city { minute, terms }
+import ./classes { CardClass }
 import ./clearinghouse { Clearinghouse, Counts, Settlement, Tap }
 import ./money { Pesos }
 import ./network { Fare, Route }
@@ -31,6 +32,24 @@ const tram_json = `
 
 fn Way.meters(self, from: Int, to: Int) -> Int {
   if from == to { 0 } else { @apart[from + to - 1] }
+}
+
+// The classes, in the order in which the reduced fares of city.tests first name them.
+type Class = student | senior
+
+// A class's fare and transfer fare, where it has its own.
+table reduced(way: Way, class: Class?) -> (Int, Int)? {
+  :bus   | some(:student) => (401, 150)
+  :bus   | some(:senior)  => (233, 300)
+  :metro | some(:student) => (250, 100)
+  :metro | some(:senior)  => (0, 0)
+  :cable | some(:senior)  => (700, 7)
+  _      | _              => none
+}
+
+fn Way.price(self, class: Class?, is_first: Bool) -> Int {
+  (fare, transfer_fare) = reduced(self, class) else (@fare, @transfer_fare)
+  if is_first { fare } else { transfer_fare }
 }
 
 type Rider = ana | beto
@@ -78,11 +97,13 @@ data Trip {
 
 data Span { start: Quarter, more: Quarter }
 data Sale { rider: Rider, seller: Stop, price: u16, valid: Span }
+data Enrollment { rider: Rider, class: Class, valid: Span }
 
 data Day {
   trips: List<Trip>,
   bursts: List<Burst>,
   sales: List<Sale>,
+  enrollments: List<Enrollment>,
   boarding_percent: Percent,
   minimums: [u16; 3],
   reserve: u16,
@@ -137,6 +158,30 @@ fn Span.from(self) -> Int { @start * quarter_seconds }
 fn Span.until(self) -> Int { (@start + 1 + @more) * quarter_seconds }
 fn Span.has(self, second: Int) -> Bool { @from() <= second < @until() }
 
+// An enrollment is refused if an earlier one has the rider in another class in any of its quarters.
+fn Enrollment.is_refused(self, earlier: [Enrollment]) -> Bool {
+  for quarter in @valid.start..=@valid.start + @valid.more {
+    if class_of(@rider, quarter * quarter_seconds, earlier) is some(class) and class != @class {
+      return true
+    }
+  }
+
+  false
+}
+
+fn class_of(rider: Rider, second: Int, enrollments: [Enrollment]) -> Class? {
+  enrollments.last_where(held => held.rider == rider and held.valid.has(second))?.class
+}
+
+fn Day.accepted_enrollments(self) -> List<Enrollment> {
+  var accepted = List<Enrollment>()
+  for enrollment in @enrollments {
+    if not enrollment.is_refused(accepted) { accepted.push(enrollment) }
+  }
+
+  accepted
+}
+
 // The library
 
 fn Event.tap(self) -> Tap {
@@ -173,7 +218,7 @@ fn Day.settlement(self, taps: [Tap], period: Period?) -> Settlement {
 
   routes = city.routes() + [json.decode_strict<Route>(tram_json)]
   fares = city.fares + [Fare { route: "tram", fare: 6.50, transfer_fare: 1.25 }]
-  var house = Clearinghouse.new(agreement, routes, fares)
+  var house = Clearinghouse.new(agreement, routes, fares + city.reduced_fares)
   for tap in taps { house.add_tap(tap) }
   for at, sale in @sales {
     house.add_pass(Pass {
@@ -184,6 +229,22 @@ fn Day.settlement(self, taps: [Tap], period: Period?) -> Settlement {
       valid_from: Moment.from_seconds(sale.valid.from()),
       valid_until: Moment.from_seconds(sale.valid.until()),
     })
+  }
+
+  accepted = @accepted_enrollments()
+  for enrollment in @enrollments {
+    row = CardClass {
+      card: enrollment.rider.name,
+      class: enrollment.class.name,
+      valid_from: Moment.from_seconds(enrollment.valid.from()),
+      valid_until: Moment.from_seconds(enrollment.valid.until()),
+    }
+
+    if accepted.has(enrollment) {
+      house.add_card_class(row)
+    } else {
+      expect house.add_card_class(row) fails :two_classes(_, _, _)
+    }
   }
 
   house.settle()
@@ -319,6 +380,7 @@ fn Day.settles(self, second: Int) -> Bool {
 fn Day.books(self) -> Books {
   var books = Books {}
   books.counts.taps = @events().size
+  enrollments = @accepted_enrollments()
   for rider in Rider.all {
     taps = @counted_taps(rider)
     var unpaid = @legs(taps)
@@ -354,13 +416,14 @@ fn Day.books(self) -> Books {
         continue
       }
 
-      books.collected[chain[0].way.operator] += chain[0].way.fare
-      for leg in chain[1..] { books.collected[leg.way.operator] += leg.way.transfer_fare }
-      books.share(
-        chain[0].way.fare + chain[1..].sum(leg => leg.way.transfer_fare),
-        [chain],
-        @boarding_percent,
-      )
+      var paid = 0
+      for at, leg in chain {
+        price = leg.way.price(class_of(rider, leg.second, enrollments), is_first: at == 0)
+        books.collected[leg.way.operator] += price
+        paid += price
+      }
+
+      books.share(paid, [chain], @boarding_percent)
     }
   }
 
@@ -456,6 +519,11 @@ fn busy_day(seed: Int) -> Day {
     max_ride: rng.below(5),
     window: Window.all[rng.below(Window.all.size)],
     period: if rng.chance(0.5) { Span { start: rng.below(9), more: rng.below(17) } } else { none },
+    enrollments: List.filled_by(rng.below(6), _ => Enrollment {
+      rider: Rider.all[rng.below(Rider.all.size)],
+      class: Class.all[rng.below(Class.all.size)],
+      valid: Span { start: rng.below(17), more: rng.below(12) },
+    }),
   }
 }
 

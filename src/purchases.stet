@@ -3,6 +3,7 @@
 
 import ./agreement { Agreement }
 import ./charges
+import ./classes { CardClass }
 import ./dues
 import ./journeys { Journey, Ride }
 import ./ledger { Charge, Ledger, Receipt }
@@ -11,25 +12,37 @@ import ./passes { Pass }
 import ./sharing { Percent }
 import ./travel { max_items }
 
-pub type Purchase = fare(Journey) | pass(sale: Receipt, taken: List<Journey>)
+// `rows` are the classes of the card that made the journey.
+pub type Purchase =
+  | fare(journey: Journey, rows: List<CardClass>)
+  | pass(sale: Receipt, taken: List<Journey>)
 
 // A fare for each journey that no pass pays for, if it begins in the period.
-pub spec fn fares_bought(rides: [Ride], passes: [Pass], terms: Agreement) -> [Purchase] {
+pub spec fn fares_bought(
+  rides: [Ride],
+  passes: [Pass],
+  rows: List<CardClass>,
+  terms: Agreement,
+) -> [Purchase] {
   require rides.size <= max_items
 
   pass_ends = passes.map(pass => pass.valid_until)
   journeys = travel.journeys_in(travel.paid_by(none, rides, passes), terms, pass_ends)
-  fares_in_period(journeys, terms)
+  fares_in_period(journeys, rows, terms)
 }
 
-pub spec fn fares_in_period(journeys: [Journey], terms: Agreement) -> [Purchase] {
-  journeys.flat_map(journey => fare_in_period(journey, terms))
+pub spec fn fares_in_period(
+  journeys: [Journey],
+  rows: List<CardClass>,
+  terms: Agreement,
+) -> [Purchase] {
+  journeys.flat_map(journey => fare_in_period(journey, rows, terms))
 }
 
-spec fn fare_in_period(journey: Journey, terms: Agreement) -> [Purchase] {
+spec fn fare_in_period(journey: Journey, rows: List<CardClass>, terms: Agreement) -> [Purchase] {
   start = journey.rides[0].at
   if terms.period is some(period) and (start < period.from or start >= period.until) { return [] }
-  [Purchase.fare(journey)]
+  [Purchase.fare(journey, rows)]
 }
 
 // Each pass that ends in the period, with the journeys that were taken on it.
@@ -63,14 +76,14 @@ pub spec fn pass_in_period(
 
 pub spec fn Purchase.receipts(self, services: [Service]) -> [Receipt] {
   match self {
-    :fare(journey) => dues.fares_for(journey, services)
+    :fare(journey, rows) => dues.fares_for(journey, services, rows)
     :pass(sale, _) => [sale]
   }
 }
 
 pub spec fn Purchase.journeys(self) -> [Journey] {
   match self {
-    :fare(journey) => [journey]
+    :fare(journey, _) => [journey]
     :pass(_, taken) => taken
   }
 }
@@ -102,7 +115,7 @@ pub spec fn Purchase.adds_to(self, figure: Figure, network: Network, percent: Pe
 // To a proof, this is none if the call doesn't return.
 pub fn Purchase.charge(self, services: [Service]) -> Charge? {
   match self {
-    :fare(journey) => charges.for_journey(journey, services)
+    :fare(journey, rows) => charges.for_journey(journey, services, rows)
     :pass(sale, taken) => charges.for_pass(sale, taken, services)
   }
 }

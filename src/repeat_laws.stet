@@ -20,6 +20,7 @@ pub proof fn repeats_change_no_statement(more: Clearinghouse, fewer: Clearinghou
   require every name: Text {
     more.cards.has(name) == fewer.cards.has(name)
       and card_named(more.cards, name).passes == card_named(fewer.cards, name).passes
+      and card_named(more.cards, name).classes == card_named(fewer.cards, name).classes
       and only_adds_repeats(
         card_named(more.cards, name).touches,
         card_named(fewer.cards, name).touches,
