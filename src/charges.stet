@@ -28,6 +28,38 @@ pub fn for_journey(journey: Journey, services: [Service], rows: [CardClass]) -> 
   charge
 }
 
+// A discount is divided as a fare is. Its receipts are what each reader took off the ordinary
+// price.
+pub fn for_discount(journey: Journey, services: [Service], rows: [CardClass]) -> Charge {
+  claim result.lists_operators_once()
+  claim result.receipts == dues.discounts_for(journey, services, rows)
+  claim credits_the_carriers(result, [journey], services)
+
+  var charge = Charge { receipts: [], usages: [], incomplete_rides: 0 }
+  for at, ride in journey.rides {
+    service = services[ride.route]
+    amount = discount(service, ride.at, rows, is_transfer: at > 0)
+    charge.receipts.push(Receipt { operator: service.operator, amount })
+  }
+
+  add_rides(edit charge, journey, services)
+  charge
+}
+
+pub fn has_discount(journey: Journey, services: [Service], rows: [CardClass]) -> Bool {
+  claim result == (dues.price(dues.discounts_for(journey, services, rows)) > 0)
+
+  for at, ride in journey.rides {
+    if discount(services[ride.route], ride.at, rows, is_transfer: at > 0) > 0 { return true }
+  }
+
+  false
+}
+
+fn discount(service: Service, boarded: Moment, rows: [CardClass], is_transfer: Bool) -> Amount {
+  price(service, boarded, [], is_transfer) - price(service, boarded, rows, is_transfer)
+}
+
 // A card pays the ordinary fare unless the route has one for its class at that instant.
 fn price(service: Service, boarded: Moment, rows: [CardClass], is_transfer: Bool) -> Amount {
   if classes.in_force(rows, boarded) is some(row)

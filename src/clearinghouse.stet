@@ -14,7 +14,7 @@ import ./money { TooLarge }
 import ./network { Fare, Network, Route, Service, are_consistent }
 import ./passes { Pass }
 import ./problem { Problem }
-import ./purchases { Figure, Purchase }
+import ./purchases { Figure, LedgerKind, Purchase }
 import ./repeats { Direction, Touch }
 import ./statement { Statement }
 import ./travel
@@ -181,27 +181,32 @@ pub fn Clearinghouse.add_card_class(edit self, row: CardClass) fails Problem {
   @cards.get_or_insert(row.card, Card {}).classes.push(row)
 }
 
-// Every fare and pass of the period, on every card. Repeated taps and needless exits have no part
-// in them.
-spec fn Clearinghouse.purchases(self) -> [Purchase] {
-  @cards.entry_list().flat_map(entry => @purchases_on(entry.value))
+// Every fare and pass of the period, or every discount, on every card. Repeated taps and needless
+// exits have no part in them.
+spec fn Clearinghouse.purchases(self, kind: LedgerKind) -> [Purchase] {
+  @cards.entry_list().flat_map(entry => @purchases_on(entry.value, kind))
 }
 
-spec fn Clearinghouse.purchases_on(self, card: Card) -> [Purchase] {
+spec fn Clearinghouse.purchases_on(self, card: Card, kind: LedgerKind) -> [Purchase] {
   counted = repeats.originals(card.touches, 1s * @agreement.repeat_seconds)
   touches = travel.needed(counted, @network.services)
   rides = travel.rides_in(touches, @network.services, @agreement)
-  purchases.fares_bought(rides, card.passes, card.classes, @agreement)
-    + purchases.passes_bought(rides, card.passes, @agreement, @network)
+  paid_for = purchases.paid_journeys(rides, card.passes, @agreement)
+  match kind {
+    :paid => purchases.fares_in_period(paid_for, card.classes, @agreement)
+      + purchases.passes_bought(rides, card.passes, @agreement, @network)
+    :discounts =>
+      purchases.discounts_in_period(paid_for, card.classes, @agreement, @network.services)
+  }
 }
 
 spec fn Clearinghouse.total(self, figure: Figure, bought: [Purchase]) -> Int {
   bought.sum(purchase => purchase.adds_to(figure, @network, @agreement.boarding_percent))
 }
 
-spec fn Clearinghouse.has_totals(self, ledger: Ledger) -> Bool {
+spec fn Clearinghouse.has_totals(self, ledger: Ledger, kind: LedgerKind) -> Bool {
   ledger.accounts.size == @agreement.operators.size and every figure: Figure {
-    if figure.in_ledger(ledger) is some(amount) { amount == @total(figure, @purchases()) }
+    if figure.in_ledger(ledger) is some(amount) { amount == @total(figure, @purchases(kind)) }
   }
 }
 
@@ -212,7 +217,8 @@ spec fn Clearinghouse.divides_fairly(self, bought: [Purchase]) -> Bool {
 }
 
 pub fn Clearinghouse.settle(self) -> Settlement fails TooLarge {
-  spec bought = @purchases()
+  spec bought = @purchases(:paid)
+  spec discounted = @purchases(:discounts)
 
   // The fares collected are just those of the taps and passes that were supplied.
   claim if succeeds {
@@ -232,13 +238,25 @@ pub fn Clearinghouse.settle(self) -> Settlement fails TooLarge {
     result.statement.reserve.added.units == @total(:to_reserve, bought)
   }
 
-  claim if succeeds { @divides_fairly(bought) }
+  // Each discount is divided in the same way.
+  claim if succeeds {
+    result.statement.discounts.units == @total(:collected, discounted)
+      and result.statement.reserve.discounts.units == @total(:to_reserve, discounted)
+      and every at, line in result.statement.lines {
+        line.discounts.units == @total(:earned_by(at), discounted)
+      }
+  }
+
+  claim if succeeds { @divides_fairly(bought) and @divides_fairly(discounted) }
 
   // Nothing else has a say in the top-ups or the payments.
   claim if succeeds {
-    any totals: Ledger {
-      @has_totals(totals)
-        and statement.close(totals, @agreement.operators, @agreement.opening_reserve) returns closed
+    any paid: Ledger, given: Ledger {
+      @has_totals(paid, :paid)
+        and @has_totals(given, :discounts)
+        and statement.close(
+          paid, given, @agreement.operators, @agreement.opening_reserve,
+        ) returns closed
         and closed == result.statement
     }
   }
@@ -253,27 +271,56 @@ pub fn Clearinghouse.settle(self) -> Settlement fails TooLarge {
   }
 
   var ledger = Ledger.new(@agreement.operators.size), counts = Counts {}
+  var discounts = Ledger.new(@agreement.operators.size)
   spec empty = ledger
+  spec no_discounts = discounts
   spec var done = 0
   for _, card in @cards {
     invariant 0 <= done <= @cards.size and _rest.entry_list() == @cards.entry_list()[done..]
-    invariant @has_booked(@purchases_before(done), empty, ledger)
+    invariant @has_booked(@purchases_before(done, :paid), empty, ledger)
+    invariant @has_booked(@purchases_before(done, :discounts), no_discounts, discounts)
 
     spec so_far = ledger
-    @settle_card(card, edit ledger, edit counts)
-    proof bookings_add_up(self, @purchases_before(done), @purchases_on(card), empty, so_far, ledger)
+    spec discounts_so_far = discounts
+    @settle_card(card, edit ledger, edit discounts, edit counts)
+    proof bookings_add_up(
+      self,
+      @purchases_before(done, :paid),
+      @purchases_on(card, :paid),
+      empty,
+      so_far,
+      ledger,
+    )
+    proof bookings_add_up(
+      self,
+      @purchases_before(done, :discounts),
+      @purchases_on(card, :discounts),
+      no_discounts,
+      discounts_so_far,
+      discounts,
+    )
     spec done += 1
   }
 
-  prove @has_totals(ledger)
+  prove @has_totals(ledger, :paid)
+  prove @has_totals(discounts, :discounts)
   Settlement {
-    statement: statement.close(ledger, @agreement.operators, @agreement.opening_reserve),
+    statement: statement.close(ledger, discounts, @agreement.operators, @agreement.opening_reserve),
     counts,
   }
 }
 
-fn Clearinghouse.settle_card(self, card: Card, edit ledger: Ledger, edit counts: Counts) {
-  claim if succeeds { @has_booked(@purchases_on(card), old ledger, ledger) }
+fn Clearinghouse.settle_card(
+  self,
+  card: Card,
+  edit ledger: Ledger,
+  edit discounts: Ledger,
+  edit counts: Counts,
+) {
+  claim if succeeds { @has_booked(@purchases_on(card, :paid), old ledger, ledger) }
+  claim if succeeds {
+    @has_booked(@purchases_on(card, :discounts), old discounts, discounts)
+  }
 
   services = @network.services
   counted = repeats.without_repeats(card.touches, @agreement.repeat_window())
@@ -307,9 +354,11 @@ fn Clearinghouse.settle_card(self, card: Card, edit ledger: Ledger, edit counts:
     counts.add_journey(journey)
   }
 
+  @book_discounts(paid_for, card.classes, edit discounts)
+
   spec with_fares = ledger
   prove @has_booked(
-    purchases.fares_bought(rides, card.passes, card.classes, @agreement),
+    purchases.fares_in_period(paid_for, card.classes, @agreement),
     old ledger,
     with_fares,
   )
@@ -338,7 +387,41 @@ fn Clearinghouse.settle_card(self, card: Card, edit ledger: Ledger, edit counts:
   }
 }
 
-// `purchase` is the fare or pass that the charge is for.
+// `paid_for` are the journeys of one card that no pass pays for, and `rows` are its classes.
+fn Clearinghouse.book_discounts(
+  self,
+  paid_for: [Journey],
+  rows: List<CardClass>,
+  edit discounts: Ledger,
+) {
+  claim if succeeds {
+    @has_booked(
+      purchases.discounts_in_period(paid_for, rows, @agreement, @network.services),
+      old discounts,
+      discounts,
+    )
+  }
+
+  services = @network.services
+  for at, journey in paid_for {
+    invariant @has_booked(
+      purchases.discounts_in_period(paid_for[..at], rows, @agreement, services),
+      old discounts,
+      discounts,
+    )
+
+    if not @agreement.settles_journey(journey.start()) { continue }
+    if not charges.has_discount(journey, services, rows) { continue }
+
+    spec so_far = discounts
+    spec given = Purchase.discount(journey, rows)
+    @book(charges.for_discount(journey, services, rows), edit discounts, proof_only(given))
+    spec earlier = purchases.discounts_in_period(paid_for[..at], rows, @agreement, services)
+    proof bookings_add_up(self, earlier, [given], old discounts, so_far, discounts)
+  }
+}
+
+// `purchase` is the fare, discount or pass that the charge is for.
 fn Clearinghouse.book(self, charge: Charge, edit ledger: Ledger, purchase: ProofOnly<Purchase>) {
   proved require purchase.charge(@network.services) == charge
   proved require charge.lists_operators_once()

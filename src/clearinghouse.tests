@@ -314,3 +314,40 @@ test "a repeat after a class begins doesn't reduce the fare" {
   taps = [tap_in(0, "bus"), tap_in(1, "bus")]
   expect settled_in([in_class("senior", 1, 9)], taps).collected() == [8.00, 0, 0]
 }
+
+// The operators' discounts, and then the reserve's.
+fn Settlement.discounts(self) -> List<Amount> {
+  @statement.lines.map(line => line.discounts) + [@statement.reserve.discounts]
+}
+
+test "a discount is divided as a fare is, and rounded by itself" {
+  // 5.01 is paid and 4.99 is taken off, of which the bus has 32%.
+  settlement = settled_in([in_class("student", 0, 99)], commute())
+  expect settlement.earned() == [1.60, 3.41, 0]
+  expect settlement.discounts() == [1.60, 3.39, 0, 0]
+  expect settlement.statement.discounts == 4.99
+}
+
+test "the reserve has a discount's part for a ride that lacks its exit" {
+  settlement = settled_in([in_class("student", 0, 99)], commute()[..2])
+  expect settlement.discounts() == [2.50, 0, 0, 2.49]
+}
+
+test "a ride on a pass has no discount" {
+  var house = with_taps(commute())
+  house.add_card_class(in_class("student", 0, 99))
+  house.add_pass(pass("p", 30.00, 0, 99))
+  expect house.settle() == settled(commute(), [pass("p", 30.00, 0, 99)])
+}
+
+test "discounts that can't be added up are refused" {
+  largest = Amount(Pesos.units(Int.max_value()))
+  free = Fare { route: "bus", fare: 0, transfer_fare: 0, class: "senior" }
+  fares = [free, Fare { ..free, fare: largest, class: "" }]
+  var house = Clearinghouse.new(terms, city.routes()[..1], fares)
+  house.add_card_class(in_class("senior", 0, 99))
+  house.add_tap(tap_in(0, "bus"))
+  expect house.settle().statement.discounts == largest
+  house.add_tap(tap_in(9, "bus"))
+  expect house.settle() fails TooLarge {}
+}

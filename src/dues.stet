@@ -39,6 +39,23 @@ pub spec fn fares_for(journey: Journey, services: [Service], rows: [CardClass]) 
     + journey.rides[1..].map(ride => fare_for(ride, true, services, rows))
 }
 
+// How much less each reader took than it would have from a card with no class.
+pub spec fn discounts_for(journey: Journey, services: [Service], rows: [CardClass]) -> [Receipt] {
+  [discount_for(journey.rides[0], false, services, rows)]
+    + journey.rides[1..].map(ride => discount_for(ride, true, services, rows))
+}
+
+spec fn discount_for(
+  ride: Ride,
+  is_transfer: Bool,
+  services: [Service],
+  rows: [CardClass],
+) -> Receipt {
+  ordinary = fare_for(ride, is_transfer, services, [])
+  paid = fare_for(ride, is_transfer, services, rows)
+  Receipt { operator: paid.operator, amount: ordinary.amount - paid.amount }
+}
+
 // What one operator carried in complete rides, or what they all did.
 pub spec data Load { boardings: Int, meters: Int }
 

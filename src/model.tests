@@ -258,10 +258,15 @@ fn Day.settle(self, taps: [Tap], period: Period? = none) -> Statement {
 
 data Leg { second: Int, way: Way, from: Int, meters: Int?, exits: Int = 0 }
 
+// What each party has of some amounts: the operators, and then the reserve.
+type Parts = [Int; 4]
+
+const the_reserve = 3
+
 data Books {
   collected: [Int; 3] = [0; 3],
-  earned: [Int; 3] = [0; 3],
-  to_reserve: Int = 0,
+  earned: Parts = [0; 4],
+  discounts: Parts = [0; 4],
   counts: Counts = Counts {},
 }
 
@@ -345,11 +350,14 @@ fn rounded(total: Int, numerators: [Int], denominator: Int) -> List<Int> {
 fn Books.share(edit self, amount: Int, paid_for: [List<Leg>], percent: Int) {
   @counts.journeys += paid_for.size
   @counts.incomplete_journeys += paid_for.count(chain => chain.any(leg => leg.meters is none))
+  add_parts(edit @earned, amount, paid_for, percent)
+}
 
+fn add_parts(edit totals: Parts, amount: Int, paid_for: [List<Leg>], percent: Int) {
   all_rides = paid_for.sum(chain => chain.size)
   known = paid_for.flat_map(chain => chain).filter(leg => leg.meters is not none)
   if known.is_empty() {
-    @to_reserve += amount
+    totals[the_reserve] += amount
     return
   }
 
@@ -369,8 +377,8 @@ fn Books.share(edit self, amount: Int, paid_for: [List<Leg>], percent: Int) {
   denominator = 100 * all_rides * lengths.sum()
   numerators.push(amount * denominator - numerators.sum())
   parts = rounded(amount, numerators, denominator)
-  for at, operator in operators { @earned[operator] += parts[at] }
-  @to_reserve += parts[operators.size]
+  for at, operator in operators { totals[operator] += parts[at] }
+  totals[the_reserve] += parts[operators.size]
 }
 
 fn Day.settles(self, second: Int) -> Bool {
@@ -416,14 +424,16 @@ fn Day.books(self) -> Books {
         continue
       }
 
-      var paid = 0
+      var paid = 0, ordinary = 0
       for at, leg in chain {
         price = leg.way.price(class_of(rider, leg.second, enrollments), is_first: at == 0)
         books.collected[leg.way.operator] += price
         paid += price
+        ordinary += leg.way.price(none, is_first: at == 0)
       }
 
       books.share(paid, [chain], @boarding_percent)
+      add_parts(edit books.discounts, ordinary - paid, [chain], @boarding_percent)
     }
   }
 
@@ -459,7 +469,7 @@ fn printed_counts(settlement: Settlement) -> List<Text> {
 fn expect_to_match_the_model(day: Day) {
   books = day.books()
   lacking = List.filled_by(3, at => max(day.minimums[at] - books.earned[at], 0))
-  available = day.reserve + books.to_reserve
+  available = day.reserve + books.earned[the_reserve]
   top_ups = if lacking.sum() <= available {
     lacking
   } else {
@@ -470,7 +480,10 @@ fn expect_to_match_the_model(day: Day) {
   statement = settlement.statement
   expect statement.collected.units == books.collected.sum()
   expect statement.lines.map(line => line.collected.units) == books.collected[..]
-  expect statement.lines.map(line => line.earned.units) == books.earned[..]
+  expect statement.lines.map(line => line.earned.units) == books.earned[..3]
+  expect statement.lines.map(line => line.discounts.units) == books.discounts[..3]
+  expect statement.reserve.discounts.units == books.discounts[the_reserve]
+  expect statement.discounts.units == books.discounts.sum()
   expect statement.lines.map(line => line.top_up.units) == top_ups
   expect statement.reserve.closing.units == available - top_ups.sum()
   expect settlement.counts == books.counts
@@ -626,8 +639,10 @@ test "two periods add up to the whole" (day: Day, cut: Quarter) {
   first = day.settle(day.taps(), Period { from: minute(-1), until: minute(cut * 15) })
   second = day.settle(day.taps(), Period { from: minute(cut * 15), until: end })
   expect first.reserve.added + second.reserve.added == whole.reserve.added
+  expect first.reserve.discounts + second.reserve.discounts == whole.reserve.discounts
   for at, line in whole.lines {
     expect first.lines[at].collected + second.lines[at].collected == line.collected
     expect first.lines[at].earned + second.lines[at].earned == line.earned
+    expect first.lines[at].discounts + second.lines[at].discounts == line.discounts
   }
 }

@@ -12,25 +12,25 @@ import ./passes { Pass }
 import ./sharing { Percent }
 import ./travel { max_items }
 
-// `rows` are the classes of the card that made the journey.
+// `rows` are the classes of the card that made the journey. Nobody has paid for a discount, but
+// it's divided just as the others are.
 pub type Purchase =
   | fare(journey: Journey, rows: List<CardClass>)
+  | discount(journey: Journey, rows: List<CardClass>)
   | pass(sale: Receipt, taken: List<Journey>)
 
-// A fare for each journey that no pass pays for, if it begins in the period.
-pub spec fn fares_bought(
-  rides: [Ride],
-  passes: [Pass],
-  rows: List<CardClass>,
-  terms: Agreement,
-) -> [Purchase] {
+// Fares and passes go in one ledger, and discounts in another.
+pub type LedgerKind = paid | discounts
+
+// The journeys that no pass pays for.
+pub spec fn paid_journeys(rides: [Ride], passes: [Pass], terms: Agreement) -> [Journey] {
   require rides.size <= max_items
 
   pass_ends = passes.map(pass => pass.valid_until)
-  journeys = travel.journeys_in(travel.paid_by(none, rides, passes), terms, pass_ends)
-  fares_in_period(journeys, rows, terms)
+  travel.journeys_in(travel.paid_by(none, rides, passes), terms, pass_ends)
 }
 
+// A fare for each journey that begins in the period.
 pub spec fn fares_in_period(
   journeys: [Journey],
   rows: List<CardClass>,
@@ -40,9 +40,33 @@ pub spec fn fares_in_period(
 }
 
 spec fn fare_in_period(journey: Journey, rows: List<CardClass>, terms: Agreement) -> [Purchase] {
-  start = journey.rides[0].at
-  if terms.period is some(period) and (start < period.from or start >= period.until) { return [] }
-  [Purchase.fare(journey, rows)]
+  if begins_in_period(journey, terms) { [Purchase.fare(journey, rows)] } else { [] }
+}
+
+// A discount for each journey that begins in the period, and cost less than its ordinary price.
+pub spec fn discounts_in_period(
+  journeys: [Journey],
+  rows: List<CardClass>,
+  terms: Agreement,
+  services: [Service],
+) -> [Purchase] {
+  journeys.flat_map(journey => discount_in_period(journey, rows, terms, services))
+}
+
+spec fn discount_in_period(
+  journey: Journey,
+  rows: List<CardClass>,
+  terms: Agreement,
+  services: [Service],
+) -> [Purchase] {
+  if not begins_in_period(journey, terms) { return [] }
+  if dues.price(dues.discounts_for(journey, services, rows)) == 0 { return [] }
+  [Purchase.discount(journey, rows)]
+}
+
+spec fn begins_in_period(journey: Journey, terms: Agreement) -> Bool {
+  period = terms.period else return true
+  period.from <= journey.rides[0].at and journey.rides[0].at < period.until
 }
 
 // Each pass that ends in the period, with the journeys that were taken on it.
@@ -77,13 +101,14 @@ pub spec fn pass_in_period(
 pub spec fn Purchase.receipts(self, services: [Service]) -> [Receipt] {
   match self {
     :fare(journey, rows) => dues.fares_for(journey, services, rows)
+    :discount(journey, rows) => dues.discounts_for(journey, services, rows)
     :pass(sale, _) => [sale]
   }
 }
 
 pub spec fn Purchase.journeys(self) -> [Journey] {
   match self {
-    :fare(journey, _) => [journey]
+    :fare(journey, _) | :discount(journey, _) => [journey]
     :pass(_, taken) => taken
   }
 }
@@ -116,6 +141,7 @@ pub spec fn Purchase.adds_to(self, figure: Figure, network: Network, percent: Pe
 pub fn Purchase.charge(self, services: [Service]) -> Charge? {
   match self {
     :fare(journey, rows) => charges.for_journey(journey, services, rows)
+    :discount(journey, rows) => charges.for_discount(journey, services, rows)
     :pass(sale, taken) => charges.for_pass(sale, taken, services)
   }
 }

@@ -32,9 +32,9 @@ pub proof fn repeats_change_no_statement(more: Clearinghouse, fewer: Clearinghou
     one.statement == other.statement
   }
 
-  prove every name: Text {
-    more.purchases_on(card_named(more.cards, name))
-      == fewer.purchases_on(card_named(fewer.cards, name))
+  prove every name: Text, kind: LedgerKind {
+    more.purchases_on(card_named(more.cards, name), kind)
+      == fewer.purchases_on(card_named(fewer.cards, name), kind)
   } by {
     have_the_same_originals(
       card_named(more.cards, name).touches,

@@ -12,7 +12,8 @@ pub data Line {
   collected: Amount,  // What riders paid to it, and it now holds.
   earned: Amount,     // Its part of the fares and passes.
   minimum: Amount,
-  top_up: Amount,  // What the reserve pays toward its minimum.
+  top_up: Amount,         // What the reserve pays toward its minimum.
+  discounts: Amount = 0,  // Its part of the discounts.
 }
 
 pub fn Line.share(self) -> Amount {
@@ -27,7 +28,7 @@ pub fn Line.shortfall(self) -> Amount {
   shortfall(@earned, @minimum)
 }
 
-pub data Reserve { opening: Amount, added: Amount, closing: Amount }
+pub data Reserve { opening: Amount, added: Amount, closing: Amount, discounts: Amount = 0 }
 
 pub fn Reserve.change(self) -> Pesos {
   claim result.units == @closing.units - @opening.units
@@ -44,6 +45,7 @@ pub fn Reserve.paid_out(self) -> Amount {
 // The parties to a payment are positions in `lines`, and the reserve is the one after the last.
 pub type Statement {
   pub readonly collected: Amount,
+  pub readonly discounts: Amount,
   pub readonly lines: List<Line>,
   pub readonly reserve: Reserve,
   pub readonly payments: List<Payment>,
@@ -53,6 +55,9 @@ pub type Statement {
   claim @lines.sum(line => line.earned.units + line.top_up.units)
       + (@reserve.closing.units - @reserve.opening.units)
     == @collected.units
+
+  // Every centavo of the discounts is one operator's, or the reserve's.
+  claim @lines.sum(line => line.discounts.units) + @reserve.discounts.units == @discounts.units
 
   claim are_guarantees_funded(@lines, @reserve.opening.units + @reserve.added.units)
   claim @lines.sum(line => line.top_up.units)
@@ -86,12 +91,20 @@ spec fn are_guarantees_funded(lines: [Line], available: Int) -> Bool {
   }
 }
 
-pub fn close(ledger: Ledger, operators: [Operator], opening_reserve: Amount) -> Statement {
-  require operators.size == ledger.accounts.size
+// `ledger` has the fares and passes, and `discounts` has the discounts.
+pub fn close(
+  ledger: Ledger,
+  discounts: Ledger,
+  operators: [Operator],
+  opening_reserve: Amount,
+) -> Statement {
+  require operators.size == ledger.accounts.size, operators.size == discounts.accounts.size
 
   claim fails == (opening_reserve.units + ledger.collected.units > Int.max_value())
   claim if succeeds {
     result.collected == ledger.collected
+      and result.discounts == discounts.collected
+      and result.reserve.discounts == discounts.to_reserve
       and result.reserve.opening == opening_reserve
       and result.reserve.added == ledger.to_reserve
       and result.lines.size == operators.size
@@ -100,6 +113,7 @@ pub fn close(ledger: Ledger, operators: [Operator], opening_reserve: Amount) -> 
           and line.minimum == operators[at].minimum
           and line.collected == ledger.accounts[at].collected
           and line.earned == ledger.accounts[at].earned
+          and line.discounts == discounts.accounts[at].earned
       }
   }
 
@@ -117,6 +131,7 @@ pub fn close(ledger: Ledger, operators: [Operator], opening_reserve: Amount) -> 
     earned: accounts[at].earned,
     minimum: operators[at].minimum,
     top_up: top_ups[at],
+    discounts: discounts.accounts[at].earned,
   })
 
   prove lines.sum(line => line.collected.units) == ledger.collected.units
@@ -128,12 +143,14 @@ pub fn close(ledger: Ledger, operators: [Operator], opening_reserve: Amount) -> 
     opening: opening_reserve,
     added: ledger.to_reserve,
     closing: available - top_ups.sum(),
+    discounts: discounts.to_reserve,
   }
 
   var balances: List<Pesos> = lines.map(line => line.share() - line.collected)
   balances.push(reserve.change())
   Statement {
     collected: ledger.collected,
+    discounts: discounts.collected,
     lines,
     reserve,
     payments: payments.net_payments(balances),

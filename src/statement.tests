@@ -24,7 +24,7 @@ const operators: List<Operator> = [
 ]
 
 test "the reserve lifts each operator to its minimum, and pays in what it lost" {
-  statement = close(sample_ledger(), operators, 100.00)
+  statement = close(sample_ledger(), Ledger.new(3), operators, 100.00)
   expect statement.lines.map(line => line.share()) == [60.00, 50.00, 10.00]
   expect statement.reserve == Reserve { opening: 100.00, added: 20.00, closing: 80.00 }
   expect statement.reserve.paid_out() == 40.00
@@ -36,12 +36,12 @@ test "the reserve lifts each operator to its minimum, and pays in what it lost" 
 }
 
 test "a reserve that runs out meets the same part of each shortfall" {
-  statement = close(sample_ledger(), operators, 10.00)
+  statement = close(sample_ledger(), Ledger.new(3), operators, 10.00)
   expect statement.lines.map(line => line.top_up) == [0, 22.50, 7.50]
   expect statement.reserve.closing == 0
 }
 
 test "a reserve that can't be added to the fares is refused" {
   largest = Amount(Pesos.units(Int.max_value()))
-  expect close(sample_ledger(), operators, largest) fails TooLarge {}
+  expect close(sample_ledger(), Ledger.new(3), operators, largest) fails TooLarge {}
 }

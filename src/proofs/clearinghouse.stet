@@ -25,10 +25,10 @@ proof fn bookings_add_up(
 }
 
 // The purchases on the first `count` cards.
-spec fn Clearinghouse.purchases_before(self, count: Int) -> [Purchase] {
+spec fn Clearinghouse.purchases_before(self, count: Int, kind: LedgerKind) -> [Purchase] {
   require 0 <= count <= @cards.size
 
-  @cards.entry_list()[..count].flat_map(entry => @purchases_on(entry.value))
+  @cards.entry_list()[..count].flat_map(entry => @purchases_on(entry.value, kind))
 }
 
 proof fn have_the_same_originals(more: [Touch], fewer: [Touch], window: Duration) {
@@ -60,8 +60,9 @@ proof fn need_the_same_taps(a: [Touch], b: [Touch], services: [Service], window:
 }
 
 spec fn have_the_same_purchases(a: Clearinghouse, b: Clearinghouse) -> Bool {
-  a.has_terms_of(b) and every name: Text {
-    a.purchases_on(card_named(a.cards, name)) == b.purchases_on(card_named(b.cards, name))
+  a.has_terms_of(b) and every name: Text, kind: LedgerKind {
+    a.purchases_on(card_named(a.cards, name), kind)
+      == b.purchases_on(card_named(b.cards, name), kind)
   }
 }
 
@@ -70,14 +71,14 @@ proof fn same_purchases_settle_alike(a: Clearinghouse, b: Clearinghouse) {
 
   claim if a.settle() returns one and b.settle() returns other { one.statement == other.statement }
 
-  prove every figure: Figure {
-    a.total(figure, a.purchases()) == b.total(figure, b.purchases())
+  prove every figure: Figure, kind: LedgerKind {
+    a.total(figure, a.purchases(kind)) == b.total(figure, b.purchases(kind))
   } by {
-    order_of_cards_is_ignored(a, b, figure)
+    order_of_cards_is_ignored(a, b, figure, kind)
   }
 
-  prove every one: Ledger, other: Ledger {
-    if a.has_totals(one) and b.has_totals(other) { one == other }
+  prove every one: Ledger, other: Ledger, kind: LedgerKind {
+    if a.has_totals(one, kind) and b.has_totals(other, kind) { one == other }
   } by {
     figures_make_the_ledger(one, other)
   }
@@ -97,14 +98,19 @@ proof fn figures_make_the_ledger(a: Ledger, b: Ledger) {
 
 spec fn Clearinghouse.card_names(self) -> [Text] { @cards.entry_list().map(entry => entry.key) }
 
-spec fn Clearinghouse.total_on(self, name: Text, figure: Figure) -> Int {
-  @total(figure, @purchases_on(card_named(@cards, name)))
+spec fn Clearinghouse.total_on(self, name: Text, figure: Figure, kind: LedgerKind) -> Int {
+  @total(figure, @purchases_on(card_named(@cards, name), kind))
 }
 
-proof fn order_of_cards_is_ignored(a: Clearinghouse, b: Clearinghouse, figure: Figure) {
+proof fn order_of_cards_is_ignored(
+  a: Clearinghouse,
+  b: Clearinghouse,
+  figure: Figure,
+  kind: LedgerKind,
+) {
   require have_the_same_purchases(a, b)
 
-  claim a.total(figure, a.purchases()) == b.total(figure, b.purchases())
+  claim a.total(figure, a.purchases(kind)) == b.total(figure, b.purchases(kind))
 
   in_a = a.card_names().filter(name => b.cards.has(name))
   in_b = b.card_names().filter(name => a.cards.has(name))
@@ -117,35 +123,40 @@ proof fn order_of_cards_is_ignored(a: Clearinghouse, b: Clearinghouse, figure: F
   prove is_permutation(in_a, in_b)
 
   // The same cards in another order have the same total.
-  permutation_sum(in_a, in_b, name => a.total_on(name, figure))
-  sum_same(in_b, name => a.total_on(name, figure), name => b.total_on(name, figure))
-  only_shared_cards_count(a, b, figure)
-  only_shared_cards_count(b, a, figure)
+  permutation_sum(in_a, in_b, name => a.total_on(name, figure, kind))
+  sum_same(in_b, name => a.total_on(name, figure, kind), name => b.total_on(name, figure, kind))
+  only_shared_cards_count(a, b, figure, kind)
+  only_shared_cards_count(b, a, figure, kind)
 }
 
 // A card that only one of the two has bought nothing.
-proof fn only_shared_cards_count(a: Clearinghouse, b: Clearinghouse, figure: Figure) {
+proof fn only_shared_cards_count(
+  a: Clearinghouse,
+  b: Clearinghouse,
+  figure: Figure,
+  kind: LedgerKind,
+) {
   require have_the_same_purchases(a, b)
 
-  claim a.total(figure, a.purchases())
-    == a.card_names().filter(name => b.cards.has(name)).sum(name => a.total_on(name, figure))
+  claim a.total(figure, a.purchases(kind))
+    == a.card_names().filter(name => b.cards.has(name)).sum(name => a.total_on(name, figure, kind))
 
-  prove b.purchases_on(Card {}).size == 0
-  prove every name: Text { b.cards.has(name) or a.total_on(name, figure) == 0 }
+  prove b.purchases_on(Card {}, kind).size == 0
+  prove every name: Text { b.cards.has(name) or a.total_on(name, figure, kind) == 0 }
 
-  filter_sum(a.card_names(), name => b.cards.has(name), name => a.total_on(name, figure))
-  total_goes_by_card(a, figure, a.cards.size)
+  filter_sum(a.card_names(), name => b.cards.has(name), name => a.total_on(name, figure, kind))
+  total_goes_by_card(a, figure, kind, a.cards.size)
 }
 
 proof fn names_each_card_once(house: Clearinghouse, name: Text) {
   claim house.card_names().count_of(name) == if house.cards.has(name) { 1 } else { 0 }
 }
 
-proof fn total_goes_by_card(house: Clearinghouse, figure: Figure, count: Int) {
+proof fn total_goes_by_card(house: Clearinghouse, figure: Figure, kind: LedgerKind, count: Int) {
   require 0 <= count <= house.cards.size
 
-  claim house.total(figure, house.purchases_before(count))
-    == house.card_names()[..count].sum(name => house.total_on(name, figure))
+  claim house.total(figure, house.purchases_before(count, kind))
+    == house.card_names()[..count].sum(name => house.total_on(name, figure, kind))
 
-  if count > 0 { total_goes_by_card(house, figure, count - 1) }
+  if count > 0 { total_goes_by_card(house, figure, kind, count - 1) }
 }
