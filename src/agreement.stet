@@ -6,8 +6,9 @@ import ./sharing { Percent }
 
 pub type Name = Text where not it.is_blank(), "can't be blank"
 
-// What the report calls the reserve. No operator may have this name.
+// What the report calls the reserve and the city. No operator may have either name.
 pub const reserve_name = "(reserve)"
+pub const city_name = "(city)"
 
 pub type Minutes = u32
 pub type Seconds = u32
@@ -30,6 +31,7 @@ pub data Agreement {
   max_transfers: Size,
   max_ride_minutes: Minutes,  // An exit that comes later than this doesn't end the ride.
   repeat_seconds: Seconds,    // A tap that's made again within this time counts once.
+  subsidy_limit: Amount = 0,  // The most that the city pays for discounts in this settlement.
 }
 
 pub Agreement is Json

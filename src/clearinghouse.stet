@@ -4,7 +4,7 @@
 part exit_laws, repeat_laws, proofs/clearinghouse
 
 import csv
-import ./agreement { Agreement, Name, reserve_name }
+import ./agreement { Agreement, Name, city_name, reserve_name }
 import ./charges
 import ./classes { CardClass, clash }
 import ./ids { Id }
@@ -47,7 +47,9 @@ pub type Clearinghouse {
   passes_by_id: Map<Text, Pass> = Map(),
 }
   claim @network.numbers_operators(@agreement.operators)
-  claim every operator in @agreement.operators { operator.name != reserve_name }
+  claim every operator in @agreement.operators {
+    operator.name != reserve_name and operator.name != city_name
+  }
 
   // Every tap can be priced and measured.
   claim every _, card in @cards {
@@ -220,22 +222,30 @@ pub fn Clearinghouse.settle(self) -> Settlement fails TooLarge {
   spec bought = @purchases(:paid)
   spec discounted = @purchases(:discounts)
 
-  // The fares collected are just those of the taps and passes that were supplied.
+  // The fares collected are just those of the taps and passes that were supplied, and the subsidy.
   claim if succeeds {
-    result.statement.collected.units == @total(:collected, bought)
+    result.statement.collected.units == @total(:collected, bought) + result.statement.subsidy.units
   }
 
-  // Each is booked to the operator that took it, and shared among those that carried the rider.
+  // The city pays all the discounts or exactly its limit, whichever is less.
+  claim if succeeds {
+    result.statement.subsidy.units
+      == min(@total(:collected, discounted), @agreement.subsidy_limit.units)
+  }
+
+  // A fare or a pass is booked to the operator that took it, and shared among those that carried
+  // the rider.
   claim if succeeds {
     every at, line in result.statement.lines {
       line.name == @agreement.operators[at].name
         and line.collected.units == @total(:taken_by(at), bought)
-        and line.earned.units == @total(:earned_by(at), bought)
+        and line.earned.units == @total(:earned_by(at), bought) + line.subsidy.units
     }
   }
 
   claim if succeeds {
-    result.statement.reserve.added.units == @total(:to_reserve, bought)
+    result.statement.reserve.added.units
+      == @total(:to_reserve, bought) + result.statement.reserve.subsidy.units
   }
 
   // Each discount is divided in the same way.
@@ -249,14 +259,12 @@ pub fn Clearinghouse.settle(self) -> Settlement fails TooLarge {
 
   claim if succeeds { @divides_fairly(bought) and @divides_fairly(discounted) }
 
-  // Nothing else has a say in the top-ups or the payments.
+  // Nothing else has a say in the subsidies, the top-ups or the payments.
   claim if succeeds {
     any paid: Ledger, given: Ledger {
       @has_totals(paid, :paid)
         and @has_totals(given, :discounts)
-        and statement.close(
-          paid, given, @agreement.operators, @agreement.opening_reserve,
-        ) returns closed
+        and statement.close(paid, given, @agreement) returns closed
         and closed == result.statement
     }
   }
@@ -304,10 +312,7 @@ pub fn Clearinghouse.settle(self) -> Settlement fails TooLarge {
 
   prove @has_totals(ledger, :paid)
   prove @has_totals(discounts, :discounts)
-  Settlement {
-    statement: statement.close(ledger, discounts, @agreement.operators, @agreement.opening_reserve),
-    counts,
-  }
+  Settlement { statement: statement.close(ledger, discounts, @agreement), counts }
 }
 
 fn Clearinghouse.settle_card(

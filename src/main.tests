@@ -436,3 +436,18 @@ test "cards.csv is checked as passes.csv is" with scenarios {
       == refused("cards.csv: valid_until has to be later than valid_from, on line 2")
   })
 }
+
+test "an operator can't be named as the city is" with scenarios {
+  with_example(() => {
+    expect run_with(:agreement, `60.00}`, `60.00}, {"name": "(city)"}`)
+      == refused(`the name "(city)" is taken by the city, so no operator can have it`)
+  })
+}
+
+test "a subsidy limit moves nothing without a discount, and can't be negative" with scenarios {
+  with_example(() => {
+    expect run_with(:agreement, `"operators"`, `"subsidy_limit": 100.00, "operators"`) == settled()
+    expect run_with(:agreement, `"operators"`, `"subsidy_limit": -0.01, "operators"`)
+      == refused(`agreement.json: "subsidy_limit": can't be negative`)
+  })
+}

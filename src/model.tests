@@ -107,6 +107,7 @@ data Day {
   boarding_percent: Percent,
   minimums: [u16; 3],
   reserve: u16,
+  subsidy_limit: u32,
   transfer_time: Quarter,
   max_transfers: Transfers,
   max_ride: Quarter,
@@ -209,6 +210,7 @@ fn Day.settlement(self, taps: [Tap], period: Period?) -> Settlement {
       minimum: Pesos.units(@minimums[at]),
     }),
     opening_reserve: Pesos.units(@reserve),
+    subsidy_limit: Pesos.units(@subsidy_limit),
     boarding_percent: @boarding_percent,
     transfer_minutes: u32(@transfer_time * 15),
     max_transfers: @max_transfers,
@@ -353,6 +355,12 @@ fn Books.share(edit self, amount: Int, paid_for: [List<Leg>], percent: Int) {
   add_parts(edit @earned, amount, paid_for, percent)
 }
 
+// Pays what's owed in full, or else all that's available in one proportion.
+fn rationed(owed: [Int], available: Int) -> List<Int> {
+  if owed.sum() <= available { return copy owed }
+  rounded(available, owed.map(amount => amount * available), owed.sum())
+}
+
 fn add_parts(edit totals: Parts, amount: Int, paid_for: [List<Leg>], percent: Int) {
   all_rides = paid_for.sum(chain => chain.size)
   known = paid_for.flat_map(chain => chain).filter(leg => leg.meters is not none)
@@ -468,22 +476,23 @@ fn printed_counts(settlement: Settlement) -> List<Text> {
 
 fn expect_to_match_the_model(day: Day) {
   books = day.books()
-  lacking = List.filled_by(3, at => max(day.minimums[at] - books.earned[at], 0))
-  available = day.reserve + books.earned[the_reserve]
-  top_ups = if lacking.sum() <= available {
-    lacking
-  } else {
-    rounded(available, lacking.map(amount => amount * available), lacking.sum())
-  }
+  subsidies = rationed(books.discounts, day.subsidy_limit)
+  earned = List.filled_by(4, party => books.earned[party] + subsidies[party])
+  lacking = List.filled_by(3, at => max(day.minimums[at] - earned[at], 0))
+  available = day.reserve + earned[the_reserve]
+  top_ups = rationed(lacking, available)
 
   settlement = day.settlement(day.taps(), day.period.map(span => span.period()))
   statement = settlement.statement
-  expect statement.collected.units == books.collected.sum()
+  expect statement.collected.units == books.collected.sum() + subsidies.sum()
   expect statement.lines.map(line => line.collected.units) == books.collected[..]
-  expect statement.lines.map(line => line.earned.units) == books.earned[..3]
+  expect statement.lines.map(line => line.earned.units) == earned[..3]
   expect statement.lines.map(line => line.discounts.units) == books.discounts[..3]
   expect statement.reserve.discounts.units == books.discounts[the_reserve]
   expect statement.discounts.units == books.discounts.sum()
+  expect statement.lines.map(line => line.subsidy.units) == subsidies[..3]
+  expect statement.reserve.subsidy.units == subsidies[the_reserve]
+  expect statement.subsidy.units == subsidies.sum()
   expect statement.lines.map(line => line.top_up.units) == top_ups
   expect statement.reserve.closing.units == available - top_ups.sum()
   expect settlement.counts == books.counts
@@ -537,6 +546,7 @@ fn busy_day(seed: Int) -> Day {
       class: Class.all[rng.below(Class.all.size)],
       valid: Span { start: rng.below(17), more: rng.below(12) },
     }),
+    subsidy_limit: u32(rng.below(800)),
   }
 }
 
@@ -569,6 +579,18 @@ test "the busy days have false starts that a later exit follows" {
   }
 
   expect resumed >= 50
+}
+
+test "the busy days have discounts that the limit covers, and others that it doesn't" {
+  var covered = 0, uncovered = 0
+  for seed in 0..busy_days {
+    day = busy_day(seed)
+    discounts = day.books().discounts.sum()
+    if 0 < discounts <= day.subsidy_limit { covered += 1 }
+    if discounts > day.subsidy_limit { uncovered += 1 }
+  }
+
+  expect covered >= 50 and uncovered >= 50
 }
 
 // Trips are a quarter of an hour apart, so a repeat this soon can't join one to the next.
@@ -633,7 +655,9 @@ test "a false start before any ride that has its exit moves no money" (seed: u32
   expect day.settle(taps) == day.settle(day.taps())
 }
 
-test "two periods add up to the whole" (day: Day, cut: Quarter) {
+// Each settlement has a limit of its own, so subsidies add up only if it's never reached, or is 0.
+test "two periods add up to the whole" (drawn: Day, cut: Quarter) {
+  day = Day { ..drawn, subsidy_limit: each(0, u32.max_value()) }
   end = (day.taps().map(tap => tap.time).max() else minute(0)) + 1000m
   whole = day.settle(day.taps())
   first = day.settle(day.taps(), Period { from: minute(-1), until: minute(cut * 15) })

@@ -2,7 +2,7 @@
 
 import csv
 import json { Json }
-import ./agreement { Name, Operator, reserve_name }
+import ./agreement { Name, Operator, city_name, reserve_name }
 import ./money { Amount }
 import ./problem { Problem }
 import ./track { Km, Track }
@@ -95,10 +95,13 @@ spec fn is_measure_for(measure: Measure, route: Route) -> Bool {
   }
 }
 
-// Nothing is listed twice, no operator has the reserve's name, and every route can be used.
+// Nothing is listed twice, no operator has the reserve's or the city's name, and every route can be
+// used.
 pub spec fn are_consistent(operators: [Operator], routes: [Route], fares: [Fare]) -> Bool {
   (every i in 0..operators.size, j in 0..i { operators[i].name != operators[j].name })
-    and (every operator in operators { operator.name != reserve_name })
+    and (every operator in operators {
+      operator.name != reserve_name and operator.name != city_name
+    })
     and (every i in 0..fares.size, j in 0..i { not are_rivals(fares[i], fares[j]) })
     and (every i in 0..routes.size, j in 0..i { routes[i].name != routes[j].name })
     and every route in routes { is_usable(route, operators, fares) }
@@ -148,9 +151,12 @@ pub fn Network.new(operators: [Operator], routes: [Route], fares: [Fare]) -> Net
   var network = Network { operators: Map(), classes: classes_on(routes, fares) }
   for at, operator in operators {
     invariant network.numbers_operators(operators[..at])
-    invariant every done in operators[..at] { done.name != reserve_name }
+    invariant every done in operators[..at] { done.name != reserve_name and done.name != city_name }
 
-    if operator.name == reserve_name { fail Problem.name_taken(operator.name) }
+    if operator.name == reserve_name or operator.name == city_name {
+      fail Problem.name_taken(operator.name)
+    }
+
     if network.operators.has(operator.name) { fail Problem.operator_listed_twice(operator.name) }
     network.operators[operator.name] = at
   }

@@ -1,6 +1,8 @@
 // The ways in which the planners' data can contradict itself. Each is refused, since a guess would
 // move money to the wrong operator.
 
+import ./agreement { city_name }
+
 pub type Problem =
   | operator_listed_twice(Text)
   | name_taken(Text)
@@ -22,7 +24,10 @@ Problem is Shown {
   fn text(self) -> Text {
     match self {
       :operator_listed_twice(name) => "the agreement lists the operator \"{name}\" twice"
-      :name_taken(name) => "the name \"{name}\" is taken by the reserve, so no operator can have it"
+      :name_taken(name) => {
+        owner = if name == city_name { "city" } else { "reserve" }
+        "the name \"{name}\" is taken by the {owner}, so no operator can have it"
+      }
       :unknown_operator(name) => "the agreement has no operator \"{name}\""
       :route_listed_twice(route) => "the route \"{route}\" is listed twice"
       :unknown_route(route) => "there's no route \"{route}\""

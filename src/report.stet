@@ -1,7 +1,7 @@
 // Lays a settlement out for people to read.
 
 import unicode
-import ./agreement { reserve_name }
+import ./agreement { city_name, reserve_name }
 import ./clearinghouse { Clearinghouse, Counts, Settlement }
 import ./money { Pesos }
 import ./statement { Statement }
@@ -84,13 +84,15 @@ fn payments(statement: Statement) -> Text {
 }
 
 fn party(statement: Statement, number: Size) -> Text {
-  if number == statement.lines.size { reserve_name } else { statement.lines[number].name }
+  if number == statement.lines.size { return reserve_name }
+  if number == statement.lines.size + 1 { return city_name }
+  statement.lines[number].name
 }
 
 // No two parties to the payments have the same name, so nobody can pass for another.
 pub proof fn parties_have_their_own_names(house: Clearinghouse) {
   claim if house.settle() returns settled {
-    every i in 0..=settled.statement.lines.size, j in 0..i {
+    every i in 0..=settled.statement.lines.size + 1, j in 0..i {
       party(settled.statement, i) != party(settled.statement, j)
     }
   }

@@ -1,19 +1,21 @@
-// Closes a ledger: funds the guarantees, and works out the net payments.
+// Closes the ledgers: adds the subsidy, funds the guarantees, and works out the net payments.
 
-import ./agreement { Operator }
+import ./agreement { Agreement }
 import ./guarantees { shortfall }
 import ./ledger { Ledger }
 import ./money { Amount, Pesos, TooLarge, is_within_a_centavo }
 import ./payments { Payment, net_received }
+import ./subsidy { is_fair_part }
 
 // One operator's line in the statement.
 pub data Line {
   name: Text,
   collected: Amount,  // What riders paid to it, and it now holds.
-  earned: Amount,     // Its part of the fares and passes.
+  earned: Amount,     // Its part of the fares and passes, and its subsidy.
   minimum: Amount,
   top_up: Amount,         // What the reserve pays toward its minimum.
   discounts: Amount = 0,  // Its part of the discounts.
+  subsidy: Amount = 0,    // What the city pays toward them.
 }
 
 pub fn Line.share(self) -> Amount {
@@ -28,7 +30,14 @@ pub fn Line.shortfall(self) -> Amount {
   shortfall(@earned, @minimum)
 }
 
-pub data Reserve { opening: Amount, added: Amount, closing: Amount, discounts: Amount = 0 }
+// `added` includes its subsidy.
+pub data Reserve {
+  opening: Amount,
+  added: Amount,
+  closing: Amount,
+  discounts: Amount = 0,
+  subsidy: Amount = 0,
+}
 
 pub fn Reserve.change(self) -> Pesos {
   claim result.units == @closing.units - @opening.units
@@ -42,22 +51,33 @@ pub fn Reserve.paid_out(self) -> Amount {
   @opening + @added - @closing
 }
 
-// The parties to a payment are positions in `lines`, and the reserve is the one after the last.
+// The parties to a payment are positions in `lines`. The reserve is the one after the last, and
+// the city the one after that. `collected` includes the subsidy.
 pub type Statement {
   pub readonly collected: Amount,
   pub readonly discounts: Amount,
+  pub readonly subsidy: Amount,
   pub readonly lines: List<Line>,
   pub readonly reserve: Reserve,
   pub readonly payments: List<Payment>,
 }
   // The shares and the change in the reserve equal the fares collected.
-  claim @lines.sum(line => line.collected.units) == @collected.units
+  claim @lines.sum(line => line.collected.units) + @subsidy.units == @collected.units
   claim @lines.sum(line => line.earned.units + line.top_up.units)
       + (@reserve.closing.units - @reserve.opening.units)
     == @collected.units
 
-  // Every centavo of the discounts is one operator's, or the reserve's.
+  // Every centavo of the discounts and the subsidy is one operator's, or the reserve's.
   claim @lines.sum(line => line.discounts.units) + @reserve.discounts.units == @discounts.units
+  claim @lines.sum(line => line.subsidy.units) + @reserve.subsidy.units == @subsidy.units
+
+  // Every party gets the same proportion of its discounts, and never more than them.
+  claim every line in @lines {
+    is_fair_part(line.subsidy.units, line.discounts.units, @subsidy.units, @discounts.units)
+  }
+  claim is_fair_part(
+    @reserve.subsidy.units, @reserve.discounts.units, @subsidy.units, @discounts.units,
+  )
 
   claim are_guarantees_funded(@lines, @reserve.opening.units + @reserve.added.units)
   claim @lines.sum(line => line.top_up.units)
@@ -69,8 +89,13 @@ pub type Statement {
   }
   claim @reserve.opening.units + net_received(@payments, @lines.size) == @reserve.closing.units
 
-  // Money goes only between those parties.
-  claim every payment in @payments { payment.from <= @lines.size and payment.to <= @lines.size }
+  // The city has paid just the subsidy.
+  claim net_received(@payments, @lines.size + 1) == -@subsidy.units
+
+  // Money goes only between those parties, and never to the city.
+  claim every payment in @payments {
+    payment.from <= @lines.size + 1 and payment.to <= @lines.size
+  }
 
   // Nobody both pays and receives.
   claim every paid in @payments, received in @payments { paid.from != received.to }
@@ -92,65 +117,78 @@ spec fn are_guarantees_funded(lines: [Line], available: Int) -> Bool {
 }
 
 // `ledger` has the fares and passes, and `discounts` has the discounts.
-pub fn close(
-  ledger: Ledger,
-  discounts: Ledger,
-  operators: [Operator],
-  opening_reserve: Amount,
-) -> Statement {
-  require operators.size == ledger.accounts.size, operators.size == discounts.accounts.size
+pub fn close(ledger: Ledger, discounts: Ledger, terms: Agreement) -> Statement {
+  require terms.operators.size == ledger.accounts.size,
+    terms.operators.size == discounts.accounts.size
 
-  claim fails == (opening_reserve.units + ledger.collected.units > Int.max_value())
+  spec from_city = min(discounts.collected.units, terms.subsidy_limit.units)
+
+  claim fails
+    == (terms.opening_reserve.units + ledger.collected.units + from_city > Int.max_value())
   claim if succeeds {
-    result.collected == ledger.collected
+    result.collected.units == ledger.collected.units + from_city
       and result.discounts == discounts.collected
+      and result.subsidy.units == from_city
+      and result.reserve.opening == terms.opening_reserve
+      and result.reserve.added.units == ledger.to_reserve.units + result.reserve.subsidy.units
       and result.reserve.discounts == discounts.to_reserve
-      and result.reserve.opening == opening_reserve
-      and result.reserve.added == ledger.to_reserve
-      and result.lines.size == operators.size
+      and result.lines.size == terms.operators.size
       and every at, line in result.lines {
-        line.name == operators[at].name
-          and line.minimum == operators[at].minimum
+        line.name == terms.operators[at].name
+          and line.minimum == terms.operators[at].minimum
           and line.collected == ledger.accounts[at].collected
-          and line.earned == ledger.accounts[at].earned
+          and line.earned.units == ledger.accounts[at].earned.units + line.subsidy.units
           and line.discounts == discounts.accounts[at].earned
       }
   }
 
-  // No share or balance can be larger than this sum.
-  if opening_reserve.units > Int.max_value() - ledger.collected.units { fail TooLarge {} }
+  granted = subsidy.for_discounts(discounts, terms.subsidy_limit)
 
+  // No share or balance can be larger than this sum.
+  if i128(terms.opening_reserve.units) + ledger.collected.units + granted.total.units
+      > Int.max_value() {
+    fail TooLarge {}
+  }
+
+  operators = terms.operators
   accounts = ledger.accounts
-  shortfalls =
-    List.filled_by(accounts.size, at => shortfall(accounts[at].earned, operators[at].minimum))
-  available: Amount = opening_reserve + ledger.to_reserve
+  earned = List<Amount>.filled_by(accounts.size, at => accounts[at].earned + granted.operators[at])
+  shortfalls = List.filled_by(accounts.size, at => shortfall(earned[at], operators[at].minimum))
+  added: Amount = ledger.to_reserve + granted.reserve
+  available: Amount = terms.opening_reserve + added
   top_ups = guarantees.top_ups(shortfalls, available)
   lines = List.filled_by(accounts.size, at => Line {
     name: operators[at].name,
     collected: accounts[at].collected,
-    earned: accounts[at].earned,
+    earned: earned[at],
     minimum: operators[at].minimum,
     top_up: top_ups[at],
     discounts: discounts.accounts[at].earned,
+    subsidy: granted.operators[at],
   })
 
   prove lines.sum(line => line.collected.units) == ledger.collected.units
-  prove lines.sum(line => line.earned.units) == ledger.collected.units - ledger.to_reserve.units
+  prove lines.sum(line => line.subsidy.units) == granted.total.units - granted.reserve.units
+  prove lines.sum(line => line.earned.units)
+    == ledger.collected.units + granted.total.units - added.units
   prove lines.sum(line => line.top_up.units) == top_ups.sum(top_up => top_up.units)
   prove lines.sum(line => lacking(line)) == shortfalls.sum(amount => amount.units)
 
   reserve = Reserve {
-    opening: opening_reserve,
-    added: ledger.to_reserve,
+    opening: terms.opening_reserve,
+    added,
     closing: available - top_ups.sum(),
     discounts: discounts.to_reserve,
+    subsidy: granted.reserve,
   }
 
   var balances: List<Pesos> = lines.map(line => line.share() - line.collected)
   balances.push(reserve.change())
+  balances.push(-Pesos(granted.total))
   Statement {
-    collected: ledger.collected,
+    collected: ledger.collected + granted.total,
     discounts: discounts.collected,
+    subsidy: granted.total,
     lines,
     reserve,
     payments: payments.net_payments(balances),

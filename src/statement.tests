@@ -1,3 +1,5 @@
+import ./agreement { Operator }
+import ./city
 import ./ledger { Charge, Receipt }
 import ./sharing { Usage }
 
@@ -23,8 +25,12 @@ const operators: List<Operator> = [
   Operator { name: "Cable", minimum: 10.00 },
 ]
 
+fn close_sample(opening_reserve: Amount) -> Statement {
+  close(sample_ledger(), Ledger.new(3), Agreement { ..city.terms, operators, opening_reserve })
+}
+
 test "the reserve lifts each operator to its minimum, and pays in what it lost" {
-  statement = close(sample_ledger(), Ledger.new(3), operators, 100.00)
+  statement = close_sample(100.00)
   expect statement.lines.map(line => line.share()) == [60.00, 50.00, 10.00]
   expect statement.reserve == Reserve { opening: 100.00, added: 20.00, closing: 80.00 }
   expect statement.reserve.paid_out() == 40.00
@@ -36,12 +42,46 @@ test "the reserve lifts each operator to its minimum, and pays in what it lost" 
 }
 
 test "a reserve that runs out meets the same part of each shortfall" {
-  statement = close(sample_ledger(), Ledger.new(3), operators, 10.00)
+  statement = close_sample(10.00)
   expect statement.lines.map(line => line.top_up) == [0, 22.50, 7.50]
   expect statement.reserve.closing == 0
 }
 
 test "a reserve that can't be added to the fares is refused" {
   largest = Amount(Pesos.units(Int.max_value()))
-  expect close(sample_ledger(), Ledger.new(3), operators, largest) fails TooLarge {}
+  expect close_sample(largest) fails TooLarge {}
+}
+
+// The discounts are as large as the fares, and are divided alike.
+fn close_with_discounts(subsidy_limit: Amount, opening_reserve: Amount = 0) -> Statement {
+  terms = Agreement { ..city.terms, operators, opening_reserve, subsidy_limit }
+  close(sample_ledger(), sample_ledger(), terms)
+}
+
+test "a limit that covers the discounts gives each party its own, and the city pays no more" {
+  statement = close_with_discounts(each(100.00, 100.01, Amount(Pesos.units(Int.max_value()))))
+  expect (statement.subsidy, statement.collected) == (100.00, 200.00)
+  expect statement.lines.map(line => line.earned) == [120.00, 40.00, 0]
+  expect statement.lines.map(line => line.top_up) == [0, 10.00, 10.00]
+  expect statement.reserve
+    == Reserve { opening: 0, added: 40.00, closing: 20.00, discounts: 20.00, subsidy: 20.00 }
+  expect statement.payments == [
+    Payment { from: 4, to: 0, amount: 20.00 },
+    Payment { from: 4, to: 1, amount: 50.00 },
+    Payment { from: 4, to: 2, amount: 10.00 },
+    Payment { from: 4, to: 3, amount: 20.00 },
+  ]
+}
+
+test "a lower limit is paid whole, in one proportion, with the reserve last in a tie" {
+  statement = close_with_discounts(50.03)
+  expect statement.subsidy == 50.03
+  expect statement.lines.map(line => line.subsidy) == [30.02, 10.01, 0]
+  expect statement.reserve.subsidy == 10.00
+}
+
+test "a subsidy that can't be added to the fares and the reserve is refused" {
+  opening = Amount(Pesos.units(Int.max_value()) - 100.00)
+  expect close_with_discounts(0, opening).collected == 100.00
+  expect close_with_discounts(0.01, opening) fails TooLarge {}
 }

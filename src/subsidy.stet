@@ -1,0 +1,33 @@
+// What the city pays toward each party's discounts.
+
+import ./guarantees
+import ./ledger { Ledger }
+import ./money { Amount, is_within_a_centavo }
+
+// `part` is what a party gets for its `own` discounts, when the city pays `paid` toward `all`.
+pub spec fn is_fair_part(part: Int, own: Int, paid: Int, all: Int) -> Bool {
+  part <= own and if paid == all { part == own } else { is_within_a_centavo(part, paid, own, all) }
+}
+
+// `operators` has an amount for each account in the ledger.
+pub data Subsidy { total: Amount, operators: List<Amount>, reserve: Amount }
+
+pub fn for_discounts(discounts: Ledger, limit: Amount) -> Subsidy {
+  spec all = discounts.collected.units
+
+  claim result.total.units == min(all, limit.units)
+  claim result.operators.sum(part => part.units) + result.reserve.units == result.total.units
+  claim result.operators.size == discounts.accounts.size
+  claim every at, account in discounts.accounts {
+    is_fair_part(result.operators[at].units, account.earned.units, result.total.units, all)
+  }
+
+  claim is_fair_part(result.reserve.units, discounts.to_reserve.units, result.total.units, all)
+
+  // The limit is shared among discounts as the reserve is among shortfalls.
+  var owed = discounts.accounts.map(account => account.earned)
+  owed.push(discounts.to_reserve)
+  var parts = guarantees.top_ups(owed, limit)
+  reserve = parts.pop() else panic("the reserve has the last part")
+  Subsidy { total: min(discounts.collected, limit), operators: parts, reserve }
+}
