@@ -44,6 +44,7 @@ pub type Km = track.Km
 // What they get back
 pub type Settlement = clearinghouse.Settlement
 pub type Counts = clearinghouse.Counts
+pub type ClassLine = classes.ClassLine
 pub type Statement = statement.Statement
 pub type Line = statement.Line
 pub type Reserve = statement.Reserve

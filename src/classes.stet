@@ -3,6 +3,7 @@
 import csv
 import ./agreement { Name }
 import ./ids { Id }
+import ./money { Amount }
 
 // The card is in the class from `valid_from`, up to but not including `valid_until`.
 pub data CardClass { card: Id, class: Name, valid_from: Moment, valid_until: Moment }
@@ -25,3 +26,6 @@ pub fn CardClass.clashes_with(self, other: CardClass) -> Bool {
 pub fn in_force(rows: [CardClass], moment: Moment) -> read CardClass? {
   rows.first_where(row => row.valid_from <= moment < row.valid_until)
 }
+
+// One class's boardings that paid less than the ordinary price, and how much less.
+pub data ClassLine { name: Text, boardings: Size = 0, discounts: Amount = 0 }

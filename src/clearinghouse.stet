@@ -6,7 +6,7 @@ part exit_laws, repeat_laws, proofs/clearinghouse
 import csv
 import ./agreement { Agreement, Name, city_name, reserve_name }
 import ./charges
-import ./classes { CardClass, clash }
+import ./classes { CardClass, ClassLine, clash }
 import ./ids { Id }
 import ./journeys { Journey }
 import ./ledger { Charge, Ledger, Receipt }
@@ -38,7 +38,8 @@ pub data Counts {
   other_passes: Size = 0,
 }
 
-pub data Settlement { statement: Statement, counts: Counts }
+// `classes` has those that had a discount, in the order in which the fares first name them.
+pub data Settlement { statement: Statement, counts: Counts, classes: List<ClassLine> = [] }
 
 pub type Clearinghouse {
   agreement: Agreement,
@@ -280,6 +281,7 @@ pub fn Clearinghouse.settle(self) -> Settlement fails TooLarge {
 
   var ledger = Ledger.new(@agreement.operators.size), counts = Counts {}
   var discounts = Ledger.new(@agreement.operators.size)
+  var by_class = @network.classes.map(name => ClassLine { name })
   spec empty = ledger
   spec no_discounts = discounts
   spec var done = 0
@@ -290,7 +292,7 @@ pub fn Clearinghouse.settle(self) -> Settlement fails TooLarge {
 
     spec so_far = ledger
     spec discounts_so_far = discounts
-    @settle_card(card, edit ledger, edit discounts, edit counts)
+    @settle_card(card, edit ledger, edit discounts, edit counts, edit by_class)
     proof bookings_add_up(
       self,
       @purchases_before(done, :paid),
@@ -312,7 +314,11 @@ pub fn Clearinghouse.settle(self) -> Settlement fails TooLarge {
 
   prove @has_totals(ledger, :paid)
   prove @has_totals(discounts, :discounts)
-  Settlement { statement: statement.close(ledger, discounts, @agreement), counts }
+  Settlement {
+    statement: statement.close(ledger, discounts, @agreement),
+    counts,
+    classes: by_class.filter(line => line.boardings > 0),
+  }
 }
 
 fn Clearinghouse.settle_card(
@@ -321,6 +327,7 @@ fn Clearinghouse.settle_card(
   edit ledger: Ledger,
   edit discounts: Ledger,
   edit counts: Counts,
+  edit by_class: [ClassLine],
 ) {
   claim if succeeds { @has_booked(@purchases_on(card, :paid), old ledger, ledger) }
   claim if succeeds {
@@ -359,7 +366,7 @@ fn Clearinghouse.settle_card(
     counts.add_journey(journey)
   }
 
-  @book_discounts(paid_for, card.classes, edit discounts)
+  @book_discounts(paid_for, card.classes, edit discounts, edit by_class)
 
   spec with_fares = ledger
   prove @has_booked(
@@ -398,6 +405,7 @@ fn Clearinghouse.book_discounts(
   paid_for: [Journey],
   rows: List<CardClass>,
   edit discounts: Ledger,
+  edit by_class: [ClassLine],
 ) {
   claim if succeeds {
     @has_booked(
@@ -420,9 +428,11 @@ fn Clearinghouse.book_discounts(
 
     spec so_far = discounts
     spec given = Purchase.discount(journey, rows)
-    @book(charges.for_discount(journey, services, rows), edit discounts, proof_only(given))
+    charge = charges.for_discount(journey, services, rows)
+    @book(charge, edit discounts, proof_only(given))
     spec earlier = purchases.discounts_in_period(paid_for[..at], rows, @agreement, services)
     proof bookings_add_up(self, earlier, [given], old discounts, so_far, discounts)
+    add_to_classes(edit by_class, journey, charge.receipts, rows)
   }
 }
 
@@ -436,6 +446,23 @@ fn Clearinghouse.book(self, charge: Charge, edit ledger: Ledger, purchase: Proof
   claim if succeeds { @has_booked([purchase], old ledger, ledger) }
 
   ledger.book(charge, @agreement.boarding_percent)
+}
+
+// `discounts` has one for each of the journey's rides.
+fn add_to_classes(
+  edit lines: [ClassLine],
+  journey: Journey,
+  discounts: [Receipt],
+  rows: [CardClass],
+) {
+  for at, ride in journey.rides {
+    if discounts[at].amount == 0 { continue }
+    row = classes.in_force(rows, ride.at) else panic("only a class has a discount")
+    edit line = lines.first_where(line => line.name == row.class)
+      else panic("add_card_class checked the class")
+    line.boardings += 1
+    line.discounts += discounts[at].amount
+  }
 }
 
 fn Counts.add_journey(edit self, journey: Journey) {

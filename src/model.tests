@@ -5,7 +5,7 @@ import json
 import random
 import ./agreement { Agreement, Operator, Period }
 import ./city { minute, terms }
-import ./classes { CardClass }
+import ./classes { CardClass, ClassLine }
 import ./clearinghouse { Clearinghouse, Counts, Settlement, Tap }
 import ./money { Pesos }
 import ./network { Fare, Route }
@@ -269,6 +269,7 @@ data Books {
   collected: [Int; 3] = [0; 3],
   earned: Parts = [0; 4],
   discounts: Parts = [0; 4],
+  savings: List<(Class?, Int)> = [],  // What was taken off each boarding that paid less.
   counts: Counts = Counts {},
 }
 
@@ -434,10 +435,13 @@ fn Day.books(self) -> Books {
 
       var paid = 0, ordinary = 0
       for at, leg in chain {
-        price = leg.way.price(class_of(rider, leg.second, enrollments), is_first: at == 0)
+        class = class_of(rider, leg.second, enrollments)
+        price = leg.way.price(class, is_first: at == 0)
+        full_price = leg.way.price(none, is_first: at == 0)
+        if price < full_price { books.savings.push((class, full_price - price)) }
         books.collected[leg.way.operator] += price
         paid += price
-        ordinary += leg.way.price(none, is_first: at == 0)
+        ordinary += full_price
       }
 
       books.share(paid, [chain], @boarding_percent)
@@ -464,6 +468,15 @@ fn count_lines(counts: Counts) -> List<Text> {
   }
 
   lines
+}
+
+fn Books.class_lines(self) -> List<ClassLine> {
+  lines = Class.all.map(class => {
+    saved = @savings.filter(saving => saving.0 == class).map(saving => saving.1)
+    ClassLine { name: class.name, boardings: saved.size, discounts: Pesos.units(saved.sum()) }
+  })
+
+  lines.filter(line => line.discounts > 0)
 }
 
 // The comparison
@@ -496,6 +509,7 @@ fn expect_to_match_the_model(day: Day) {
   expect statement.lines.map(line => line.top_up.units) == top_ups
   expect statement.reserve.closing.units == available - top_ups.sum()
   expect settlement.counts == books.counts
+  expect settlement.classes == books.class_lines()
   expect printed_counts(settlement) == count_lines(books.counts)
 }
 

@@ -2,19 +2,19 @@
 
 import unicode
 import ./agreement { city_name, reserve_name }
+import ./classes { ClassLine }
 import ./clearinghouse { Clearinghouse, Counts, Settlement }
 import ./money { Pesos }
 import ./statement { Statement }
 
 pub fn text(settlement: Settlement) -> Text {
   statement = settlement.statement
-  sections = [
-    counts(settlement.counts),
-    operators(statement),
-    reserve(statement),
-    balance(statement),
-    payments(statement),
-  ]
+  var sections: List<Text> = [counts(settlement.counts), operators(statement)]
+  if statement.discounts > 0 {
+    sections += [by_class(settlement.classes), subsidies(statement)]
+  }
+
+  sections += [reserve(statement), balance(statement), payments(statement)]
   sections.join("\n")
 }
 
@@ -55,6 +55,25 @@ fn operators(statement: Statement) -> Text {
   figures(rows)
 }
 
+fn by_class(lines: [ClassLine]) -> Text {
+  var rows: List<List<Text>> = [["Class", "Boardings", "Discounts"]]
+  for line in lines {
+    rows.push([line.name, line.boardings.with_commas(), pesos(line.discounts)])
+  }
+
+  figures(rows)
+}
+
+fn subsidies(statement: Statement) -> Text {
+  var rows: List<List<Text>> = [["Party", "Discounts", "Subsidy"]]
+  for line in statement.lines {
+    rows.push([line.name, pesos(line.discounts), pesos(line.subsidy)])
+  }
+
+  rows.push([reserve_name, pesos(statement.reserve.discounts), pesos(statement.reserve.subsidy)])
+  figures(rows)
+}
+
 fn reserve(statement: Statement) -> Text {
   figures([
     ["Opening reserve", pesos(statement.reserve.opening)],
@@ -65,11 +84,13 @@ fn reserve(statement: Statement) -> Text {
 }
 
 fn balance(statement: Statement) -> Text {
-  figures([
+  var rows: List<List<Text>> = [
     ["Operator shares", pesos(statement.lines.sum(line => line.share()))],
     ["Change in the reserve", pesos(statement.reserve.change())],
     ["Fares collected", pesos(statement.collected)],
-  ])
+  ]
+  if statement.discounts > 0 { rows.push(["  from the city", pesos(statement.subsidy)]) }
+  figures(rows)
 }
 
 fn payments(statement: Statement) -> Text {
