@@ -451,3 +451,165 @@ test "a subsidy limit moves nothing without a discount, and can't be negative" w
       == refused(`agreement.json: "subsidy_limit": can't be negative`)
   })
 }
+
+// The example's city, with reduced fares and an empty reserve. `terms` go into the agreement.
+data Trial {
+  taps: Text,
+  terms: Text = `"subsidy_limit": 100.00,`,
+  cards: Text = january_cards,
+  passes: Text = "",
+  minimum: Text = "0.00",  // Autobuses and Teleférico each have this one.
+}
+
+// Returns the report's sections after the counts, without their padding.
+fn Trial.tables(self) -> List<Text> {
+  sections = @report().split_text("\n\n").list()
+  sections[1..].map(section => {
+    section.lines().map(line => line.words().list().join(" ")).join("; ")
+  })
+}
+
+fn Trial.report(self) -> Text {
+  agreement = agreement_json
+    .replace("50.00", @minimum)
+    .replace("60.00", @minimum)
+    .replace("80.00", "0.00")
+    .replace("10.00", "0.00")
+    .replace(`"operators"`, @terms + `"operators"`)
+  write_file("city/agreement.json", agreement)
+  write_file("city/taps.csv", "card,time,route,stop,direction\n{@taps}")
+  write_file("city/passes.csv", "id,card,seller,price,valid_from,valid_until\n{@passes}")
+  run_with_cards(@cards).stdout
+}
+
+fn taps_of(card: Str, taps: [Str] = [by_bus, into_metro, out_of_metro]) -> Text {
+  taps.map(tap => "{card},2027-01-04T{tap[..8]}-06:00{tap[8..]}\n").join("")
+}
+
+const operators_header = "Operator Collected Earned Minimum Shortfall Top-up Share"
+const idle_cable_car = "Teleférico 0.00 0.00 0.00 0.00 0.00 0.00"
+const no_other_discounts = "Teleférico 0.00 0.00; (reserve) 0.00 0.00"
+
+const idle_reserve = "Opening reserve 0.00; from incomplete journeys and unused passes 0.00; "
+  + "to guarantees 0.00; Closing reserve 0.00"
+
+test "the city makes up a student's discount once, however many taps and rows" with scenarios {
+  second_row = each("", "ana,student,2027-01-03T00:00:00-06:00,2027-02-28T00:00:00-06:00")
+  taps = taps_of("ana") + taps_of("ana", ["07:00:04,Ruta 12,,entry"])
+  with_example(() => {
+    expect Trial { taps, cards: january_cards + second_row }.tables() == [
+      "{operators_header}; Autobuses 4.50 5.28 0.00 0.00 0.00 5.28; "
+        + "Metro 1.50 6.72 0.00 0.00 0.00 6.72; {idle_cable_car}",
+      "Class Boardings Discounts; student 2 6.00",
+      "Party Discounts Subsidy; Autobuses 2.64 2.64; Metro 3.36 3.36; {no_other_discounts}",
+      idle_reserve,
+      "Operator shares 12.00; Change in the reserve 0.00; Fares collected 12.00; from the city 6.00",
+      "From To Net payment; (city) Autobuses 0.78; (city) Metro 5.22",
+    ]
+  })
+}
+
+test "with no subsidy limit, the operators bear the discount" with scenarios {
+  with_example(() => {
+    expect Trial { taps: taps_of("beto"), terms: "" }.tables() == [
+      "{operators_header}; Autobuses 9.00 3.96 0.00 0.00 0.00 3.96; "
+        + "Metro 0.00 5.04 0.00 0.00 0.00 5.04; {idle_cable_car}",
+      "Class Boardings Discounts; senior 1 3.00",
+      "Party Discounts Subsidy; Autobuses 1.32 0.00; Metro 1.68 0.00; {no_other_discounts}",
+      idle_reserve,
+      "Operator shares 9.00; Change in the reserve 0.00; Fares collected 9.00; from the city 0.00",
+      "From To Net payment; Autobuses Metro 5.04",
+    ]
+  })
+}
+
+test "a limit below the discounts is shared in proportion to them" with scenarios {
+  trial = Trial { taps: taps_of("beto") + taps_of("ana"), terms: `"subsidy_limit": 5.01,` }
+  with_example(() => {
+    expect trial.tables() == [
+      "{operators_header}; Autobuses 13.50 8.80 0.00 0.00 0.00 8.80; "
+        + "Metro 1.50 11.21 0.00 0.00 0.00 11.21; {idle_cable_car}",
+      "Class Boardings Discounts; student 2 6.00; senior 1 3.00",
+      "Party Discounts Subsidy; Autobuses 3.96 2.20; Metro 5.04 2.81; {no_other_discounts}",
+      idle_reserve,
+      "Operator shares 20.01; Change in the reserve 0.00; Fares collected 20.01; from the city 5.01",
+      "From To Net payment; Autobuses Metro 4.70; (city) Metro 5.01",
+    ]
+  })
+}
+
+test "a subsidy counts toward a minimum, and the reserve's funds a guarantee" with scenarios {
+  taps = taps_of("ana", [by_bus, into_metro])
+  with_example(() => {
+    expect Trial { taps, terms: `"subsidy_limit": 3.01,`, minimum: "4.00" }.tables() == [
+      "{operators_header}; Autobuses 4.50 4.51 4.00 0.00 0.00 4.51; "
+        + "Metro 1.50 0.00 0.00 0.00 0.00 0.00; Teleférico 0.00 0.00 4.00 4.00 4.00 4.00",
+      "Class Boardings Discounts; student 2 6.00",
+      "Party Discounts Subsidy; Autobuses 3.00 1.51; Metro 0.00 0.00; Teleférico 0.00 0.00; "
+        + "(reserve) 3.00 1.50",
+      "Opening reserve 0.00; from incomplete journeys and unused passes 4.50; "
+        + "to guarantees -4.00; Closing reserve 0.50",
+      "Operator shares 8.51; Change in the reserve 0.50; Fares collected 9.01; from the city 3.01",
+      "From To Net payment; Metro Autobuses 0.01; Metro Teleférico 1.49; "
+        + "(city) Teleférico 2.51; (city) (reserve) 0.50",
+    ]
+  })
+}
+
+test "a class that ends during a journey reduces only the boardings before then" with scenarios {
+  cards = "{cards_header}ana,student,2027-01-01T00:00:00-06:00,2027-01-04T07:15:00-06:00"
+  trial = Trial { taps: taps_of("ana"), cards }
+  with_example(() => {
+    expect count(trial.report(), "Journeys") == 1
+    expect trial.tables()[..3] == [
+      "{operators_header}; Autobuses 4.50 5.28 0.00 0.00 0.00 5.28; "
+        + "Metro 3.00 6.72 0.00 0.00 0.00 6.72; {idle_cable_car}",
+      "Class Boardings Discounts; student 1 4.50",
+      "Party Discounts Subsidy; Autobuses 1.98 1.98; Metro 2.52 2.52; {no_other_discounts}",
+    ]
+  })
+}
+
+test "a student's journey on a pass adds nothing to the report" with scenarios {
+  with_example(() => {
+    expect Trial { taps: taps_of("ana"), passes: "P,ana,Metro,100.00,{january}" }.tables() == [
+      "{operators_header}; Autobuses 0.00 44.00 0.00 0.00 0.00 44.00; "
+        + "Metro 100.00 56.00 0.00 0.00 0.00 56.00; {idle_cable_car}",
+      idle_reserve,
+      "Operator shares 100.00; Change in the reserve 0.00; Fares collected 100.00",
+      "From To Net payment; Metro Autobuses 44.00",
+    ]
+  })
+}
+
+test "a discount is left to the period in which its journey begins" with scenarios {
+  period = `"period": {"from": "2027-01-04T07:10:00-06:00", "until": "2027-02-01T00:00:00-06:00"},`
+  with_example(() => {
+    expect Trial { taps: taps_of("ana"), terms: period + `"subsidy_limit": 100.00,` }.tables()[1..]
+      == [
+        idle_reserve,
+        "Operator shares 0.00; Change in the reserve 0.00; Fares collected 0.00",
+        "No payments are due.",
+      ]
+  })
+}
+
+// Changes one byte of either file, or cuts the file off there.
+test "damaged classes are settled or refused, and never crash" (position: u16, new_byte: u8?)
+    with scenarios {
+  (file, contents) = each(("fares.csv", reduced_fares), ("cards.csv", january_cards))
+  var damaged = copy contents.bytes
+  index = Int(position) % damaged.size
+  if new_byte is some(byte) { damaged[index] = byte } else { damaged.truncate(index) }
+  with_example(() => {
+    write_file("city/fares.csv", reduced_fares)
+    write_file("city/cards.csv", january_cards)
+    write_file("city/{file}", damaged)
+    outcome = run_command("city")
+    expect (outcome.exit_code, outcome.stdout.is_empty(), outcome.stderr.is_empty()) is (
+      0,
+      false,
+      true,
+    ) | (1, true, false)
+  })
+}
