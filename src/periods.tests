@@ -1,14 +1,15 @@
-// Settles each period with only the taps and passes that README.md says to supply for it.
+// Settles each period with only the taps, passes and classes that README.md says to supply for it.
 
 import random
 import ./agreement { Agreement, Name, Period }
 import ./city { minute, terms }
+import ./classes { CardClass }
 import ./clearinghouse { Clearinghouse, Tap }
 import ./ids { Id }
 import ./passes { Pass }
 import ./statement { Statement }
 
-data Records { taps: List<Tap>, passes: List<Pass> }
+data Records { taps: List<Tap>, passes: List<Pass>, classes: List<CardClass> = [] }
 
 // Keep this in step with README.md.
 fn Records.supplied_for(self, period: Period) -> Records {
@@ -18,11 +19,14 @@ fn Records.supplied_for(self, period: Period) -> Records {
   Records {
     taps: @taps.filter(tap => from <= tap.time < until),
     passes: @passes.filter(pass => from < pass.valid_until and pass.valid_from < until),
+    classes: @classes.filter(row => from < row.valid_until and row.valid_from < until),
   }
 }
 
 fn Records.settle(self, period: Period) -> Statement {
-  var house = Clearinghouse.new(Agreement { ..terms, period }, city.routes(), city.fares)
+  agreement = Agreement { ..terms, period, subsidy_limit: 5.00 }
+  var house = Clearinghouse.new(agreement, city.routes(), city.fares + city.reduced_fares)
+  for row in @classes { house.add_card_class(row) }
   for tap in @taps { house.add_tap(tap) }
   for pass in @passes { house.add_pass(pass) }
   house.settle().statement
@@ -89,10 +93,17 @@ fn late_nights(seed: Int) -> Records {
     sale("P{at}", days(from, from + rng.between(1, 5)))
   })
 
-  Records { taps, passes }
+  classes = List.filled_by(12, day => CardClass {
+    card: "ana",
+    class: if rng.chance(0.5) { "student" } else { "senior" },
+    valid_from: midnight(day),
+    valid_until: midnight(day + 1),
+  })
+
+  Records { taps, passes, classes: classes.filter(_ => rng.chance(0.5)) }
 }
 
-test "a period settles as it would with every tap and pass that there ever was" {
+test "a period settles as it would with every tap, pass and class that there ever was" {
   records = late_nights(each(0..100))
   from = each(0..12)
   period = days(from, from + each(1, 3))

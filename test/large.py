@@ -17,7 +17,7 @@ def write_json(name, value):
         json.dump(value, file)
 
 
-write_json("agreement.json", {
+agreement = {
     "operators": [{"name": "Bus"}, {"name": "Metro"}, {"name": "Cable", "minimum": 10**12}],
     "opening_reserve": 1000,
     "boarding_percent": 40,
@@ -25,7 +25,8 @@ write_json("agreement.json", {
     "max_transfers": 2,
     "max_ride_minutes": 120,
     "repeat_seconds": 60,
-})
+}
+write_json("agreement.json", agreement)
 write_json("routes.json", [
     *({"name": name, "operator": "Bus", "typical_km": 2} for name in bus_routes),
     {"name": "M", "operator": "Metro", "lines": [{f"S{km}": km for km in range(500)}]},
@@ -58,7 +59,9 @@ with open("taps.csv", "w") as file:
             ]:
                 file.write(f"C{card},2027-01-{day:02}T{clock}-06:00,{route},{stop},{direction}\n")
 
-report = subprocess.run([os.environ["PROGRAM"], "."], check=True, capture_output=True, text=True).stdout
+
+def settle():
+    return subprocess.run([os.environ["PROGRAM"], "."], check=True, capture_output=True, text=True).stdout
 
 
 def expect_last_figure(label, expected):
@@ -66,6 +69,7 @@ def expect_last_figure(label, expected):
     assert Decimal(line.split()[-1].replace(",", "")) == expected, f"{line}: expected {expected}"
 
 
+report = settle()
 collected = (cards - len(pass_holders)) * len(days) * 2 * 10 + len(pass_holders) * 300
 expect_last_figure("repeated", cards * len(days))
 expect_last_figure("Journeys", cards * len(days) * 2)
@@ -73,3 +77,25 @@ expect_last_figure("Fares collected", collected)
 expect_last_figure("Bus", collected * Decimal("0.32"))
 expect_last_figure("Metro", collected * Decimal("0.68"))
 expect_last_figure("Cable", 1000)
+
+# Now every third card is a student's, at half price, and the city makes up half of the discounts.
+students = range(0, cards, 3)
+reduced_journeys = sum(card not in pass_holders for card in students) * len(days) * 2
+discounts = reduced_journeys * 5
+write_json("agreement.json", {**agreement, "subsidy_limit": discounts // 2})
+with open("fares.csv", "w") as file:
+    file.write("route,fare,transfer_fare,class\n")
+    file.writelines(f"{name},7.00,3.00,\n{name},3.50,1.50,student\n" for name in bus_routes + ["M"])
+with open("cards.csv", "w") as file:
+    file.write("card,class,valid_from,valid_until\n")
+    for day in days:
+        for card in students:
+            file.write(f"C{card},student,2027-01-{day:02}T00:00:00-06:00,2027-01-{day + 1:02}T06:00:00-06:00\n")
+
+report = settle()
+collected -= discounts // 2
+expect_last_figure("student", discounts)
+expect_last_figure("from the city", discounts // 2)
+expect_last_figure("Fares collected", collected)
+expect_last_figure("Bus", collected * Decimal("0.32"))
+expect_last_figure("Metro", collected * Decimal("0.68"))
