@@ -19,6 +19,8 @@ pub fn for_journey(journey: Journey, services: [Service], rows: [CardClass]) -> 
 
   var charge = Charge { receipts: [], usages: [], incomplete_rides: 0 }
   for at, ride in journey.rides {
+    invariant charge.receipts == dues.fares_for(journey, services, rows)[..at]
+
     service = services[ride.route]
     amount = price(service, ride.at, rows, is_transfer: at > 0)
     charge.receipts.push(Receipt { operator: service.operator, amount })
@@ -37,6 +39,8 @@ pub fn for_discount(journey: Journey, services: [Service], rows: [CardClass]) ->
 
   var charge = Charge { receipts: [], usages: [], incomplete_rides: 0 }
   for at, ride in journey.rides {
+    invariant charge.receipts == dues.discounts_for(journey, services, rows)[..at]
+
     service = services[ride.route]
     amount = discount(service, ride.at, rows, is_transfer: at > 0)
     charge.receipts.push(Receipt { operator: service.operator, amount })

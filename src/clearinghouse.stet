@@ -390,13 +390,22 @@ fn Clearinghouse.settle_card(
     seller = @network.operator_number(pass.seller) catch _ { panic("add_pass checked the seller") }
     taken = journeys.link(assigned.by_pass[at], @agreement)
     sale = Receipt { operator: seller, amount: pass.price }
+    spec so_far = ledger
     @book(
       charges.for_pass(sale, taken, services),
       edit ledger,
       proof_only(Purchase.pass(sale, taken)),
     )
+    spec earlier = range_list(0, at)
+      .flat_map(done => purchases.pass_in_period(done, rides, card.passes, @agreement, @network))
+    proof bookings_add_up(self, earlier, [Purchase.pass(sale, taken)], with_fares, so_far, ledger)
     counts.add_pass(taken)
   }
+
+  spec fares = purchases.fares_in_period(paid_for, card.classes, @agreement)
+  spec sales = purchases.passes_bought(rides, card.passes, @agreement, @network)
+  prove @purchases_on(card, :paid) == fares + sales
+  proof bookings_add_up(self, fares, sales, old ledger, with_fares, ledger)
 }
 
 // `paid_for` are the journeys of one card that no pass pays for, and `rows` are its classes.

@@ -116,13 +116,16 @@ spec fn are_rivals(a: Fare, b: Fare) -> Bool {
 // its rides.
 spec fn is_usable(route: Route, operators: [Operator], fares: [Fare]) -> Bool {
   (any operator in operators { operator.name == route.operator })
-    and (any fare in fares { is_ordinary_on(route, fare) })
-    and (every ordinary in fares, lower in fares {
-      if is_ordinary_on(route, ordinary) and is_reduced_on(route, lower) {
-        lower.fare <= ordinary.fare and lower.transfer_fare <= ordinary.transfer_fare
-      }
-    })
+    and (any fare in fares { is_ordinary_on(route, fare) and is_highest(fare, fares) })
     and (route.typical_km is not none or Track.of(route.lines) is not none)
+}
+
+spec fn is_highest(fare: Fare, fares: [Fare]) -> Bool {
+  every other in fares {
+    if other.route == fare.route {
+      other.fare <= fare.fare and other.transfer_fare <= fare.transfer_fare
+    }
+  }
 }
 
 spec fn has_a_fare(class: Text, routes: [Route], fares: [Fare]) -> Bool {
@@ -162,15 +165,20 @@ pub fn Network.new(operators: [Operator], routes: [Route], fares: [Fare]) -> Net
   }
 
   refuse_rivals(fares)
-  fares_by_route = fares.group_by(fare => fare.route)
+  fares_by_route = by_route(fares)
   for at, route in routes {
     invariant network.services.size == at
     invariant every i in 0..at { network.routes.get(routes[i].name) == i }
+    invariant every name, i in network.routes { i < at and routes[i].name == name }
+    invariant every i in 0..at {
+      is_service_for(network.services[i], routes[i], operators, fares)
+    }
+
     invariant every done in routes[..at] { is_usable(done, operators, fares) }
 
     if network.routes.has(route.name) { fail Problem.route_listed_twice(route.name) }
     own_fares = fares_by_route.get(route.name) else fail Problem.no_fare(route.name)
-    ordinary = ordinary_fare(route.name, own_fares)
+    ordinary = ordinary_fare(route, own_fares, proof_only(fares))
     service = Service {
       operator: network.operator_number(route.operator),
       fare: ordinary.fare,
@@ -209,12 +217,32 @@ fn refuse_rivals(fares: [Fare]) {
   }
 }
 
-// Picks it out of one route's fares, and checks that none of them is above it.
-fn ordinary_fare(route: Str, fares: [Fare]) -> Fare {
-  ordinary = fares.first_where(fare => fare.is_ordinary()) else fail Problem.no_ordinary_fare(route)
-  for fare in fares {
+fn by_route(fares: [Fare]) -> Map<Name, List<Fare>> {
+  claim every fare in fares { result.has(fare.route) }
+  claim every route, own in result { are_fares_of(route, own, fares) }
+
+  fares.group_by(fare => fare.route)
+}
+
+spec fn are_fares_of(route: Name, own: [Fare], fares: [Fare]) -> Bool {
+  every fare: Fare { own.has(fare) == (fares.has(fare) and fare.route == route) }
+}
+
+// Picks it out of the route's own fares, and checks that none of them is above it.
+fn ordinary_fare(route: Route, own: [Fare], fares: ProofOnly<[Fare]>) -> Fare {
+  proved require are_fares_of(route.name, own, fares)
+  proved require every i in 0..fares.size, j in 0..i { not are_rivals(fares[i], fares[j]) }
+
+  claim succeeds == any fare in fares { is_ordinary_on(route, fare) and is_highest(fare, fares) }
+  claim if succeeds {
+    fares.has(result) and is_ordinary_on(route, result) and is_highest(result, fares)
+  }
+
+  ordinary =
+    own.first_where(fare => fare.is_ordinary()) else fail Problem.no_ordinary_fare(route.name)
+  for fare in own {
     if fare.fare > ordinary.fare or fare.transfer_fare > ordinary.transfer_fare {
-      fail Problem.above_ordinary_fare(route, fare.class)
+      fail Problem.above_ordinary_fare(route.name, fare.class)
     }
   }
 

@@ -158,5 +158,24 @@ proof fn total_goes_by_card(house: Clearinghouse, figure: Figure, kind: LedgerKi
   claim house.total(figure, house.purchases_before(count, kind))
     == house.card_names()[..count].sum(name => house.total_on(name, figure, kind))
 
-  if count > 0 { total_goes_by_card(house, figure, kind, count - 1) }
+  if count > 0 {
+    total_goes_by_card(house, figure, kind, count - 1)
+    last = house.cards.entry_list()[count - 1]
+    prove card_named(house.cards, last.key) == last.value
+    prove house.purchases_before(count, kind)
+      == house.purchases_before(count - 1, kind) + house.purchases_on(last.value, kind)
+    totals_add_up(
+      house,
+      figure,
+      house.purchases_before(count - 1, kind),
+      house.purchases_on(last.value, kind),
+    )
+    prove house.card_names()[..count] == house.card_names()[..count - 1] + [last.key]
+    prove house.total_on(last.key, figure, kind)
+      == house.total(figure, house.purchases_on(last.value, kind))
+  }
+}
+
+proof fn totals_add_up(house: Clearinghouse, figure: Figure, first: [Purchase], next: [Purchase]) {
+  claim house.total(figure, first + next) == house.total(figure, first) + house.total(figure, next)
 }
