@@ -24,6 +24,12 @@ pub fn CardClass.clashes_with(self, other: CardClass) -> Bool {
 
 // The row, of one card's, that gives its class at this instant. Any others that do agree with it.
 pub fn in_force(rows: [CardClass], moment: Moment) -> read CardClass? {
+  claim every row in rows {
+    if row.valid_from <= moment < row.valid_until {
+      result is some(found) and (found.class == row.class or clash(found, row))
+    }
+  }
+
   rows.first_where(row => row.valid_from <= moment < row.valid_until)
 }
 

@@ -56,6 +56,19 @@ spec fn discount_for(
   Receipt { operator: paid.operator, amount: ordinary.amount - paid.amount }
 }
 
+// A class never costs a rider more, and the city is never asked for more than the rider was spared.
+pub proof fn a_discount_makes_up_the_ordinary_price(
+  journey: Journey,
+  services: [Service],
+  rows: [CardClass],
+) {
+  spec paid = price(fares_for(journey, services, rows))
+  spec ordinary = price(fares_for(journey, services, []))
+
+  claim paid <= ordinary
+  claim paid + price(discounts_for(journey, services, rows)) == ordinary
+}
+
 // What one operator carried in complete rides, or what they all did.
 pub spec data Load { boardings: Int, meters: Int }
 

@@ -669,6 +669,14 @@ test "a false start before any ride that has its exit moves no money" (seed: u32
   expect day.settle(taps) == day.settle(day.taps())
 }
 
+test "classes change no journey, and a full subsidy leaves the fares collected alone" (seed: u32) {
+  day = Day { ..busy_day(seed), subsidy_limit: u32.max_value() }
+  reduced_day = day.settlement(day.taps(), none)
+  ordinary_day = Day { ..day, enrollments: [] }.settlement(day.taps(), none)
+  expect reduced_day.counts == ordinary_day.counts
+  expect reduced_day.statement.collected == ordinary_day.statement.collected
+}
+
 // Each settlement has a limit of its own, so subsidies add up only if it's never reached, or is 0.
 test "two periods add up to the whole" (drawn: Day, cut: Quarter) {
   day = Day { ..drawn, subsidy_limit: each(0, u32.max_value()) }
