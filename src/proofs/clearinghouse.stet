@@ -161,18 +161,12 @@ proof fn total_goes_by_card(house: Clearinghouse, figure: Figure, kind: LedgerKi
   if count > 0 {
     total_goes_by_card(house, figure, kind, count - 1)
     last = house.cards.entry_list()[count - 1]
-    prove card_named(house.cards, last.key) == last.value
-    prove house.purchases_before(count, kind)
-      == house.purchases_before(count - 1, kind) + house.purchases_on(last.value, kind)
     totals_add_up(
       house,
       figure,
       house.purchases_before(count - 1, kind),
       house.purchases_on(last.value, kind),
     )
-    prove house.card_names()[..count] == house.card_names()[..count - 1] + [last.key]
-    prove house.total_on(last.key, figure, kind)
-      == house.total(figure, house.purchases_on(last.value, kind))
   }
 }
 
