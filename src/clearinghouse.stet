@@ -455,6 +455,12 @@ fn Clearinghouse.book(self, charge: Charge, edit ledger: Ledger, purchase: Proof
   claim if succeeds { @has_booked([purchase], old ledger, ledger) }
 
   ledger.book(charge, @agreement.boarding_percent)
+
+  // Without these steps, the claim takes a long search.
+  prove purchase.is_divided_fairly(@network, @agreement.boarding_percent)
+  prove every figure: Figure {
+    @total(figure, [purchase]) == purchase.adds_to(figure, @network, @agreement.boarding_percent)
+  }
 }
 
 // `discounts` has one for each of the journey's rides.
