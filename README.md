@@ -1,13 +1,13 @@
 # One Fare, Several Operators
 
-A library, with a small command, that divides transfer fares and travel passes among bus, metro and cable car operators. It links card taps into journeys, shares each fare by boardings and distance, funds guaranteed minimums from a common reserve, and prints the net payments.
+A library, with a small command, that divides transfer fares and travel passes among bus, metro and cable car operators. It links card taps into journeys, shares each fare by boardings and distance, adds the city's subsidy for reduced fares, funds guaranteed minimums from a common reserve, and prints the net payments.
 
     stet build
     tmp/main example
 
-That settles the files in example/, and prints [example/report.txt](example/report.txt). The command exits with 1 for a mistake in the files, with 2 for a wrong argument or a file that it can't read, and with 3 if it can't write the report. It settled 28 million taps in about 7 seconds and 850 MB.
+That settles the files in example/, and prints [example/report.txt](example/report.txt). The command exits with 1 for a mistake in the files, with 2 for a wrong argument or a file that it can't read, and with 3 if it can't write the report. It settled 28 million taps in about 8 seconds and 850 MB, and in 9 seconds and 1 GB with a third of the cards reduced and 1.3 million rows in cards.csv.
 
-To use the library in another Stet project, run `stet add THIS_FOLDER city/one_fare` there, and `import city/one_fare`. [one_fare.stet](one_fare.stet) lists what it offers. Make a `Clearinghouse`, call `add_tap` and `add_pass` in any order, and then `settle`. [example/library.stet](example/library.stet) is a whole program that does so.
+To use the library in another Stet project, run `stet add THIS_FOLDER city/one_fare` there, and `import city/one_fare`. [one_fare.stet](one_fare.stet) lists what it offers. Make a `Clearinghouse`, call `add_tap`, `add_pass` and `add_card_class` in any order, and then `settle`. [example/library.stet](example/library.stet) is a whole program that does so.
 
 ## The files
 Amounts are in pesos, with at most two decimal places. Times carry their offset, as in `2027-01-04T07:00:00-06:00`. Each row of a CSV file is one line, so a cell can't hold a line break.
@@ -16,23 +16,26 @@ Amounts are in pesos, with at most two decimal places. Times carry their offset,
 |-|-|
 | taps.csv | `card,time,route,stop,direction`, in any order. The direction is `entry` or `exit`. |
 | routes.json | Each route's `name` and `operator`. Where riders only tap in, `typical_km` is the length of every ride, and a tap's stop may be blank. Where they tap out too, `lines` gives each stop's kilometer mark. List lines that riders change between without tapping as one route. |
-| fares.csv | `route,fare,transfer_fare`: the price of beginning a journey on that route, and of continuing one. |
+| fares.csv | `route,fare,transfer_fare`: the price of beginning a journey on that route, and of continuing one. An optional `class` column gives [reduced fares](#reduced-fares). |
+| cards.csv | Optional: `card,class,valid_from,valid_until`, in any order. A row includes its start, and not its end. A card may have several rows, and those of one class may overlap. |
 | passes.csv | `id,card,seller,price,valid_from,valid_until`. The seller is an operator. If no passes were sold, give just the header. |
 | agreement.json | The terms below. |
 
 | Term | Meaning |
 |-|-|
-| `operators` | Each one's `name`, and the `minimum` that it's guaranteed in this settlement, if any. The name `(reserve)` is taken, and is refused. |
+| `operators` | Each one's `name`, and the `minimum` that it's guaranteed in this settlement, if any. The names `(reserve)` and `(city)` are taken, and are refused. |
 | `opening_reserve` | The reserve's balance, which is the last settlement's closing balance. |
 | `boarding_percent` | How much of a fare goes by boardings. The rest goes by distance. |
 | `transfer_minutes`, `max_transfers` | How long after a journey's first boarding a rider may transfer, and how often. |
 | `max_ride_minutes` | How long after a boarding its exit may come. |
 | `repeat_seconds` | A card that taps again within this time, on the same route and in the same direction, has tapped once. |
+| `subsidy_limit` | Optional: the most that the city pays for discounts in this settlement. Without it, the limit is 0.00. |
 | `period` | Optional: `{"from": TIME, "until": TIME}`. Without it, everything in the files is settled. |
 
 With a period, a journey is settled in the period in which it begins, and a pass in the one in which it ends. So supply:
 - **The taps** of the period, of the whole life of each pass that ends in it, and of a day more on either side. A day is enough if no journey lasts longer, and each card rests at some time in it for longer than `transfer_minutes` and `repeat_seconds`.
 - **Every pass that's valid on any of those days,** even one that's settled in another period. If a pass is left out, its rides are taken for paid ones, or for another pass's, and nothing can warn you.
+- **Every row of cards.csv that's valid on any of those days.** If one is left out, its boardings are priced as ordinary ones.
 
 More than that does no harm, since what belongs to another period is left to it.
 
@@ -45,28 +48,60 @@ More than that does no harm, since what belongs to another period is left to it.
 
 [NOTES.md](NOTES.md) has the finer rules.
 
+## Reduced fares
+In fares.csv, a row with a blank `class` is the route's ordinary fare, which every route needs. Any other row gives that class's fares on that route. cards.csv says which cards are in which class, and when.
+- **Each boarding is priced** by the card's class at that instant, and that's what its operator has collected. A class with no row for the route pays the ordinary fare. Classes never change how journeys are linked, and rides on a pass have no discount.
+- **A journey's discount** is its ordinary price less what was paid. It's divided among the operators and the reserve just as a fare is, and rounded by itself.
+- **The city's subsidy** makes up every party's discounts, if `subsidy_limit` covers them all. Otherwise the whole limit is paid, in the same proportion of each party's discounts. Nothing unpaid carries over.
+- **An operator's subsidy** is part of its "Earned", so it counts toward its minimum. The reserve's is part of what it gets from incomplete journeys, and can fund this settlement's guarantees. The whole subsidy counts in "Fares collected", but in no operator's "Collected". The city pays it in the net payments, as `(city)`.
+
+`tmp/main example/reduced` settles two riders who make the same trip by bus and metro. Its ordinary price is 12.00, of which 44% goes to Autobuses. With [these fares](example/reduced/fares.csv) and [cards](example/reduced/cards.csv), the student pays 4.50 + 1.50. The senior pays 9.00 + 0.00, since seniors have no bus fare of their own. That's 9.00 of discounts, and the limit is 5.01, so [the report](example/reduced/report.txt) has:
+
+    Class    Boardings  Discounts
+    student          2       6.00
+    senior           1       3.00
+
+    Party       Discounts  Subsidy
+    Autobuses        3.96     2.20
+    Metro            5.04     2.81
+    Teleférico       0.00     0.00
+    (reserve)        0.00     0.00
+
+    Fares collected        20.01
+      from the city         5.01
+
+The first table counts only the boardings that paid less than the ordinary price. It has the classes that had any, in the order in which fares.csv first names them. If none of the period's journeys has a discount, both tables and the line "from the city" are left out.
+
+These stop the settlement, with exit code 1:
+- A reduced fare or transfer fare that's above the route's ordinary one.
+- A route that has the same class twice.
+- A class in cards.csv that has no fare on any listed route.
+- A card that's in two different classes at one instant.
+
 ## What's proved, and what's tested
 These are proved of every settlement that the library returns, whatever the agreement's limits and period:
 - **It balances.** The operators' shares and the change in the reserve equal the fares collected, to the centavo.
-- **Nothing is left out, or counted twice.** Every tap and pass that's accepted is kept on its own card, and a sale that's reported twice is kept once. The fares collected are exactly the prices of the period's passes, and the fares of the period's journeys that no pass paid for.
+- **Nothing is left out, or counted twice.** Every tap, pass and row of cards.csv that's accepted is kept on its own card, and a sale that's reported twice is kept once. The fares collected are exactly the prices of the period's passes, the fares of the period's journeys that no pass paid for, and the subsidy.
+- **Each boarding is priced by the card's class at that instant,** and never above the ordinary price. What a journey paid and its discount add up to its ordinary price. Only the period's journeys that no pass paid for have discounts.
 - **Money is booked to the operator that took it:** a fare to the operator of the route that was boarded, and a pass to its seller.
-- **Each operator earns its due.** From each fare and pass, it gets within a centavo of the exact figure for the boardings and distance of the rides on its own routes that don't lack an exit, and nothing if there were none. The reserve gets only the parts of the rides that do, also to within a centavo, and the prices of unused passes.
-- **A repeated tap never earns a second share.** The whole statement is the same with any number of repeats as without them, in whatever order the taps come. The exception is a repeat that comes so soon before a later tap that it makes a repeat of that one too. Even then the repeat doesn't count, and nor does any other tap that didn't before. But the later tap no longer counts, so the journeys change, and an operator's share may rise or fall.
+- **Each operator earns its due.** From each fare, pass and discount, it gets within a centavo of the exact figure for the boardings and distance of the rides on its own routes that don't lack an exit, and nothing if there were none. The reserve gets only the parts of the rides that do, also to within a centavo, and the prices of unused passes. Beyond that, a party earns only its subsidy.
+- **The city pays all the discounts or exactly its limit,** whichever is less. Every party gets the same proportion of its discounts, to within a centavo, and never more than them.
+- **A repeated tap never earns a second share or a second subsidy.** The whole statement, which has each party's discounts and subsidy, is the same with any number of repeats as without them, in whatever order the taps come. The exception is a repeat that comes so soon before a later tap that it makes a repeat of that one too. Even then the repeat doesn't count, and nor does any other tap that didn't before. But the later tap no longer counts, so the journeys change, and an operator's share may rise or fall.
 - **A needless exit never moves a centavo.** The whole statement is the same with any exits added or removed on routes where riders needn't tap out.
 - **Guarantees are met in full, or in one proportion.** If the reserve can't meet every shortfall, it's spent in full, and each top-up is within a centavo of the same proportion. It's never overdrawn, and lifts nobody above its minimum.
-- **The net payments settle everything.** After them, each operator holds its share and the reserve its closing balance. Nobody both pays and receives.
+- **The net payments settle everything.** After them, each operator holds its share and the reserve its closing balance, and the city has paid just the subsidy. Nobody both pays and receives.
 
-It's also proved that `add_tap` refuses only an unknown route or stop, and `add_pass` only an unknown seller or another sale with the same id. The operators, routes and fares are refused exactly when one is listed twice, an operator is named `(reserve)`, or a route has an unknown operator, no fare or no table of distances. So no two parties to the payments have exactly the same name.
+It's also proved that `add_tap` refuses only an unknown route or stop, `add_pass` only an unknown seller or another sale with the same id, and `add_card_class` just a class with no fare on a listed route or a second class at some instant. The operators, routes and fares are refused exactly when one is listed twice, an operator is named `(reserve)` or `(city)`, or a route has an unknown operator, no ordinary fare, a reduced fare above it or no table of distances. So no two parties to the payments have exactly the same name.
 
-The claims take their meaning from definitions that the code doesn't use: `originals` in [repeats.stet](src/repeats.stet) for the taps that count, [travel.stet](src/travel.stet) for rides and journeys, [purchases.stet](src/purchases.stet) for a period's fares and passes, and [dues.stet](src/dues.stet) for what each party is due. The claims themselves are in [clearinghouse.stet](src/clearinghouse.stet), [statement.stet](src/statement.stet), [repeat_laws.stet](src/repeat_laws.stet), [exit_laws.stet](src/exit_laws.stet) and [report.stet](src/report.stet).
+The claims take their meaning from definitions that the code doesn't use: `originals` in [repeats.stet](src/repeats.stet) for the taps that count, [travel.stet](src/travel.stet) for rides and journeys, [purchases.stet](src/purchases.stet) for a period's fares, passes and discounts, and [dues.stet](src/dues.stet) for prices and what each party is due. The claims themselves are in [clearinghouse.stet](src/clearinghouse.stet), [statement.stet](src/statement.stet), [dues.stet](src/dues.stet), [repeat_laws.stet](src/repeat_laws.stet), [exit_laws.stet](src/exit_laws.stet) and [report.stet](src/report.stet).
 
 The proofs stop at these, which are only tested:
 - Finding a stop by its name, seeing whether a route's lines join up, and working out the shortest ways along them. The proofs take each route's table of distances as given.
 - Which party gets an odd centavo.
 - That `settle` returns an answer. Totals that are too large for 64 bits are refused at run time.
-- That the order of the passes doesn't matter.
-- That one period after another adds up to the whole, and that the taps and passes asked for above are enough for a period.
-- The counts of taps, journeys and passes.
+- That the order of the passes, or of the rows of cards.csv, doesn't matter.
+- That one period after another adds up to the whole, apart from each one's subsidy limit, and that the taps, passes and classes asked for above are enough for a period.
+- The counts of taps, journeys and passes, and the table of classes.
 - Reading the files, refusing ids with characters that can't be seen, and printing the report.
 
-The tests compare whole settlements, and the counts that the report prints, with a separate slow model. It varies every limit and the period, and has chains of repeats, repeats with other taps between them, false starts, needless exits, overlapping passes and a route with several lines.
+The tests compare whole settlements, and the counts that the report prints, with a separate slow model. It varies every limit and the period, and has chains of repeats, repeats with other taps between them, false starts, needless exits, overlapping passes, classes that change during a journey and a route with several lines.

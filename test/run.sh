@@ -21,6 +21,8 @@ expect_text() {
 example=$(dirname "$0")/../example
 expect_exit 0 "$PROGRAM" "$example"
 diff "$example/report.txt" out
+expect_exit 0 "$PROGRAM" "$example/reduced"
+diff "$example/reduced/report.txt" out
 
 cp -R "$example" city
 echo 'dora,2027-01-04T09:00:00-06:00,Tranvía,,entry' >> city/taps.csv

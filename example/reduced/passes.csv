@@ -1,0 +1,1 @@
+id,card,seller,price,valid_from,valid_until
