@@ -1,7 +1,7 @@
 # Notes
 
 ## Open questions about the spec
-- How far is a reduced fare ignored if its route isn't listed? For now, it needs no ordinary fare and may be above one. But a class that's given twice for that route is refused, as two ordinary fares are, and the row counts for the order in which fares.csv first names the classes.
+- Does an operator keep an advance that's larger than its top-up? That happens if it earns more than was expected, or the reserve can't cover every guarantee. The ticket on advances says that the top-up includes the advance, but a top-up that large would break rule 4 or 5. So for now the top-up is what it would be with no advance, and the operator gives back the excess in this settlement's net payments.
 
 ## Rules that must always hold
 1. The operators' shares and the change in the reserve equal the fares collected, to the centavo. Those include the city's subsidy.
@@ -9,7 +9,7 @@
 3. Each operator gets its due from every fare and pass, by boardings and distance, to within a centavo. A journey's discount is divided in the same way.
 4. Every guarantee is met if the reserve can cover them all. If it can't, all the shortfalls are met in the same proportion.
 5. The reserve is never overdrawn, and never lifts an operator above its minimum.
-6. After the net payments, everyone holds exactly what they're due.
+6. After the net payments, everyone holds exactly what they're due: each operator its share, and the reserve its closing balance. So no advance is paid twice.
 7. The reserve gets only the parts of rides that lack an exit, with the subsidy for those parts, and the prices of unused passes.
 8. Adding or removing exits on routes where riders needn't tap out never moves a centavo.
 9. The city pays all the discounts or exactly its limit, whichever is less.
@@ -17,7 +17,9 @@
 
 ## Other rules
 - Only its balance limits the reserve: what it opened with, plus what this settlement adds. It has no ceiling, and takes no levy on ordinary fares.
-- Before the settlement, the cash is with the operator whose reader took the fare, or that sold the pass. The reserve has an account of its own, so it appears in the net payments. The city holds the subsidy, and is the last to pay.
+- Before the settlement, the cash is with the operator whose reader took the fare, or that sold the pass, and each operator holds its advance too. The reserve has an account of its own, with its opening balance less the advances, so it appears in the net payments. The city holds the subsidy, and is the last to pay.
+- An advance is the first part of its operator's top-up. It changes the net payments, and no other figure.
+- A negative advance stops the whole settlement. So do advances that add up to more than `opening_reserve`, even if what this settlement adds to the reserve would cover them.
 - A pass that runs past the end of a period is settled whole when it ends. Until then its seller keeps the price, which isn't yet among the fares collected. If it was never used, the price goes to the reserve.
 - A repeated tap is one by the same card, on the same route and in the same direction as another, no more than `repeat_seconds` after it, even if the rider tapped out in between. So two people can't travel on one card.
 - A tap that repeats a repeat is dropped too, so a chain of repeats counts once however long it goes on. With `repeat_seconds` at 60, boardings 100 seconds apart are two fares, but one if there's another tap halfway between.
@@ -39,7 +41,8 @@
 - Each fare, pass and discount is rounded by itself. Journeys that are alike all favor the same operator, so the odd centavos don't even out over a settlement.
 - Shares are rounded down, and the centavos left go to those that lost the most. A tie goes to the operator that was boarded first among the rides that earn, with the reserve last. Among top-ups and subsidies, it goes to the operator that's listed first, with the reserve last.
 - A pass sale that's listed twice counts once. Two different sales with one id are refused.
-- An unknown route, stop or operator, a name that's listed twice or a route with no ordinary fare stops the whole settlement. A fare for a route that isn't listed is ignored.
+- An unknown route, stop or operator, a name that's listed twice or a route with no ordinary fare stops the whole settlement.
+- A fare for a route that isn't listed is ignored, so a reduced one there needs no ordinary fare, and may be above one. But a class that's given twice for that route is refused, as two ordinary fares are, and the row counts for the order in which fares.csv first names the classes.
 - Cards, classes, routes, stops and operators are matched exactly as they're spelled. A card or a pass's id that has a space at either end, or an invisible character, stops the whole settlement.
 - No stop's kilometer mark, and no typical ride, may be over 40,000 km.
 - The report's counts of taps cover the whole file, even when a period is set.
