@@ -16,6 +16,7 @@ pub type Seconds = u32
 pub data Operator {
   name: Name,
   minimum: Amount = 0,  // What it's guaranteed in one settlement.
+  advance: Amount = 0,  // What the reserve has already paid it since the last settlement.
 }
 
 // From `from`, up to but not including `until`.
@@ -25,7 +26,7 @@ pub data Period { from: Moment, until: Moment }
 pub data Agreement {
   period: Period? = none,  // With none, everything that's supplied is settled.
   operators: List<Operator>,
-  opening_reserve: Amount,
+  opening_reserve: Amount,    // The last closing balance, from before any advance.
   boarding_percent: Percent,  // This much of a fare goes by boardings, and the rest by distance.
   transfer_minutes: Minutes,  // How long after a journey's first boarding a rider may transfer.
   max_transfers: Size,
@@ -39,6 +40,13 @@ pub Agreement is Json
 pub fn Agreement.transfer_window(self) -> Duration { 1m * @transfer_minutes }
 pub fn Agreement.max_ride(self) -> Duration { 1m * @max_ride_minutes }
 pub fn Agreement.repeat_window(self) -> Duration { 1s * @repeat_seconds }
+
+// The reserve can't have advanced more than it had.
+pub fn Agreement.covers_advances(self) -> Bool {
+  claim result == (@operators.sum(operator => operator.advance.units) <= @opening_reserve.units)
+
+  @operators.sum(operator => i128(operator.advance.units)) <= @opening_reserve.units
+}
 
 // A journey is settled in the period in which it begins.
 pub fn Agreement.settles_journey(self, start: Moment) -> Bool {

@@ -51,6 +51,7 @@ pub type Clearinghouse {
   claim every operator in @agreement.operators {
     operator.name != reserve_name and operator.name != city_name
   }
+  claim @agreement.covers_advances()
 
   // Every tap can be priced and measured.
   claim every _, card in @cards {
@@ -81,7 +82,8 @@ spec fn card_named(cards: Map<Text, Card>, name: Str) -> Card { cards.get(name) 
 
 pub fn Clearinghouse.new(take agreement: Agreement, routes: [Route], fares: [Fare]) -> Clearinghouse
     fails Problem {
-  claim succeeds == are_consistent(agreement.operators, routes, fares)
+  claim succeeds
+    == (are_consistent(agreement.operators, routes, fares) and agreement.covers_advances())
   claim if succeeds {
     result.agreement == agreement
       and identical(result.network, Network.new(agreement.operators, routes, fares))
@@ -89,6 +91,7 @@ pub fn Clearinghouse.new(take agreement: Agreement, routes: [Route], fares: [Far
   }
 
   network = Network.new(agreement.operators, routes, fares)
+  if not agreement.covers_advances() { fail Problem.advances_above_reserve }
   Clearinghouse { agreement, network }
 }
 
@@ -270,12 +273,13 @@ pub fn Clearinghouse.settle(self) -> Settlement fails TooLarge {
     }
   }
 
-  // The statement's own claims hold for the reserve and the minimums that were agreed.
+  // The statement's own claims hold for the agreement's reserve, minimums and advances.
   claim if succeeds {
     result.statement.reserve.opening == @agreement.opening_reserve
       and result.statement.lines.size == @agreement.operators.size
       and every at, line in result.statement.lines {
         line.minimum == @agreement.operators[at].minimum
+          and line.advance == @agreement.operators[at].advance
       }
   }
 

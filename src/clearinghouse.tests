@@ -351,3 +351,20 @@ test "discounts that can't be added up are refused" {
   house.add_tap(tap_in(9, "bus"))
   expect house.settle() fails TooLarge {}
 }
+
+fn with_advances(opening_reserve: Amount, advances: [Amount]) -> Clearinghouse {
+  var agreement = Agreement { ..terms, opening_reserve }
+  for at, advance in advances { agreement.operators[at].advance = advance }
+  with_taps([], agreement)
+}
+
+test "the advances may add up to the opening reserve, and no more" {
+  lines = with_advances(10.00, [0, 4.00, 6.00]).settle().statement.lines
+  expect lines.map(line => line.advance) == [0, 4.00, 6.00]
+  expect with_advances(10.00, [0, 4.01, 6.00]) fails Problem.advances_above_reserve
+}
+
+test "advances that add up to more than an amount can hold are refused alike" {
+  largest = Amount(Pesos.units(Int.max_value()))
+  expect with_advances(largest, [largest, largest, largest]) fails Problem.advances_above_reserve
+}

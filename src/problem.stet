@@ -19,6 +19,7 @@ pub type Problem =
   | two_passes(id: Text)
   | unknown_class(Text)
   | two_classes(card: Text, class: Text, other: Text)
+  | advances_above_reserve
 
 Problem is Shown {
   fn text(self) -> Text {
@@ -45,6 +46,7 @@ Problem is Shown {
       :two_classes(card, class, other) => {
         "the card \"{card}\" is in the classes \"{class}\" and \"{other}\" at the same time"
       }
+      :advances_above_reserve => "the advances add up to more than the opening reserve"
     }
   }
 }

@@ -16,6 +16,7 @@ pub data Line {
   top_up: Amount,         // What the reserve pays toward its minimum.
   discounts: Amount = 0,  // Its part of the discounts.
   subsidy: Amount = 0,    // What the city pays toward them.
+  advance: Amount = 0,    // What the reserve paid it early. It gives back any that's over `top_up`.
 }
 
 pub fn Line.share(self) -> Amount {
@@ -83,11 +84,17 @@ pub type Statement {
   claim @lines.sum(line => line.top_up.units)
     == @reserve.opening.units + @reserve.added.units - @reserve.closing.units
 
-  // After the payments, each operator holds its share, and the reserve its closing balance.
+  // After the advances and the payments, each operator holds its share, and the reserve its closing
+  // balance.
   claim every party, line in @lines {
-    line.collected.units + net_received(@payments, party) == line.earned.units + line.top_up.units
+    line.collected.units + line.advance.units + net_received(@payments, party)
+      == line.earned.units + line.top_up.units
   }
-  claim @reserve.opening.units + net_received(@payments, @lines.size) == @reserve.closing.units
+  claim @reserve.opening.units - advanced(@lines) + net_received(@payments, @lines.size)
+    == @reserve.closing.units
+
+  // The advances didn't overdraw the reserve.
+  claim advanced(@lines) <= @reserve.opening.units
 
   // The city has paid just the subsidy.
   claim net_received(@payments, @lines.size + 1) == -@subsidy.units
@@ -101,6 +108,7 @@ pub type Statement {
   claim every paid in @payments, received in @payments { paid.from != received.to }
 
 spec fn lacking(line: Line) -> Int { max(line.minimum.units - line.earned.units, 0) }
+spec fn advanced(lines: [Line]) -> Int { lines.sum(line => line.advance.units) }
 
 // Nobody is lifted above its minimum. If what's available covers every shortfall, they're all met,
 // and otherwise all of it is spent on meeting the same proportion of each.
@@ -120,6 +128,7 @@ spec fn are_guarantees_funded(lines: [Line], available: Int) -> Bool {
 pub fn close(ledger: Ledger, discounts: Ledger, terms: Agreement) -> Statement {
   require terms.operators.size == ledger.accounts.size,
     terms.operators.size == discounts.accounts.size
+  require terms.covers_advances()
 
   spec from_city = min(discounts.collected.units, terms.subsidy_limit.units)
 
@@ -136,6 +145,7 @@ pub fn close(ledger: Ledger, discounts: Ledger, terms: Agreement) -> Statement {
       and every at, line in result.lines {
         line.name == terms.operators[at].name
           and line.minimum == terms.operators[at].minimum
+          and line.advance == terms.operators[at].advance
           and line.collected == ledger.accounts[at].collected
           and line.earned.units == ledger.accounts[at].earned.units + line.subsidy.units
           and line.discounts == discounts.accounts[at].earned
@@ -165,6 +175,7 @@ pub fn close(ledger: Ledger, discounts: Ledger, terms: Agreement) -> Statement {
     top_up: top_ups[at],
     discounts: discounts.accounts[at].earned,
     subsidy: granted.operators[at],
+    advance: operators[at].advance,
   })
 
   prove lines.sum(line => line.collected.units) == ledger.collected.units
@@ -182,8 +193,9 @@ pub fn close(ledger: Ledger, discounts: Ledger, terms: Agreement) -> Statement {
     subsidy: granted.reserve,
   }
 
-  var balances: List<Pesos> = lines.map(line => line.share() - line.collected)
-  balances.push(reserve.change())
+  // The advances have already gone from the reserve to the operators.
+  var balances: List<Pesos> = lines.map(line => line.share() - line.collected - line.advance)
+  balances.push(reserve.change() + lines.sum(line => line.advance))
   balances.push(-Pesos(granted.total))
   Statement {
     collected: ledger.collected + granted.total,

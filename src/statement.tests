@@ -85,3 +85,44 @@ test "a subsidy that can't be added to the fares and the reserve is refused" {
   expect close_with_discounts(0, opening).collected == 100.00
   expect close_with_discounts(0.01, opening) fails TooLarge {}
 }
+
+fn close_with_advances(opening_reserve: Amount, advances: [Amount]) -> Statement {
+  var terms = Agreement { ..city.terms, operators, opening_reserve }
+  for at, advance in advances { terms.operators[at].advance = advance }
+  close(sample_ledger(), Ledger.new(3), terms)
+}
+
+test "the reserve owes only the part of a top-up that it hasn't advanced" {
+  statement = close_with_advances(100.00, [0, 4.00, 10.00])
+  expect statement.lines.map(line => line.top_up) == [0, 30.00, 10.00]
+  expect statement.reserve == close_sample(100.00).reserve
+  expect statement.payments
+    == [Payment { from: 0, to: 1, amount: 40.00 }, Payment { from: 3, to: 1, amount: 6.00 }]
+}
+
+test "an advance lifts nobody above its minimum, since the excess is given back" {
+  statement = close_with_advances(100.00, [5.00, 0, 25.00])
+  expect statement.lines.map(line => line.share()) == [60.00, 50.00, 10.00]
+  expect statement.reserve.closing == 80.00
+  expect statement.payments == [
+    Payment { from: 0, to: 1, amount: 45.00 },
+    Payment { from: 2, to: 1, amount: 5.00 },
+    Payment { from: 2, to: 3, amount: 10.00 },
+  ]
+}
+
+test "an advance gets nobody a larger proportion of a reserve that runs out" {
+  statement = close_with_advances(10.00, [0, 0, 10.00])
+  expect statement.lines.map(line => line.top_up) == [0, 22.50, 7.50]
+  expect statement.payments
+    == [Payment { from: 0, to: 1, amount: 40.00 }, Payment { from: 2, to: 1, amount: 2.50 }]
+}
+
+test "the largest reserve that can be settled may all be advanced" {
+  opening = Amount(Pesos.units(Int.max_value()) - 100.00)
+  expect close_with_advances(opening, [opening, 0, 0]).payments == [
+    Payment { from: 0, to: 1, amount: 50.00 },
+    Payment { from: 0, to: 2, amount: 10.00 },
+    Payment { from: 0, to: 3, amount: opening - 20.00 },
+  ]
+}
