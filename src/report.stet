@@ -52,6 +52,11 @@ fn operators(statement: Statement) -> Text {
     ])
   }
 
+  if statement.lines.any(line => line.advance > 0) {
+    rows[0].push("Advance")
+    for at, line in statement.lines { rows[at + 1].push(pesos(line.advance)) }
+  }
+
   figures(rows)
 }
 
