@@ -107,6 +107,8 @@ data Day {
   boarding_percent: Percent,
   minimums: [u16; 3],
   reserve: u16,
+  // Each operator in turn is advanced this much of what the reserve has left.
+  advanced: [Percent; 3],
   subsidy_limit: u32,
   transfer_time: Quarter,
   max_transfers: Transfers,
@@ -117,6 +119,12 @@ data Day {
 
 type Percent = Int where 0 <= it <= 100
 type Transfers = Int where 0 <= it <= 4
+
+fn Day.advances(self) -> List<Int> {
+  var advances = List<Int>()
+  for percent in @advanced { advances.push((@reserve - advances.sum()) * percent / 100) }
+  advances
+}
 
 data Event { rider: Rider, second: Int, is_entry: Bool, way: Way, stop: Int }
 
@@ -208,6 +216,7 @@ fn Day.settlement(self, taps: [Tap], period: Period?) -> Settlement {
     operators: List.filled_by(3, at => Operator {
       name: terms.operators[at].name,
       minimum: Pesos.units(@minimums[at]),
+      advance: Pesos.units(@advances()[at]),
     }),
     opening_reserve: Pesos.units(@reserve),
     subsidy_limit: Pesos.units(@subsidy_limit),
@@ -511,6 +520,19 @@ fn expect_to_match_the_model(day: Day) {
   expect settlement.counts == books.counts
   expect settlement.classes == books.class_lines()
   expect printed_counts(settlement) == count_lines(books.counts)
+
+  // This follows the cash of the operators, the reserve and the city through the payments.
+  advances = day.advances()
+  var cash = List.filled_by(3, at => books.collected[at] + advances[at])
+  cash += [day.reserve - advances.sum(), subsidies.sum()]
+  for payment in statement.payments {
+    cash[payment.from] -= payment.amount.units
+    cash[payment.to] += payment.amount.units
+  }
+
+  shares = List.filled_by(3, at => earned[at] + top_ups[at])
+  expect cash == shares + [available - top_ups.sum(), 0]
+  expect statement.lines.map(line => line.advance.units) == advances
 }
 
 test "a settlement matches the model to the centavo" (day: Day) { expect_to_match_the_model(day) }
@@ -561,6 +583,11 @@ fn busy_day(seed: Int) -> Day {
       valid: Span { start: rng.below(17), more: rng.below(12) },
     }),
     subsidy_limit: u32(rng.below(800)),
+    advanced: if rng.chance(0.5) {
+      [rng.below(101), rng.below(101), rng.below(101)]
+    } else {
+      [0; 3]
+    },
   }
 }
 
@@ -605,6 +632,20 @@ test "the busy days have discounts that the limit covers, and others that it doe
   }
 
   expect covered >= 50 and uncovered >= 50
+}
+
+test "the busy days have advances within a top-up, above one, and above a whole shortfall" {
+  var within = 0, above_top_up = 0, above_shortfall = 0
+  for seed in 0..busy_days {
+    day = busy_day(seed)
+    for line in day.settle(day.taps(), day.period.map(span => span.period())).lines {
+      if 0 < line.advance <= line.top_up { within += 1 }
+      if line.top_up < line.advance <= line.shortfall() { above_top_up += 1 }
+      if line.advance > line.shortfall() { above_shortfall += 1 }
+    }
+  }
+
+  expect within >= 50 and above_top_up >= 50 and above_shortfall >= 50
 }
 
 // Trips are a quarter of an hour apart, so a repeat this soon can't join one to the next.

@@ -99,3 +99,14 @@ expect_last_figure("from the city", discounts // 2)
 expect_last_figure("Fares collected", collected)
 expect_last_figure("Bus", collected * Decimal("0.32"))
 expect_last_figure("Metro", collected * Decimal("0.68"))
+
+# Now the reserve has advanced the cable car 400 of its top-up.
+agreement["operators"][2]["advance"] = 400
+write_json("agreement.json", {**agreement, "subsidy_limit": discounts // 2})
+
+report = settle()
+expect_last_figure("Fares collected", collected)
+expect_last_figure("to guarantees", -1000)
+expect_last_figure("Cable", 400)
+payments = [line.split() for line in report.split("\n\n")[-1].splitlines()[1:]]
+assert sum(Decimal(amount.replace(",", "")) for _, to, amount in payments if to == "Cable") == 600, payments
