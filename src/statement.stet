@@ -206,3 +206,25 @@ pub fn close(ledger: Ledger, discounts: Ledger, terms: Agreement) -> Statement {
     payments: payments.net_payments(balances),
   }
 }
+
+// Nobody gains or loses a centavo by an advance, whoever it was paid to. The two agreements may
+// have any advances that the reserve covers.
+pub proof fn advances_change_no_share(
+  ledger: Ledger,
+  discounts: Ledger,
+  a: Agreement,
+  b: Agreement,
+) {
+  require a.opening_reserve == b.opening_reserve, a.subsidy_limit == b.subsidy_limit
+  require a.operators.size == b.operators.size,
+    a.operators.size == ledger.accounts.size,
+    a.operators.size == discounts.accounts.size
+  require a.covers_advances(), b.covers_advances()
+  require every at, operator in a.operators { operator.minimum == b.operators[at].minimum }
+
+  claim if close(ledger, discounts, a) returns one and close(ledger, discounts, b) returns other {
+    one.reserve == other.reserve and every at, line in one.lines {
+      line.earned == other.lines[at].earned and line.top_up == other.lines[at].top_up
+    }
+  }
+}
