@@ -23,8 +23,8 @@ Amounts are in pesos, with at most two decimal places. Times carry their offset,
 
 | Term | Meaning |
 |-|-|
-| `operators` | Each one's `name`, and the `minimum` that it's guaranteed in this settlement, if any. The names `(reserve)` and `(city)` are taken, and are refused. |
-| `opening_reserve` | The reserve's balance, which is the last settlement's closing balance. |
+| `operators` | Each one's `name`, the `minimum` that it's guaranteed in this settlement, if any, and any [`advance`](#advances) that it has had. The names `(reserve)` and `(city)` are taken, and are refused. |
+| `opening_reserve` | The reserve's balance, which is the last settlement's closing balance, from before any advance. |
 | `boarding_percent` | How much of a fare goes by boardings. The rest goes by distance. |
 | `transfer_minutes`, `max_transfers` | How long after a journey's first boarding a rider may transfer, and how often. |
 | `max_ride_minutes` | How long after a boarding its exit may come. |
@@ -78,6 +78,26 @@ These stop the settlement, with exit code 1:
 - A class in cards.csv that has no fare on any listed route.
 - A card that's in two different classes at one instant.
 
+## Advances
+The reserve may pay an operator part of its guarantee early. Give what it has paid since the last settlement as that operator's `advance`, which is otherwise 0.00. Don't take it off `opening_reserve`.
+- **An advance is the first part of the top-up.** So "Top-up", "Share" and "to guarantees" include it, and the reserve owes only the rest. It's no part of "Collected", "Earned" or "Fares collected", and doesn't lessen "Shortfall".
+- **The net payments start from where the cash is.** Each operator holds what it collected and its advance, and the reserve holds its opening balance less the advances.
+- **If an advance is larger than the top-up, the operator gives back the excess** in the net payments, by paying more or receiving less. The top-up doesn't grow to match it, so an advance never lifts an operator above its minimum, or takes from another's guarantee.
+
+If any advance is above 0.00, the operators' table has a last column for them. Add `"advance": 6.00` to Teleférico in [example/agreement.json](example/agreement.json), and the reserve pays it 4.00 in place of 10.00:
+
+    Operator    Collected  Earned  Minimum  Shortfall  Top-up  Share  Advance
+    Autobuses        9.00   49.80    50.00       0.20    0.07  49.87     0.00
+    Metro          131.00   51.30    80.00      28.70    9.39  60.69     0.00
+    Teleférico       3.00   33.90    60.00      26.10    8.54  42.44     6.00
+
+    From       To          Net payment
+    Metro      Autobuses         40.87
+    Metro      Teleférico        29.44
+    (reserve)  Teleférico         4.00
+
+A negative advance, or advances that add up to more than `opening_reserve`, stop the settlement with exit code 1. In the library, an advance is an `Amount`, which can't be negative, and `Clearinghouse.new` refuses too large a total with `Problem.advances_above_reserve`.
+
 ## What's proved, and what's tested
 These are proved of every settlement that the library returns, whatever the agreement's limits and period:
 - **It balances.** The operators' shares and the change in the reserve equal the fares collected, to the centavo.
@@ -89,19 +109,20 @@ These are proved of every settlement that the library returns, whatever the agre
 - **A repeated tap never earns a second share or a second subsidy.** The whole statement, which has each party's discounts and subsidy, is the same with any number of repeats as without them, in whatever order the taps come. The exception is a repeat that comes so soon before a later tap that it makes a repeat of that one too. Even then the repeat doesn't count, and nor does any other tap that didn't before. But the later tap no longer counts, so the journeys change, and an operator's share may rise or fall.
 - **A needless exit never moves a centavo.** The whole statement is the same with any exits added or removed on routes where riders needn't tap out.
 - **Guarantees are met in full, or in one proportion.** If the reserve can't meet every shortfall, it's spent in full, and each top-up is within a centavo of the same proportion. It's never overdrawn, and lifts nobody above its minimum.
-- **The net payments settle everything.** After them, each operator holds its share and the reserve its closing balance, and the city has paid just the subsidy. Nobody both pays and receives.
+- **The net payments settle everything.** After the advances and the payments, each operator holds its share and the reserve its closing balance, so no advance is paid twice. The city has paid just the subsidy. Nobody both pays and receives in the net payments.
+- **Nobody gains or loses by an advance.** Once the fares, passes and discounts are divided, every top-up, every share and the closing reserve are the same whatever the advances.
 
-It's also proved that `add_tap` refuses only an unknown route or stop, `add_pass` only an unknown seller or another sale with the same id, and `add_card_class` just a class with no fare on a listed route or a second class at some instant. The operators, routes and fares are refused exactly when one is listed twice, an operator is named `(reserve)` or `(city)`, or a route has an unknown operator, no ordinary fare, a reduced fare above it or no table of distances. So no two parties to the payments have exactly the same name.
+It's also proved that `add_tap` refuses only an unknown route or stop, `add_pass` only an unknown seller or another sale with the same id, and `add_card_class` just a class with no fare on a listed route or a second class at some instant. The operators, routes and fares are refused exactly when one is listed twice, an operator is named `(reserve)` or `(city)`, the advances add up to more than the opening reserve, or a route has an unknown operator, no ordinary fare, a reduced fare above it or no table of distances. So no two parties to the payments have exactly the same name.
 
 The claims take their meaning from definitions that the code doesn't use: `originals` in [repeats.stet](src/repeats.stet) for the taps that count, [travel.stet](src/travel.stet) for rides and journeys, [purchases.stet](src/purchases.stet) for a period's fares, passes and discounts, and [dues.stet](src/dues.stet) for prices and what each party is due. The claims themselves are in [clearinghouse.stet](src/clearinghouse.stet), [statement.stet](src/statement.stet), [dues.stet](src/dues.stet), [repeat_laws.stet](src/repeat_laws.stet), [exit_laws.stet](src/exit_laws.stet) and [report.stet](src/report.stet).
 
 The proofs stop at these, which are only tested:
 - Finding a stop by its name, seeing whether a route's lines join up, and working out the shortest ways along them. The proofs take each route's table of distances as given.
-- Which party gets an odd centavo.
+- Which party gets an odd centavo, and which pays which in the net payments.
 - That `settle` returns an answer. Totals that are too large for 64 bits are refused at run time.
 - That the order of the passes, or of the rows of cards.csv, doesn't matter.
 - That one period after another adds up to the whole, apart from each one's subsidy limit, and that the taps, passes and classes asked for above are enough for a period.
 - The counts of taps, journeys and passes, and the table of classes.
 - Reading the files, refusing ids with characters that can't be seen, and printing the report.
 
-The tests compare whole settlements, and the counts that the report prints, with a separate slow model. It varies every limit and the period, and has chains of repeats, repeats with other taps between them, false starts, needless exits, overlapping passes, classes that change during a journey and a route with several lines.
+The tests compare whole settlements, and the counts that the report prints, with a separate slow model. It varies every limit and the period, and has chains of repeats, repeats with other taps between them, false starts, needless exits, overlapping passes, classes that change during a journey, advances on both sides of their top-ups and a route with several lines.
