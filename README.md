@@ -104,15 +104,25 @@ These are proved of every settlement that the library returns, whatever the agre
 - **Nothing is left out, or counted twice.** Every tap, pass and row of cards.csv that's accepted is kept on its own card, and a sale that's reported twice is kept once. The fares collected are exactly the prices of the period's passes, the fares of the period's journeys that no pass paid for, and the subsidy.
 - **Each boarding is priced by the card's class at that instant,** and never above the ordinary price. What a journey paid and its discount add up to its ordinary price. Only the period's journeys that no pass paid for have discounts.
 - **Money is booked to the operator that took it:** a fare to the operator of the route that was boarded, and a pass to its seller.
-- **Each operator earns its due.** From each fare, pass and discount, it gets within a centavo of the exact figure for the boardings and distance of the rides on its own routes that don't lack an exit, and nothing if there were none. The reserve gets only the parts of the rides that do, also to within a centavo, and the prices of unused passes. Beyond that, a party earns only its subsidy.
+- **Each operator earns its due.** Each fare, pass and discount is divided by boardings and distance, as [above](#how-the-money-is-divided). An operator's part is for the rides on its own routes that don't lack an exit, and is nothing if there were none. Each part is within a centavo of the exact figure, but those differences can add up over a settlement. An operator's "Earned" is just its parts of the fares and passes, and its subsidy.
+- **The reserve gets only its own parts.** Those are the parts for rides that lack an exit, each within a centavo, the subsidy for those rides, and the prices of unused passes.
 - **The city pays all the discounts or exactly its limit,** whichever is less. Every party gets the same proportion of its discounts, to within a centavo, and never more than them.
-- **A repeated tap never earns a second share or a second subsidy.** The whole statement, which has each party's discounts and subsidy, is the same with any number of repeats as without them, in whatever order the taps come. The exception is a repeat that comes so soon before a later tap that it makes a repeat of that one too. Even then the repeat doesn't count, and nor does any other tap that didn't before. But the later tap no longer counts, so the journeys change, and an operator's share may rise or fall.
-- **A needless exit never moves a centavo.** The whole statement is the same with any exits added or removed on routes where riders needn't tap out.
+- **A repeated tap never earns a second share or a second subsidy.** It never counts, and never makes another tap count. Every party's amounts are the same with repeats as without them, in whatever order the taps come, with one exception. A repeat can come so soon before a later tap that it makes a repeat of that one too. Then the journeys change, and an operator's share may rise or fall.
+- **A needless exit never moves a centavo.** Every party's amounts are the same with any exits added or removed on routes where riders needn't tap out.
 - **Guarantees are met in full, or in one proportion.** If the reserve can't meet every shortfall, it's spent in full, and each top-up is within a centavo of the same proportion. It's never overdrawn, and lifts nobody above its minimum.
-- **The net payments settle everything.** After the advances and the payments, each operator holds its share and the reserve its closing balance, so no advance is paid twice. The city has paid just the subsidy. Nobody both pays and receives in the net payments.
-- **Nobody gains or loses by an advance.** Once the fares, passes and discounts are divided, every top-up, every share and the closing reserve are the same whatever the advances.
+- **The net payments settle everything.** After the advances and the payments, each operator holds its share and the reserve its closing balance, so no advance that's listed in the agreement is paid twice. The city has paid just the subsidy. Nobody both pays and receives in the net payments.
+- **Nobody gains or loses by an advance.** The same earnings and discounts give the same top-ups, shares and closing reserve, whatever the advances.
 
-It's also proved that `add_tap` refuses only an unknown route or stop, `add_pass` only an unknown seller or another sale with the same id, and `add_card_class` just a class with no fare on a listed route or a second class at some instant. The operators, routes and fares are refused exactly when one is listed twice, an operator is named `(reserve)` or `(city)`, the advances add up to more than the opening reserve, or a route has an unknown operator, no ordinary fare, a reduced fare above it or no table of distances. So no two parties to the payments have exactly the same name.
+The library's types rule out values that are wrong in themselves, such as a negative amount. Beyond that, it's proved to refuse exactly these when they're supplied:
+- **A tap** on an unknown route, or at an unknown stop where riders tap out.
+- **A pass** with an unknown seller, or with the id of a different sale.
+- **A card's class** that has no fare on a listed route, or that puts the card in two classes at once.
+- **An operator, route or fare** that's listed twice.
+- **An operator** named `(reserve)` or `(city)`. So no two parties to the payments have exactly the same name, though names that differ only by a space at the end look alike in the report.
+- **A route** with an unknown operator, no ordinary fare, a reduced fare above the ordinary one, or lines that were found not to join up.
+- **Advances** that add up to more than the opening reserve.
+
+The proofs take what's supplied as true and complete. Nothing can warn you of a missing tap, pass or class, or of an advance that's left out, or left in from the last settlement. What a reader collected is worked out from the fares, since a tap carries no amount.
 
 The claims take their meaning from definitions that the code doesn't use: `originals` in [repeats.stet](src/repeats.stet) for the taps that count, [travel.stet](src/travel.stet) for rides and journeys, [purchases.stet](src/purchases.stet) for a period's fares, passes and discounts, and [dues.stet](src/dues.stet) for prices and what each party is due. The claims themselves are in [clearinghouse.stet](src/clearinghouse.stet), [statement.stet](src/statement.stet), [dues.stet](src/dues.stet), [repeat_laws.stet](src/repeat_laws.stet), [exit_laws.stet](src/exit_laws.stet) and [report.stet](src/report.stet).
 
