@@ -1,5 +1,5 @@
 // These tests run the real main on a simulated machine that holds the files in example/.
-import server/scenarios { CommandResult, run_command, start_command, write_file }
+import server/scenarios { CommandResult, read_file, run_command, start_command, write_file }
 
 const agreement_json: [u8] = embed "../example/agreement.json"
 const routes_json: [u8] = embed "../example/routes.json"
@@ -735,5 +735,71 @@ test "an advance above its top-up is shown in full, and the excess is netted" wi
     tables = tables_in(run_with_advances([("Teleférico", "10.00")]).stdout)
     expect tables[0].ends_with("Teleférico 3.00 33.90 60.00 26.10 8.54 42.44 10.00")
     expect tables[3] == "From To Net payment; Metro Autobuses 40.87; Metro Teleférico 29.44"
+  })
+}
+
+// Missing taps
+
+// Unlike `run_with`, this leaves the file changed.
+fn change(file: File, before: Str, after: Str) {
+  contents = read_file("city/{file.file_name}") else panic("the example has every file")
+  expect contents.contains(before)
+  write_file("city/{file.file_name}", contents.replace(before, after))
+}
+
+// The times are in 2027, as in "01-31T23:59:59".
+fn run_between(from: Str, until: Str) -> CommandResult {
+  period = "\"period\": \{\"from\": \"2027-{from}-06:00\", \"until\": \"2027-{until}-06:00\"}"
+  run_with(:agreement, `"operators"`, "{period}, \"operators\"")
+}
+
+fn run_january() -> CommandResult { run_between("01-01T00:00:00", "02-01T00:00:00") }
+fn run_february() -> CommandResult { run_between("02-01T00:00:00", "03-01T00:00:00") }
+
+fn earnings(report: Str) -> List<Text> {
+  ["Autobuses", "Metro", "Teleférico"].map(name => figure(report, name, 1))
+}
+
+const warning = "Warning: taps may be missing for passes worth 120.00.\n\n"
+const taps_header = "card,time,route,stop,direction\n"
+const february_tap = "carla,2027-02-01T08:00:00-06:00,Ruta 12,,entry\n"
+
+test "a pass that's settled with only the month's taps has a warning" with scenarios {
+  with_example(() => {
+    change(:passes, "01-11", "02-03")
+    write_file("city/taps.csv", taps_header + february_tap)
+    partial = run_february()
+    expect (partial.exit_code, partial.stderr) == (0, "")
+    expect earnings(partial.stdout) == ["120.00", "0.00", "0.00"]
+    expect partial.stdout.starts_with("{warning}Taps ")
+
+    write_file("city/taps.csv", concat([taps_csv, february_tap]))
+    whole = run_february().stdout
+    expect whole.starts_with("Taps ")
+    expect earnings(whole) == ["65.14", "32.57", "22.29"]
+
+    write_file("city/taps.csv", taps_header)
+    empty = run_february().stdout
+    expect empty.starts_with("{warning}Taps ")
+    expect count(empty, "never used") == 1
+  })
+}
+
+test "the warning is for a period's pass that began over a day before any tap" with scenarios {
+  with_example(() => {
+    change(:passes, "01-04T00:00:00", "01-03T07:00:00")
+    expect run_january() == settled()
+
+    change(:passes, "07:00:00", "06:59:59")
+    warned = CommandResult { stdout: warning + settled().stdout }
+    expect run_january() == warned
+
+    sale = "P-1,carla,Metro,120.00,2027-01-03T06:59:59-06:00,2027-01-11T00:00:00-06:00\n"
+    change(:passes, sale, sale + sale)
+    expect run_january() == warned
+    expect run_command("city") == settled()
+
+    change(:passes, "01-11", "02-03")
+    expect run_january().stdout.starts_with("Taps ")
   })
 }
