@@ -10,7 +10,7 @@ import ./classes { CardClass, ClassLine, clash }
 import ./ids { Id }
 import ./journeys { Journey }
 import ./ledger { Charge, Ledger, Receipt }
-import ./money { TooLarge }
+import ./money { Amount, TooLarge }
 import ./network { Fare, Network, Route, Service, are_consistent }
 import ./passes { Pass }
 import ./problem { Problem }
@@ -38,8 +38,17 @@ pub data Counts {
   other_passes: Size = 0,
 }
 
-// `classes` has those that had a discount, in the order in which the fares first name them.
-pub data Settlement { statement: Statement, counts: Counts, classes: List<ClassLine> = [] }
+pub data Settlement {
+  statement: Statement,
+  counts: Counts,
+
+  // Those that had a discount, in the order in which the fares first name them.
+  classes: List<ClassLine> = [],
+
+  // A warning that taps may be missing: the total price of the period's passes that began more than
+  // 24 hours before the earliest tap. It's none if there are no such passes, or no period is set.
+  doubtful_passes: Amount? = none,
+}
 
 pub type Clearinghouse {
   agreement: Agreement,
@@ -222,6 +231,20 @@ spec fn Clearinghouse.divides_fairly(self, bought: [Purchase]) -> Bool {
   }
 }
 
+// The pass is settled in a period, and no tap was supplied from its first 24 hours or before them.
+spec fn Clearinghouse.is_doubtful(self, pass: Pass) -> Bool {
+  period = @agreement.period else return false
+  period.from < pass.valid_until <= period.until and every _, card in @cards {
+    every touch in card.touches { touch.at - pass.valid_from > 24h }
+  }
+}
+
+spec fn Clearinghouse.is_right_warning(self, warning: Amount?) -> Bool {
+  doubtful = @passes_by_id.values().filter(pass => @is_doubtful(pass))
+  worth = warning else return doubtful.size == 0
+  doubtful.size > 0 and worth.units == doubtful.sum(pass => pass.price.units)
+}
+
 pub fn Clearinghouse.settle(self) -> Settlement fails TooLarge {
   spec bought = @purchases(:paid)
   spec discounted = @purchases(:discounts)
@@ -282,6 +305,9 @@ pub fn Clearinghouse.settle(self) -> Settlement fails TooLarge {
           and line.advance == @agreement.operators[at].advance
       }
   }
+
+  // The caller is warned of just the doubtful passes, with each sale counted once.
+  claim if succeeds { @is_right_warning(result.doubtful_passes) }
 
   var ledger = Ledger.new(@agreement.operators.size), counts = Counts {}
   var discounts = Ledger.new(@agreement.operators.size)

@@ -59,6 +59,7 @@ type Stop = Int where 0 <= it <= 2
 type Quarter = Int where 0 <= it <= 16
 
 const quarter_seconds = 15 * 60
+const day_seconds = 24 * 60 * 60
 
 table Window | seconds: Int {
   instant    | 0
@@ -96,8 +97,10 @@ data Trip {
 }
 
 data Span { start: Quarter, more: Quarter }
-data Sale { rider: Rider, seller: Stop, price: u16, valid: Span }
 data Enrollment { rider: Rider, class: Class, valid: Span }
+
+// An early pass begins a day before its span does.
+data Sale { rider: Rider, seller: Stop, price: u16, valid: Span, is_early: Bool }
 
 data Day {
   trips: List<Trip>,
@@ -166,6 +169,10 @@ fn Day.events(self) -> List<Event> {
 fn Span.from(self) -> Int { @start * quarter_seconds }
 fn Span.until(self) -> Int { (@start + 1 + @more) * quarter_seconds }
 fn Span.has(self, second: Int) -> Bool { @from() <= second < @until() }
+
+fn Sale.from(self) -> Int {
+  @valid.from() - (if @is_early { day_seconds } else { 0 })
+}
 
 // An enrollment is refused if an earlier one has the rider in another class in any of its quarters.
 fn Enrollment.is_refused(self, earlier: [Enrollment]) -> Bool {
@@ -237,7 +244,7 @@ fn Day.settlement(self, taps: [Tap], period: Period?) -> Settlement {
       card: sale.rider.name,
       seller: terms.operators[sale.seller].name,
       price: Pesos.units(sale.price),
-      valid_from: Moment.from_seconds(sale.valid.from()),
+      valid_from: Moment.from_seconds(sale.from()),
       valid_until: Moment.from_seconds(sale.valid.until()),
     })
   }
@@ -280,6 +287,7 @@ data Books {
   discounts: Parts = [0; 4],
   savings: List<(Class?, Int)> = [],  // What was taken off each boarding that paid less.
   counts: Counts = Counts {},
+  doubtful: Int? = none,  // The price of the passes that may lack taps.
 }
 
 // A rider's taps on one route and in one direction fall into runs, which a gap of more than the
@@ -417,12 +425,16 @@ fn Day.books(self) -> Books {
 
     for sale in @sales
         .filter(held => held.rider == rider)
-        .sorted_by(held => (held.valid.until(), held.valid.from())) {
-      covered = unpaid.filter(leg => sale.valid.has(leg.second))
+        .sorted_by(held => (held.valid.until(), held.from())) {
+      covered = unpaid.filter(leg => sale.from() <= leg.second < sale.valid.until())
       unpaid.retain(leg => not covered.has(leg))
       if not @settles(sale.valid.until() - 1) {
         books.counts.other_passes += 1
         continue
+      }
+
+      if @period is not none and @events().all(tap => tap.second > sale.from() + day_seconds) {
+        books.doubtful = (books.doubtful else 0) + sale.price
       }
 
       books.counts.passes += 1
@@ -479,6 +491,11 @@ fn count_lines(counts: Counts) -> List<Text> {
   lines
 }
 
+fn Books.warning_lines(self) -> List<Text> {
+  worth = @doubtful else return []
+  ["Warning: taps may be missing for passes worth {worth / 100}.{(worth % 100).zero_pad(2)}.", ""]
+}
+
 fn Books.class_lines(self) -> List<ClassLine> {
   lines = Class.all.map(class => {
     saved = @savings.filter(saving => saving.0 == class).map(saving => saving.1)
@@ -490,10 +507,10 @@ fn Books.class_lines(self) -> List<ClassLine> {
 
 // The comparison
 
-// The report's first table, without its padding or commas.
-fn printed_counts(settlement: Settlement) -> List<Text> {
+// The report's lines above the operators' table, without their padding or commas.
+fn printed_opening(settlement: Settlement) -> List<Text> {
   printed = report.text(settlement).replace(",", "")
-  printed.cut_text("\n\n").0.lines().map(line => line.words().list().join(" "))
+  printed.cut_text("\n\nOperator ").0.lines().map(line => line.words().list().join(" "))
 }
 
 fn expect_to_match_the_model(day: Day) {
@@ -519,7 +536,8 @@ fn expect_to_match_the_model(day: Day) {
   expect statement.reserve.closing.units == available - top_ups.sum()
   expect settlement.counts == books.counts
   expect settlement.classes == books.class_lines()
-  expect printed_counts(settlement) == count_lines(books.counts)
+  expect settlement.doubtful_passes.map(worth => worth.units) == books.doubtful
+  expect printed_opening(settlement) == books.warning_lines() + count_lines(books.counts)
 
   // This follows the cash of the operators, the reserve and the city through the payments.
   advances = day.advances()
@@ -563,6 +581,7 @@ fn busy_day(seed: Int) -> Day {
     seller: rng.below(3),
     price: u16(rng.below(5000)),
     valid: Span { start: rng.below(17), more: rng.below(8) },
+    is_early: false,
   })
 
   Day {
@@ -594,6 +613,23 @@ fn busy_day(seed: Int) -> Day {
 const busy_days = 500
 
 test "busy days match the model" { expect_to_match_the_model(busy_day(each(0..busy_days))) }
+
+// The passes begin on both sides of 24 hours before the first tap, and exactly then.
+test "days with a late first tap and early passes match the model" {
+  var warned = 0, spared = 0
+  for seed in 0..busy_days {
+    var day = busy_day(seed)
+    day.trips.retain(trip => trip.start >= 6)
+    for edit sale in day.sales { sale.is_early = true }
+    expect_to_match_the_model(day)
+
+    books = day.books()
+    if day.period is none or books.counts.passes == 0 { continue }
+    if books.doubtful is none { spared += 1 } else { warned += 1 }
+  }
+
+  expect warned >= 30 and spared >= 30
+}
 
 test "the busy days have chains of repeats, and repeats with another tap in between" {
   var chains = 0, interrupted = 0
