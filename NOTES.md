@@ -21,6 +21,7 @@
 - An advance is the first part of its operator's top-up. It changes the net payments, and no other figure.
 - A negative advance stops the whole settlement. So do advances that add up to more than `opening_reserve`, even if what this settlement adds to the reserve would cover them.
 - A pass that runs past the end of a period is settled whole when it ends. Until then its seller keeps the price, which isn't yet among the fares collected. If it was never used, the price goes to the reserve.
+- The warning that taps may be missing is given even if the passes that it's for are worth 0.00.
 - A repeated tap is one by the same card, on the same route and in the same direction as another, no more than `repeat_seconds` after it, even if the rider tapped out in between. So two people can't travel on one card.
 - A tap that repeats a repeat is dropped too, so a chain of repeats counts once however long it goes on. With `repeat_seconds` at 60, boardings 100 seconds apart are two fares, but one if there's another tap halfway between.
 - Of a card's boardings in one instant, the one on the route that's listed first comes first, and so for its exits. If two differ only in their stop, the stop that's listed first counts.

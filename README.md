@@ -39,6 +39,12 @@ With a period, a journey is settled in the period in which it begins, and a pass
 
 More than that does no harm, since what belongs to another period is left to it.
 
+With less, such as only the month's taps, a pass can go to the wrong operators. So when a period is set, and any pass that's settled in it began more than 24 hours before the earliest tap supplied, the report begins with the total price of those passes:
+
+    Warning: taps may be missing for passes worth 120.00.
+
+The earliest tap may be of any card or kind, and with no taps at all, every pass that's settled is counted. The warning changes no figure, and the exit code is still 0. In the library, `Settlement.doubtful_passes` has the amount, or is none if there's no warning. **It can't see other missing taps,** such as those of one card or route, of a pass's first 24 hours, or of any time after the earliest tap.
+
 ## How the money is divided
 - **A journey's fare** goes to its operators by boardings and distance. With `boarding_percent` at 40, a fare of 10.00 for 2 km by bus and 8 km by metro gives the bus 2.00 + 1.20, and the metro 2.00 + 4.80.
 - **A pass** is divided in the same way, as one fare for all the rides that were taken on it.
@@ -112,6 +118,7 @@ These are proved of every settlement that the library returns, whatever the agre
 - **Guarantees are met in full, or in one proportion.** If the reserve can't meet every shortfall, it's spent in full, and each top-up is within a centavo of the same proportion. It's never overdrawn, and lifts nobody above its minimum.
 - **The net payments settle everything.** After the advances and the payments, each operator holds its share and the reserve its closing balance, so no advance that's listed in the agreement is paid twice. The city has paid just the subsidy. Nobody both pays and receives in the net payments.
 - **Nobody gains or loses by an advance.** The same earnings and discounts give the same top-ups, shares and closing reserve, whatever the advances.
+- **The warning is for just the right passes.** A settlement has one exactly when a period is set, and a pass that's settled in it began more than 24 hours before every tap. Its amount is the price of those passes, with each sale counted once.
 
 The library's types rule out values that are wrong in themselves, such as a negative amount. Beyond that, it's proved to refuse exactly these when they're supplied:
 - **A tap** on an unknown route, or at an unknown stop where riders tap out.
@@ -122,7 +129,7 @@ The library's types rule out values that are wrong in themselves, such as a nega
 - **A route** with an unknown operator, no ordinary fare, a reduced fare above the ordinary one, or lines that were found not to join up.
 - **Advances** that add up to more than the opening reserve.
 
-The proofs take what's supplied as true and complete. Nothing can warn you of a missing tap, pass or class, or of an advance that's left out, or left in from the last settlement. What a reader collected is worked out from the fares, since a tap carries no amount.
+The proofs take what's supplied as true and complete. Apart from that warning, nothing can tell you of a missing tap, pass or class, or of an advance that's left out, or left in from the last settlement. What a reader collected is worked out from the fares, since a tap carries no amount.
 
 The claims take their meaning from definitions that the code doesn't use: `originals` in [repeats.stet](src/repeats.stet) for the taps that count, [travel.stet](src/travel.stet) for rides and journeys, [purchases.stet](src/purchases.stet) for a period's fares, passes and discounts, and [dues.stet](src/dues.stet) for prices and what each party is due. The claims themselves are in [clearinghouse.stet](src/clearinghouse.stet), [statement.stet](src/statement.stet), [dues.stet](src/dues.stet), [repeat_laws.stet](src/repeat_laws.stet), [exit_laws.stet](src/exit_laws.stet) and [report.stet](src/report.stet).
 

@@ -239,8 +239,8 @@ spec fn Clearinghouse.is_doubtful(self, pass: Pass) -> Bool {
   }
 }
 
-spec fn Clearinghouse.is_right_warning(self, warning: Amount?) -> Bool {
-  doubtful = @passes_by_id.values().filter(pass => @is_doubtful(pass))
+spec fn Clearinghouse.is_right_warning(self, warning: Amount?, sales: [Pass]) -> Bool {
+  doubtful = sales.filter(pass => @is_doubtful(pass))
   worth = warning else return doubtful.size == 0
   doubtful.size > 0 and worth.units == doubtful.sum(pass => pass.price.units)
 }
@@ -307,7 +307,9 @@ pub fn Clearinghouse.settle(self) -> Settlement fails TooLarge {
   }
 
   // The caller is warned of just the doubtful passes, with each sale counted once.
-  claim if succeeds { @is_right_warning(result.doubtful_passes) }
+  claim if succeeds {
+    @is_right_warning(result.doubtful_passes, @passes_by_id.values())
+  }
 
   var ledger = Ledger.new(@agreement.operators.size), counts = Counts {}
   var discounts = Ledger.new(@agreement.operators.size)
@@ -348,7 +350,51 @@ pub fn Clearinghouse.settle(self) -> Settlement fails TooLarge {
     statement: statement.close(ledger, discounts, @agreement),
     counts,
     classes: by_class.filter(line => line.boardings > 0),
+    doubtful_passes: @doubtful_passes(),
   }
+}
+
+// Call this once the passes are booked, since that refuses prices that are too large to add up.
+fn Clearinghouse.doubtful_passes(self) -> Amount? {
+  claim @is_right_warning(result, @passes_by_id.values())
+
+  if @agreement.period is none { return none }
+  earliest = @earliest_tap()
+  var worth: Amount? = none
+  spec var done = 0
+  for _, pass in @passes_by_id {
+    invariant 0 <= done <= @passes_by_id.size
+    invariant _rest.entry_list() == @passes_by_id.entry_list()[done..]
+    invariant @is_right_warning(worth, @passes_by_id.values()[..done])
+
+    has_early_tap = earliest is some(first) and first - pass.valid_from <= 24h
+    if @agreement.settles_pass(pass.valid_until) and not has_early_tap {
+      worth = (worth else 0) + pass.price
+    }
+
+    spec done += 1
+  }
+
+  worth
+}
+
+fn Clearinghouse.earliest_tap(self) -> Moment? {
+  claim every _, card in @cards {
+    every touch in card.touches { result is some(first) and first <= touch.at }
+  }
+
+  claim if result is some(first) {
+    any _, card in @cards {
+      any touch in card.touches { touch.at == first }
+    }
+  }
+
+  var earliest: Moment? = none
+  for _, card in @cards {
+    for touch in card.touches { earliest = min(earliest else touch.at, touch.at) }
+  }
+
+  earliest
 }
 
 fn Clearinghouse.settle_card(

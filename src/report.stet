@@ -9,7 +9,12 @@ import ./statement { Statement }
 
 pub fn text(settlement: Settlement) -> Text {
   statement = settlement.statement
-  var sections: List<Text> = [counts(settlement.counts), operators(statement)]
+  var sections = List<Text>()
+  if settlement.doubtful_passes is some(worth) {
+    sections.push("Warning: taps may be missing for passes worth {pesos(worth)}.\n")
+  }
+
+  sections += [counts(settlement.counts), operators(statement)]
   if statement.discounts > 0 {
     sections += [by_class(settlement.classes), subsidies(statement)]
   }

@@ -47,6 +47,12 @@ test "with no taps, nothing is due" {
   expect text(settlement).ends_with("\n\nNo payments are due.\n")
 }
 
+test "a warning comes first, with its amount written as the others are" {
+  settlement = Clearinghouse.new(terms, city.routes(), city.fares).settle()
+  expect text(Settlement { ..settlement, doubtful_passes: 1234567.80 })
+    == "Warning: taps may be missing for passes worth 1,234,567.80.\n\n{text(settlement)}"
+}
+
 test "discounts add two tables and a line" {
   agreement = Agreement { ..terms, subsidy_limit: 1.00 }
   var house = Clearinghouse.new(agreement, city.routes(), city.fares + city.reduced_fares)
