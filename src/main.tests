@@ -803,3 +803,25 @@ test "the warning is for a period's pass that began over a day before any tap" w
     expect run_january().stdout.starts_with("Taps ")
   })
 }
+
+// The ends of a period
+
+test "a period that stops just short of midnight is refused" with scenarios {
+  until = each("01-31T23:59:59", "01-31T23:59:00", "01-31T23:59:59.999999")
+  with_example(() => {
+    change(:passes, "01-11", "02-01")
+    expect run_january() == settled()
+    expect run_between("01-01T00:00:00", until) == refused(
+      `agreement.json: "period.until": has to be exactly on a quarter of an hour, in UTC`
+    )
+  })
+}
+
+test "a period may begin on any quarter of an hour, and at no other time" with scenarios {
+  with_example(() => {
+    change(:passes, "01-11", "02-01")
+    expect run_between("01-01T03:45:00", "02-01T00:00:00") == settled()
+    expect run_between("01-01T00:00:01", "02-01T00:00:00")
+      == refused(`agreement.json: "period.from": has to be exactly on a quarter of an hour, in UTC`)
+  })
+}
