@@ -60,3 +60,12 @@ pub fn Agreement.settles_pass(self, valid_until: Moment) -> Bool {
   period = @period else return true
   period.from < valid_until <= period.until
 }
+
+// If one period is meant to follow another, no slip of seconds or minutes in where they meet can
+// lose a journey or a pass, or settle it twice.
+pub proof fn near_periods_settle_everything_once(one: Agreement, next: Agreement, at: Moment) {
+  claim if one.period is some(a) and next.period is some(b) and -15m < b.from - a.until < 15m {
+    (if a.from <= at < b.until { one.settles_journey(at) != next.settles_journey(at) })
+      and (if a.from < at <= b.until { one.settles_pass(at) != next.settles_pass(at) })
+  }
+}
