@@ -25,6 +25,7 @@
 - A repeated tap is one by the same card, on the same route and in the same direction as another, no more than `repeat_seconds` after it, even if the rider tapped out in between. So two people can't travel on one card.
 - A tap that repeats a repeat is dropped too, so a chain of repeats counts once however long it goes on. With `repeat_seconds` at 60, boardings 100 seconds apart are two fares, but one if there's another tap halfway between.
 - Of a card's boardings in one instant, the one on the route that's listed first comes first, and so for its exits. If two differ only in their stop, the stop that's listed first counts.
+- Times are read to the microsecond, and any finer digits are dropped, even in a period's `from` and `until`.
 - Every time limit in the agreement includes its last instant. A pass, a period or a row of cards.csv includes its start, and not its end.
 - An exit on a route where riders needn't tap out is needless. It interrupts no ride, and counts only among the report's taps, and among the repeated ones if it's a repeat.
 - An exit ends a ride only if it's the card's next tap, repeats and needless exits aside, and is on the same route. Of two taps in the same instant, an exit comes first.

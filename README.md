@@ -30,7 +30,9 @@ Amounts are in pesos, with at most two decimal places. Times carry their offset,
 | `max_ride_minutes` | How long after a boarding its exit may come. |
 | `repeat_seconds` | A card that taps again within this time, on the same route and in the same direction, has tapped once. |
 | `subsidy_limit` | Optional: the most that the city pays for discounts in this settlement. Without it, the limit is 0.00. |
-| `period` | Optional: `{"from": TIME, "until": TIME}`. Without it, everything in the files is settled. |
+| `period` | Optional: `{"from": TIME, "until": TIME}`, each exactly on a quarter of an hour, in UTC. Without it, everything in the files is settled. |
+
+**Each `from` must be the last period's `until`.** So January ends at 00:00:00 on February 1. A time that isn't on a quarter of an hour, such as 23:59:59, is refused, though taps, passes and classes may have any time. That's the only check, since a settlement knows nothing of the last one. A gap of 15 minutes or a day still loses the journeys that begin in it and the passes that end in it, and such an overlap settles them twice.
 
 With a period, a journey is settled in the period in which it begins, and a pass in the one in which it ends. So supply:
 - **The taps** of the period, of the whole life of each pass that ends in it, and of a day more on either side. A day is enough if no journey lasts longer, and each card rests at some time in it for longer than `transfer_minutes` and `repeat_seconds`.
@@ -120,7 +122,9 @@ These are proved of every settlement that the library returns, whatever the agre
 - **Nobody gains or loses by an advance.** The same earnings and discounts give the same top-ups, shares and closing reserve, whatever the advances.
 - **The warning is for just the right passes.** A settlement has one exactly when a period is set, and a pass that's settled in it began more than 24 hours before every tap. Its amount is the price of those passes, with each sale counted once.
 
-The library's types rule out values that are wrong in themselves, such as a negative amount. Beyond that, it's proved to refuse exactly these when they're supplied:
+Of two periods, it's proved that if one begins less than 15 minutes from where the other ends, each journey and pass from the first's start to the second's end belongs to exactly one of them.
+
+The library's types rule out values that are wrong in themselves, such as a negative amount, or a period's end that isn't a `QuarterHour`. Check those with `of`, as in `QuarterHour.of(time)`, since using a wrong one panics. Beyond that, it's proved to refuse exactly these when they're supplied:
 - **A tap** on an unknown route, or at an unknown stop where riders tap out.
 - **A pass** with an unknown seller, or with the id of a different sale.
 - **A card's class** that has no fare on a listed route, or that puts the card in two classes at once.
@@ -131,7 +135,7 @@ The library's types rule out values that are wrong in themselves, such as a nega
 
 The proofs take what's supplied as true and complete. Apart from that warning, nothing can tell you of a missing tap, pass or class, or of an advance that's left out, or left in from the last settlement. What a reader collected is worked out from the fares, since a tap carries no amount.
 
-The claims take their meaning from definitions that the code doesn't use: `originals` in [repeats.stet](src/repeats.stet) for the taps that count, [travel.stet](src/travel.stet) for rides and journeys, [purchases.stet](src/purchases.stet) for a period's fares, passes and discounts, and [dues.stet](src/dues.stet) for prices and what each party is due. The claims themselves are in [clearinghouse.stet](src/clearinghouse.stet), [statement.stet](src/statement.stet), [dues.stet](src/dues.stet), [repeat_laws.stet](src/repeat_laws.stet), [exit_laws.stet](src/exit_laws.stet) and [report.stet](src/report.stet).
+The claims take their meaning from definitions that the code doesn't use: `originals` in [repeats.stet](src/repeats.stet) for the taps that count, [travel.stet](src/travel.stet) for rides and journeys, [purchases.stet](src/purchases.stet) for a period's fares, passes and discounts, and [dues.stet](src/dues.stet) for prices and what each party is due. The claims themselves are in [agreement.stet](src/agreement.stet), [clearinghouse.stet](src/clearinghouse.stet), [statement.stet](src/statement.stet), [dues.stet](src/dues.stet), [repeat_laws.stet](src/repeat_laws.stet), [exit_laws.stet](src/exit_laws.stet) and [report.stet](src/report.stet).
 
 The proofs stop at these, which are only tested:
 - Finding a stop by its name, seeing whether a route's lines join up, and working out the shortest ways along them. The proofs take each route's table of distances as given.

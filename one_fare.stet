@@ -40,6 +40,7 @@ pub type Pesos = money.Pesos
 pub type Amount = money.Amount
 pub type Percent = sharing.Percent
 pub type Km = track.Km
+pub type QuarterHour = agreement.QuarterHour
 
 // What they get back
 pub type Settlement = clearinghouse.Settlement

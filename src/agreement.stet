@@ -19,8 +19,12 @@ pub data Operator {
   advance: Amount = 0,  // What the reserve has already paid it since the last settlement.
 }
 
+// Each period has to begin where the last one ended, and an end such as 23:59:59 would leave a gap.
+pub type QuarterHour = Moment
+  where it.micros() % 15m.micros() == 0, "has to be exactly on a quarter of an hour, in UTC"
+
 // From `from`, up to but not including `until`.
-pub data Period { from: Moment, until: Moment }
+pub data Period { from: QuarterHour, until: QuarterHour }
   where from < until, "until has to be later than from"
 
 pub data Agreement {

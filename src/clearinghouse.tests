@@ -165,8 +165,8 @@ fn settled_between(from: Int, until: Int, taps: [Tap], sales: [Pass]) -> Settlem
 }
 
 test "a journey is settled whole, in the period in which it begins" {
-  expect settled_between(0, 10, commute(), []).earned() == [3.20, 6.80, 0]
-  for (from, until) in [(-10, 0), (10, 100)] {
+  expect settled_between(0, 15, commute(), []).earned() == [3.20, 6.80, 0]
+  for (from, until) in [(-15, 0), (15, 105)] {
     settlement = settled_between(from, until, commute(), [])
     expect settlement.statement.collected == 0
     expect settlement.counts == Counts { taps: 3, other_journeys: 1 }
@@ -174,9 +174,9 @@ test "a journey is settled whole, in the period in which it begins" {
 }
 
 test "a pass is settled whole when it ends, and its rides are never charged as fares" {
-  sales = [pass("p", 30.00, 0, 1000)]
-  expect settled_between(500, 1000, commute(), sales).earned() == [9.60, 20.40, 0]
-  for (from, until) in [(0, 500), (1000, 1500)] {
+  sales = [pass("p", 30.00, 0, 1200)]
+  expect settled_between(600, 1200, commute(), sales).earned() == [9.60, 20.40, 0]
+  for (from, until) in [(0, 600), (1200, 1800)] {
     settlement = settled_between(from, until, commute(), sales)
     expect settlement.statement.collected == 0
     expect settlement.counts == Counts { taps: 3, other_passes: 1 }

@@ -585,7 +585,7 @@ test "a student's journey on a pass adds nothing to the report" with scenarios {
 }
 
 test "a discount is left to the period in which its journey begins" with scenarios {
-  period = `"period": {"from": "2027-01-04T07:10:00-06:00", "until": "2027-02-01T00:00:00-06:00"},`
+  period = `"period": {"from": "2027-01-04T07:15:00-06:00", "until": "2027-02-01T00:00:00-06:00"},`
   with_example(() => {
     expect Trial { taps: taps_of("ana"), terms: period + `"subsidy_limit": 100.00,` }.tables()[1..]
       == [

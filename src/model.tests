@@ -757,9 +757,10 @@ test "classes change no journey, and a full subsidy leaves the fares collected a
 // Each settlement has a limit of its own, so subsidies add up only if it's never reached, or is 0.
 test "two periods add up to the whole" (drawn: Day, cut: Quarter) {
   day = Day { ..drawn, subsidy_limit: each(0, u32.max_value()) }
-  end = (day.taps().map(tap => tap.time).max() else minute(0)) + 1000m
+  last = day.events().map(event => event.second).max() else 0
+  end = Moment.from_seconds(last.round_up(quarter_seconds) + day_seconds)
   whole = day.settle(day.taps())
-  first = day.settle(day.taps(), Period { from: minute(-1), until: minute(cut * 15) })
+  first = day.settle(day.taps(), Period { from: minute(-15), until: minute(cut * 15) })
   second = day.settle(day.taps(), Period { from: minute(cut * 15), until: end })
   expect first.reserve.added + second.reserve.added == whole.reserve.added
   expect first.reserve.discounts + second.reserve.discounts == whole.reserve.discounts
