@@ -1,5 +1,7 @@
 // These tests run the real main on a simulated machine that holds the files in example/.
-import server/scenarios { CommandResult, read_file, run_command, start_command, write_file }
+import server/scenarios {
+  CommandResult, read_file, remove_file, run_command, start_command, write_file,
+}
 
 const agreement_json: [u8] = embed "../example/agreement.json"
 const routes_json: [u8] = embed "../example/routes.json"
@@ -823,5 +825,46 @@ test "a period may begin on any quarter of an hour, and at no other time" with s
     expect run_between("01-01T03:45:00", "02-01T00:00:00") == settled()
     expect run_between("01-01T00:00:01", "02-01T00:00:00")
       == refused(`agreement.json: "period.from": has to be exactly on a quarter of an hour, in UTC`)
+  })
+}
+
+// A file that's forgotten
+
+fn with_reduced_example(scene: fn()) {
+  scenarios.run(main, autostart: false, () => {
+    for (name, contents) in reduced_example { write_file("city/{name}", contents) }
+    scene()
+  })
+}
+
+fn not_found(file_name: Str) -> CommandResult {
+  CommandResult { exit_code: 2, stderr: "one-fare: \"city/{file_name}\": no such file or folder\n" }
+}
+
+fn fares_collected() -> Text {
+  outcome = run_command("city")
+  expect (outcome.exit_code, outcome.stderr) == (0, "")
+  figure(outcome.stdout, "Fares collected")
+}
+
+test "reduced fares need cards.csv, though it may have just the header" with scenarios {
+  with_reduced_example(() => {
+    write_file("city/cards.csv", cards_header)
+    expect fares_collected() == "24.00"
+    remove_file("city/cards.csv")
+    expect run_command("city") == not_found("cards.csv")
+  })
+}
+
+test "a reduced fare on a route that isn't listed needs no cards.csv" with scenarios {
+  listed = "Ruta 12,4.50,2.00,student\nMetro,4.00,1.50,student\nMetro,0.00,0.00,senior"
+  with_reduced_example(() => {
+    change(:fares, listed, "Tranvía,1.00,1.00,student")
+
+    // One that's there is read all the same.
+    expect run_command("city")
+      == refused(`cards.csv: line 2: the class "student" has no fare on any listed route`)
+    remove_file("city/cards.csv")
+    expect fares_collected() == "24.00"
   })
 }
