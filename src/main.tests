@@ -868,3 +868,23 @@ test "a reduced fare on a route that isn't listed needs no cards.csv" with scena
     expect fares_collected() == "24.00"
   })
 }
+
+// Any of the routes, listed or not, may have a reduced fare, even one that takes nothing off.
+test "only a cards.csv that could give no card a class may be left out" with scenarios {
+  forgotten = each(File.all.map(file => file.file_name) + ["cards.csv"])
+  var fares = reduced_fares.lines()[..4].join("\n"), has_class = false
+  for route in ["Tranvía", "Ruta 12", "Metro", "Cable 1"] {
+    if each(false, true) {
+      fares.add("\n{route},7.00,3.00,student")
+      if route != "Tranvía" { has_class = true }
+    }
+  }
+
+  with_example(() => {
+    write_file("city/fares.csv", fares)
+    write_file("city/cards.csv", cards_header)
+    remove_file("city/{forgotten}")
+    is_needed = has_class or forgotten != "cards.csv"
+    expect run_command("city") == if is_needed { not_found(forgotten) } else { settled() }
+  })
+}
