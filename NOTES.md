@@ -39,6 +39,7 @@
 - If the rides that earn from a fare cover no distance, their part is divided by boardings alone.
 - A boarding is priced by the card's class at the instant of the tap that counts, and not of a repeat. So one journey can have boardings in several classes.
 - A class that's empty or all spaces in fares.csv is the ordinary fare. In cards.csv it's refused.
+- A class's fare on a listed route makes cards.csv necessary even if it's no lower than the ordinary one. A cards.csv that's there is always read and checked.
 - A card that's in two classes at one instant is refused even if it has no taps, or that instant is outside the period.
 - Each fare, pass and discount is rounded by itself. Journeys that are alike all favor the same operator, so the odd centavos don't even out over a settlement.
 - Shares are rounded down, and the centavos left go to those that lost the most. A tie goes to the operator that was boarded first among the rides that earn, with the reserve last. Among top-ups and subsidies, it goes to the operator that's listed first, with the reserve last.

@@ -17,7 +17,7 @@ Amounts are in pesos, with at most two decimal places. Times carry their offset,
 | taps.csv | `card,time,route,stop,direction`, in any order. The direction is `entry` or `exit`. |
 | routes.json | Each route's `name` and `operator`. Where riders only tap in, `typical_km` is the length of every ride, and a tap's stop may be blank. Where they tap out too, `lines` gives each stop's kilometer mark. List lines that riders change between without tapping as one route. |
 | fares.csv | `route,fare,transfer_fare`: the price of beginning a journey on that route, and of continuing one. An optional `class` column gives [reduced fares](#reduced-fares). |
-| cards.csv | Optional: `card,class,valid_from,valid_until`, in any order. A row includes its start, and not its end. A card may have several rows, and those of one class may overlap. |
+| cards.csv | `card,class,valid_from,valid_until`, in any order. A row includes its start, and not its end. A card may have several rows, and those of one class may overlap. If a listed route has a reduced fare, the command needs this file, and exits with 2 without it. If no card has a class, give just the header. With no such fare, the file is optional. |
 | passes.csv | `id,card,seller,price,valid_from,valid_until`. The seller is an operator. If no passes were sold, give just the header. |
 | agreement.json | The terms below. |
 

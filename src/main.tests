@@ -380,8 +380,9 @@ const reduced_fares = """
 
   """
 
-fn run_with_fares(more: Str) -> CommandResult {
+fn run_with_fares(more: Str, cards: Str = cards_header) -> CommandResult {
   write_file("city/fares.csv", reduced_fares + more)
+  write_file("city/cards.csv", cards)
   run_command("city")
 }
 
@@ -402,10 +403,7 @@ const cards_header = "card,class,valid_from,valid_until\n"
 const january = "2027-01-01T00:00:00-06:00,2027-02-01T00:00:00-06:00"
 const january_cards = "{cards_header}ana,student,{january}\nbeto,senior,{january}\n"
 
-fn run_with_cards(contents: Str) -> CommandResult {
-  write_file("city/cards.csv", contents)
-  run_with_fares("")
-}
+fn run_with_cards(contents: Str) -> CommandResult { run_with_fares("", contents) }
 
 test "a card that has a class and no taps changes nothing" with scenarios {
   with_example(() => {

@@ -29,6 +29,11 @@ echo 'dora,2027-01-04T09:00:00-06:00,Tranvía,,entry' >> city/taps.csv
 expect_exit 1 "$PROGRAM" city
 expect_text err 'taps.csv: line 14: there'"'"'s no route "Tranvía"'
 
+cp -R "$example/reduced" misnamed
+mv misnamed/cards.csv misnamed/card.csv
+expect_exit 2 "$PROGRAM" misnamed
+expect_text err cards.csv
+
 # A cards.csv that can't be read mustn't pass for none at all.
 cp -R "$example" unreadable
 ln -s nowhere unreadable/cards.csv
