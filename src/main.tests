@@ -886,3 +886,39 @@ test "only a cards.csv that could give no card a class may be left out" with sce
     expect run_command("city") == if is_needed { not_found(forgotten) } else { settled() }
   })
 }
+
+// Names that look alike
+
+const not_visible = "has a space at one end, or an invisible character"
+const reduced_report_txt: [u8] = embed "../example/reduced/report.txt"
+
+test "a space after a fare's class doesn't make another class" with scenarios {
+  unseen = each(" ", "\u{200b}")
+  with_reduced_example(() => {
+    change(:fares, "1.50,student", "1.50,student{unseen}")
+    expect run_command("city") == refused("fares.csv: class: {not_visible}, on line 6")
+  })
+}
+
+test "a class that's all spaces is the ordinary fare" with scenarios {
+  spaces = each("  ", "\t", "\u{a0}", "\u{2000}", " \u{200b}")
+  with_reduced_example(() => {
+    change(:fares, "8.00,3.00,", "8.00,3.00,{spaces}")
+    expect run_command("city") == CommandResult { stdout: reduced_report_txt.utf8_lossy() }
+  })
+}
+
+// Gives Teleférico another name, in the agreement and the routes.
+fn run_with_operator(name: Text) -> CommandResult {
+  write_file("city/routes.json", routes_json.replace(`"Teleférico"`, json.encode(name)))
+  run_with(:agreement, `"Teleférico"`, json.encode(name))
+}
+
+test "a space after an operator's name doesn't make a second reserve or Metro" with scenarios {
+  with_example(() => {
+    refusal = refused("agreement.json: \"operators[2].name\": {not_visible}")
+    expect run_with_operator("(reserve) ") == refusal
+    expect run_with_operator("Metro ") == refusal
+    expect figure(run_with_operator("Cable del Sur").stdout, "Cable del Sur", 5) == "42.44"
+  })
+}
