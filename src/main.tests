@@ -135,14 +135,25 @@ test "a space after a card doesn't turn a repeated tap into a second fare" with 
   })
 }
 
+const unseen_characters: List<Text> = [
+  " ",
+  "\t",
+  "\u{0}",
+  "\u{a0}",
+  "\u{ad}",
+  "\u{200b}",
+  "\u{200e}",
+  "\u{3164}",
+  "\u{feff}",
+]
+
 test "nothing that can't be seen makes another card or sale" with scenarios {
   (file, column, id, line) = each(
     (File.taps, "card", "beto", 8),
     (File.passes, "card", "carla", 2),
     (File.passes, "id", "P-1", 2),
   )
-  unseen =
-    each(" ", "\t", "\u{0}", "\u{a0}", "\u{ad}", "\u{200b}", "\u{200e}", "\u{3164}", "\u{feff}")
+  unseen = each(unseen_characters)
   at = each(0, 1, id.size)
   message = "{column}: has a space at one end, or an invisible character, on line {line}"
   with_example(() => {
@@ -920,5 +931,32 @@ test "a space after an operator's name doesn't make a second reserve or Metro" w
     expect run_with_operator("(reserve) ") == refusal
     expect run_with_operator("Metro ") == refusal
     expect figure(run_with_operator("Cable del Sur").stdout, "Cable del Sur", 5) == "42.44"
+  })
+}
+
+// Tries the name as an operator's, and as a class in either file.
+fn expect_name_is_refused(name: Str, reason: Str) {
+  expect run_with_operator(name) == refused("agreement.json: \"operators[2].name\": {reason}")
+  for route in ["Metro", "Tranvía"] {
+    expect run_with_fares("{route},1.00,1.00,{name}")
+      == refused("fares.csv: class: {reason}, on line 8")
+  }
+
+  expect run_with_cards("{cards_header}dora,{name},{january}")
+    == refused("cards.csv: class: {reason}, on line 2")
+}
+
+test "nothing that can't be seen makes another class or operator" with scenarios {
+  unseen = each(unseen_characters)
+  at = each(0, 1, 7)
+  name = "{"student"[..at]}{unseen}{"student"[at..]}"
+  with_example(() => {
+    if name == "s tudent" {
+      cards = "{cards_header}dora,{name},{january}"
+      expect run_with_fares("Metro,1.00,1.00,{name}", cards) == settled()
+      expect run_with_operator(name).exit_code == 0
+    } else {
+      expect_name_is_refused(name, not_visible)
+    }
   })
 }
