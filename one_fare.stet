@@ -34,7 +34,7 @@ pub type Tap = clearinghouse.Tap
 pub type Direction = repeats.Direction
 
 // The values in those. Check one that comes from outside with `of`, as in `Id.of(text)`.
-pub type Name = agreement.Name
+pub type Name = ids.Name
 pub type Id = ids.Id
 pub type Pesos = money.Pesos
 pub type Amount = money.Amount

@@ -1,10 +1,9 @@
 // The terms on which the operators share their fares.
 
 import json { Json }
+import ./ids { Name }
 import ./money { Amount }
 import ./sharing { Percent }
-
-pub type Name = Text where not it.is_blank(), "can't be blank"
 
 // What the report calls the reserve and the city. No operator may have either name.
 pub const reserve_name = "(reserve)"

@@ -1,8 +1,7 @@
 // The classes of riders, such as students, that cards are in for a time.
 
 import csv
-import ./agreement { Name }
-import ./ids { Id }
+import ./ids { Id, Name }
 import ./money { Amount }
 
 // The card is in the class from `valid_from`, up to but not including `valid_until`.

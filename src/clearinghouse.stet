@@ -4,10 +4,10 @@
 part exit_laws, repeat_laws, proofs/clearinghouse
 
 import csv
-import ./agreement { Agreement, Name, city_name, reserve_name }
+import ./agreement { Agreement, city_name, reserve_name }
 import ./charges
 import ./classes { CardClass, ClassLine, clash }
-import ./ids { Id }
+import ./ids { Id, Name }
 import ./journeys { Journey }
 import ./ledger { Charge, Ledger, Receipt }
 import ./money { Amount, TooLarge }

@@ -1,7 +1,8 @@
-// The ids of cards and passes.
+// The names and ids that the planners give to things.
 
 import unicode
-import ./agreement { Name }
+
+pub type Name = Text where not it.is_blank(), "can't be blank"
 
 // There's no list to check an id against. One that differed from another only in what can't be seen
 // would pass for a second card or sale, and a repeat would be paid for twice.

@@ -2,7 +2,8 @@
 
 import csv
 import json { Json }
-import ./agreement { Name, Operator, city_name, reserve_name }
+import ./agreement { Operator, city_name, reserve_name }
+import ./ids { Name }
 import ./money { Amount }
 import ./problem { Problem }
 import ./track { Km, Track }

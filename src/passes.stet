@@ -1,8 +1,7 @@
 // Travel passes, and which of a card's rides each one pays for.
 
 import csv
-import ./agreement { Name }
-import ./ids { Id }
+import ./ids { Id, Name }
 import ./journeys { Ride }
 import ./money { Amount }
 import ./travel

@@ -1,11 +1,11 @@
 // Settles each period with only the taps, passes and classes that README.md says to supply for it.
 
 import random
-import ./agreement { Agreement, Name, Period }
+import ./agreement { Agreement, Period }
 import ./city { minute, terms }
 import ./classes { CardClass }
 import ./clearinghouse { Clearinghouse, Tap }
-import ./ids { Id }
+import ./ids { Id, Name }
 import ./passes { Pass }
 import ./statement { Statement }
 

@@ -1,8 +1,8 @@
-import ./agreement { Agreement, Name, Operator }
+import ./agreement { Agreement, Operator }
 import ./city { minute, terms }
 import ./classes { CardClass }
 import ./clearinghouse { Clearinghouse, Tap }
-import ./ids { Id }
+import ./ids { Id, Name }
 
 test "a settlement is laid out in full" {
   var operators = copy terms.operators
