@@ -38,14 +38,14 @@
 - A ride lacks its exit if riders tap out on its route, and no exit ends it. The report counts its journey as incomplete, though the journey's other rides earn. No operator can claim the reserve's part back, except through a guarantee.
 - If the rides that earn from a fare cover no distance, their part is divided by boardings alone.
 - A boarding is priced by the card's class at the instant of the tap that counts, and not of a repeat. So one journey can have boardings in several classes.
-- A class that's empty or all spaces in fares.csv is the ordinary fare. In cards.csv it's refused.
+- A class that's empty or all spaces in fares.csv is the ordinary fare. Tabs, no-break spaces and zero-width spaces or joiners count as spaces there. In cards.csv it's refused.
 - A class's fare on a listed route makes cards.csv necessary even if it's no lower than the ordinary one. A cards.csv that's there is always read and checked.
 - A card that's in two classes at one instant is refused even if it has no taps, or that instant is outside the period.
 - Each fare, pass and discount is rounded by itself. Journeys that are alike all favor the same operator, so the odd centavos don't even out over a settlement.
 - Shares are rounded down, and the centavos left go to those that lost the most. A tie goes to the operator that was boarded first among the rides that earn, with the reserve last. Among top-ups and subsidies, it goes to the operator that's listed first, with the reserve last.
 - A pass sale that's listed twice counts once. Two different sales with one id are refused.
 - An unknown route, stop or operator, a name that's listed twice or a route with no ordinary fare stops the whole settlement.
-- A fare for a route that isn't listed is ignored, so a reduced one there needs no ordinary fare, and may be above one. But a class that's given twice for that route is refused, as two ordinary fares are, and the row counts for the order in which fares.csv first names the classes.
-- Cards, classes, routes, stops and operators are matched exactly as they're spelled. A card or a pass's id that has a space at either end, or an invisible character, stops the whole settlement.
+- A fare for a route that isn't listed is ignored, so a reduced one there needs no ordinary fare, and may be above one. But its class is checked as any other is, a class that's given twice for that route is refused, as two ordinary fares are, and the row counts for the order in which fares.csv first names the classes.
+- Cards, classes, routes, stops and operators are matched exactly as they're spelled. Routes and stops aren't checked for spaces or invisible characters, as the others are.
 - No stop's kilometer mark, and no typical ride, may be over 40,000 km.
 - The report's counts of taps cover the whole file, even when a period is set.

@@ -12,6 +12,8 @@ To use the library in another Stet project, run `stet add THIS_FOLDER city/one_f
 ## The files
 Amounts are in pesos, with at most two decimal places. Times carry their offset, as in `2027-01-04T07:00:00-06:00`. Each row of a CSV file is one line, so a cell can't hold a line break.
 
+A card, a pass's id, a class in either file or an operator's name in the agreement is refused if it has a space at either end, or an invisible character. The exception is a class in fares.csv that's empty or all spaces, which is the ordinary fare.
+
 | File | What it holds |
 |-|-|
 | taps.csv | `card,time,route,stop,direction`, in any order. The direction is `entry` or `exit`. |
@@ -129,7 +131,7 @@ The library's types rule out values that are wrong in themselves, such as a nega
 - **A pass** with an unknown seller, or with the id of a different sale.
 - **A card's class** that has no fare on a listed route, or that puts the card in two classes at once.
 - **An operator, route or fare** that's listed twice.
-- **An operator** named `(reserve)` or `(city)`. So no two parties to the payments have exactly the same name, though names that differ only by a space at the end look alike in the report.
+- **An operator** named `(reserve)` or `(city)`. So no two parties to the payments have the same name.
 - **A route** with an unknown operator, no ordinary fare, a reduced fare above the ordinary one, or lines that were found not to join up.
 - **Advances** that add up to more than the opening reserve.
 
@@ -144,6 +146,6 @@ The proofs stop at these, which are only tested:
 - That the order of the passes, or of the rows of cards.csv, doesn't matter.
 - That one period after another adds up to the whole, apart from each one's subsidy limit, and that the taps, passes and classes asked for above are enough for a period.
 - The counts of taps, journeys and passes, and the table of classes.
-- Reading the files, refusing ids with characters that can't be seen, and printing the report.
+- Reading the files, refusing ids and names with characters that can't be seen, and printing the report.
 
 The tests compare whole settlements, and the counts that the report prints, with a separate slow model. It varies every limit and the period, and has chains of repeats, repeats with other taps between them, false starts, needless exits, overlapping passes, classes that change during a journey, advances on both sides of their top-ups and a route with several lines.

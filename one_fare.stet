@@ -36,6 +36,7 @@ pub type Direction = repeats.Direction
 // The values in those. Check one that comes from outside with `of`, as in `Id.of(text)`.
 pub type Name = ids.Name
 pub type Id = ids.Id
+pub type FareClass = ids.FareClass
 pub type Pesos = money.Pesos
 pub type Amount = money.Amount
 pub type Percent = sharing.Percent

@@ -1,7 +1,7 @@
 // The terms on which the operators share their fares.
 
 import json { Json }
-import ./ids { Name }
+import ./ids { Id }
 import ./money { Amount }
 import ./sharing { Percent }
 
@@ -13,7 +13,7 @@ pub type Minutes = u32
 pub type Seconds = u32
 
 pub data Operator {
-  name: Name,
+  name: Id,
   minimum: Amount = 0,  // What it's guaranteed in one settlement.
   advance: Amount = 0,  // What the reserve has already paid it since the last settlement.
 }

@@ -1,11 +1,11 @@
 // The classes of riders, such as students, that cards are in for a time.
 
 import csv
-import ./ids { Id, Name }
+import ./ids { Id }
 import ./money { Amount }
 
 // The card is in the class from `valid_from`, up to but not including `valid_until`.
-pub data CardClass { card: Id, class: Name, valid_from: Moment, valid_until: Moment }
+pub data CardClass { card: Id, class: Id, valid_from: Moment, valid_until: Moment }
   where valid_from < valid_until, "valid_until has to be later than valid_from"
 
 pub CardClass is csv.Csv

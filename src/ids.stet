@@ -4,9 +4,13 @@ import unicode
 
 pub type Name = Text where not it.is_blank(), "can't be blank"
 
-// There's no list to check an id against. One that differed from another only in what can't be seen
-// would pass for a second card or sale, and a repeat would be paid for twice.
+// Identifies a card, a sale, a class or an operator. There's no list to check a new one against, so
+// one that differed from another only in what can't be seen would pass for a second.
 pub type Id = Name where is_all_visible(it), "has a space at one end, or an invisible character"
+
+// An Id, or else blank, for a route's ordinary fare.
+pub type FareClass = Text
+  where it.is_blank() or is_all_visible(it), "has a space at one end, or an invisible character"
 
 fn is_all_visible(text: Str) -> Bool {
   for c in text.chars {

@@ -922,7 +922,9 @@ test "a class that's all spaces is the ordinary fare" with scenarios {
 // Gives Teleférico another name, in the agreement and the routes.
 fn run_with_operator(name: Text) -> CommandResult {
   write_file("city/routes.json", routes_json.replace(`"Teleférico"`, json.encode(name)))
-  run_with(:agreement, `"Teleférico"`, json.encode(name))
+  outcome = run_with(:agreement, `"Teleférico"`, json.encode(name))
+  write_file("city/routes.json", routes_json)
+  outcome
 }
 
 test "a space after an operator's name doesn't make a second reserve or Metro" with scenarios {

@@ -3,7 +3,7 @@
 import csv
 import json { Json }
 import ./agreement { Operator, city_name, reserve_name }
-import ./ids { Name }
+import ./ids { FareClass, Name }
 import ./money { Amount }
 import ./problem { Problem }
 import ./track { Km, Track }
@@ -19,7 +19,7 @@ pub Route is Json
 
 // `fare` is what it costs to begin a journey on the route, and `transfer_fare` to continue one.
 // With a blank `class` it's the route's ordinary fare, and otherwise that class's reduced one.
-pub data Fare { route: Name, fare: Amount, transfer_fare: Amount, class: Text = "" }
+pub data Fare { route: Name, fare: Amount, transfer_fare: Amount, class: FareClass = "" }
 
 pub Fare is csv.Csv
 
