@@ -962,3 +962,31 @@ test "nothing that can't be seen makes another class or operator" with scenarios
     }
   })
 }
+
+// Ids that look alike
+
+const not_composed = "isn't in Unicode's composed form (NFC)"
+
+test "a repeated tap doesn't earn again under a card that looks the same" with scenarios {
+  with_example(() => {
+    change(:taps, "ana,", "Pe\u{f1}a,")
+    expect run_command("city") == settled()
+    change(:taps, "Pe\u{f1}a,2027-01-04T07:00:00", "Pen\u{303}a,2027-01-04T07:00:00")
+    expect run_command("city") == refused("taps.csv: card: {not_composed}, on line 2")
+  })
+}
+
+test "a blank Braille cell after a card doesn't turn a repeat into a fare" with scenarios {
+  with_example(() => {
+    expect run_with(:taps, "ana,2027-01-04T07:00:04", "ana\u{2800},2027-01-04T07:00:04")
+      == refused("taps.csv: card: {not_visible}, on line 3")
+  })
+}
+
+test "a sale doesn't count twice under two spellings of its id" with scenarios {
+  sale = "carla,Metro,120.00,2027-01-04T00:00:00-06:00,2027-01-11T00:00:00-06:00\n"
+  with_example(() => {
+    expect run_with(:passes, "P-1,{sale}", "A\u{d1}O-1,{sale}AN\u{303}O-1,{sale}")
+      == refused("passes.csv: id: {not_composed}, on line 3")
+  })
+}
