@@ -1,6 +1,7 @@
 // The names and ids that the planners give to things.
 
 import unicode
+import unicode/forms
 
 pub type Name = Text where not it.is_blank(), "can't be blank"
 
@@ -19,4 +20,16 @@ fn is_all_visible(text: Str) -> Bool {
   }
 
   not text.starts_with(" ") and not text.ends_with(" ")
+}
+
+// Unicode has several ways to encode the same accented text, and only one of them is an Id. So no
+// card or sale can pass for a second by how its accents are encoded.
+pub proof fn an_id_has_one_encoding(a: Id, b: Id) {
+  claim if forms.are_equivalent(:nfc, utf8_chars(a), utf8_chars(b)) { a == b }
+
+  forms.same_form_iff_equivalent(:nfc, a, b)
+  forms.form_matches_spec(:nfc, a)
+  forms.form_matches_spec(:nfc, b)
+  unicode.utf8_round_trips_text(a)
+  unicode.utf8_round_trips_text(b)
 }

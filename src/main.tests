@@ -143,6 +143,7 @@ const unseen_characters: List<Text> = [
   "\u{ad}",
   "\u{200b}",
   "\u{200e}",
+  "\u{2800}",
   "\u{3164}",
   "\u{feff}",
 ]
@@ -988,5 +989,34 @@ test "a sale doesn't count twice under two spellings of its id" with scenarios {
   with_example(() => {
     expect run_with(:passes, "P-1,{sale}", "A\u{d1}O-1,{sale}AN\u{303}O-1,{sale}")
       == refused("passes.csv: id: {not_composed}, on line 3")
+  })
+}
+
+// Each composed text, and another encoding of it.
+const encodings: List<(Text, Text)> = [
+  ("Jos\u{e9}", "Jose\u{301}"),
+  ("Jos\u{e9}", "Jose\u{341}"),
+  ("\u{1ec7}", "\u{ea}\u{323}"),
+  ("q\u{323}\u{307}", "q\u{307}\u{323}"),  // These marks stay apart, but have one order.
+  ("K-1", "\u{212a}-1"),
+  ("\u{d55c}", "\u{1112}\u{1161}\u{11ab}"),
+]
+
+test "every id, class and operator is accepted in its composed form alone" with scenarios {
+  (composed, other) = each(encodings)
+  with_example(() => {
+    expect run_with(:taps, "beto", composed) == settled()
+    expect run_with(:passes, "P-1", composed) == settled()
+    expect run_with_operator(composed).exit_code == 0
+    cards = "{cards_header}{composed},{composed},{january}"
+    expect run_with_fares("Metro,1.00,1.00,{composed}", cards) == settled()
+
+    expect run_with(:taps, "beto", other) == refused("taps.csv: card: {not_composed}, on line 8")
+    expect run_with(:passes, "P-1", other) == refused("passes.csv: id: {not_composed}, on line 2")
+    expect run_with(:passes, "carla", other)
+      == refused("passes.csv: card: {not_composed}, on line 2")
+    expect run_with_cards("{cards_header}{other},student,{january}")
+      == refused("cards.csv: card: {not_composed}, on line 2")
+    expect_name_is_refused(other, not_composed)
   })
 }
