@@ -14,6 +14,7 @@
 8. Adding or removing exits on routes where riders needn't tap out never moves a centavo.
 9. The city pays all the discounts or exactly its limit, whichever is less.
 10. Every party gets the same proportion of its discounts, to within a centavo, and never more than them.
+11. A repeated tap or sale never earns twice by how an accent in its id is encoded.
 
 ## Other rules
 - Only its balance limits the reserve: what it opened with, plus what this settlement adds. It has no ceiling, and takes no levy on ordinary fares.

@@ -12,7 +12,7 @@ To use the library in another Stet project, run `stet add THIS_FOLDER city/one_f
 ## The files
 Amounts are in pesos, with at most two decimal places. Times carry their offset, as in `2027-01-04T07:00:00-06:00`. Each row of a CSV file is one line, so a cell can't hold a line break.
 
-A card, a pass's id, a class in either file or an operator's name in the agreement is refused if it has a space at either end, or an invisible character. The exception is a class in fares.csv that's empty or all spaces, which is the ordinary fare.
+A card, a pass's id, a class in either file or an operator's name in the agreement is refused if it has a space at either end, or an invisible character such as U+200B or the blank U+2800. It's also refused if it isn't in Unicode's composed form (NFC), so `ñ` has to be U+00F1, and not `n` and U+0303. The exception is a class in fares.csv that's empty or all spaces, which is the ordinary fare. **Beyond that, ids and names are matched exactly as they're spelled.** `00123` and `123` are still two cards, as are `Ana` and `ana`, or two with different letters that look alike.
 
 | File | What it holds |
 |-|-|
@@ -118,6 +118,7 @@ These are proved of every settlement that the library returns, whatever the agre
 - **The reserve gets only its own parts.** Those are the parts for rides that lack an exit, each within a centavo, the subsidy for those rides, and the prices of unused passes.
 - **The city pays all the discounts or exactly its limit,** whichever is less. Every party gets the same proportion of its discounts, to within a centavo, and never more than them.
 - **A repeated tap never earns a second share or a second subsidy.** It never counts, and never makes another tap count. Every party's amounts are the same with repeats as without them, in whatever order the taps come, with one exception. A repeat can come so soon before a later tap that it makes a repeat of that one too. Then the journeys change, and an operator's share may rise or fall.
+- **A card or a sale can't pass for a second by how its accents are encoded.** Two ids that Unicode defines as the same text (canonically equivalent) are one id, byte for byte. That the composed form is accepted is only tested.
 - **A needless exit never moves a centavo.** Every party's amounts are the same with any exits added or removed on routes where riders needn't tap out.
 - **Guarantees are met in full, or in one proportion.** If the reserve can't meet every shortfall, it's spent in full, and each top-up is within a centavo of the same proportion. It's never overdrawn, and lifts nobody above its minimum.
 - **The net payments settle everything.** After the advances and the payments, each operator holds its share and the reserve its closing balance, so no advance that's listed in the agreement is paid twice. The city has paid just the subsidy. Nobody both pays and receives in the net payments.

@@ -7,20 +7,30 @@ pub type Name = Text where not it.is_blank(), "can't be blank"
 
 // Identifies a card, a sale, a class or an operator. There's no list to check a new one against, so
 // one that differed from another only in what can't be seen would pass for a second.
-pub type Id = Name where is_all_visible(it), "has a space at one end, or an invisible character"
+pub type Id = Name
+  where is_all_visible(it), "has a space at one end, or an invisible character",
+    is_composed(it), "isn't in Unicode's composed form (NFC)"
 
 // An Id, or else blank, for a route's ordinary fare.
 pub type FareClass = Text
-  where it.is_blank() or is_all_visible(it), "has a space at one end, or an invisible character"
+  where it.is_blank() or is_all_visible(it), "has a space at one end, or an invisible character",
+    it.is_blank() or is_composed(it), "isn't in Unicode's composed form (NFC)"
+
+// Unicode counts it as a symbol that prints, though it has no dots.
+const blank_braille_cell: Char = '\u{2800}'
 
 fn is_all_visible(text: Str) -> Bool {
   for c in text.chars {
     if c is ' '..='~' { continue }  // Nearly every tap is spared the tables.
+    if c == blank_braille_cell { return false }
     if not unicode.is_printable(c) or unicode.is_default_ignorable(c) { return false }
   }
 
   not text.starts_with(" ") and not text.ends_with(" ")
 }
+
+// ASCII always is, which spares nearly every tap a copy.
+fn is_composed(text: Str) -> Bool { text.is_ascii() or unicode.nfc(text) == text }
 
 // Unicode has several ways to encode the same accented text, and only one of them is an Id. So no
 // card or sale can pass for a second by how its accents are encoded.

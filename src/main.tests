@@ -170,7 +170,7 @@ test "nothing that can't be seen makes another card or sale" with scenarios {
 }
 
 test "a card may have any characters that show" with scenarios {
-  card = each("0", "0412 7730 9921", "04:A2:9F/b", "Muñoz", "Jose\u{301}")
+  card = each("0", "0412 7730 9921", "04:A2:9F/b", "Muñoz", "Jos\u{e9}", "x\u{301}")
   with_example(() => { expect run_with(:taps, "beto", card) == settled() })
 }
 
