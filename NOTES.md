@@ -1,7 +1,7 @@
 # Notes
 
 ## Open questions about the spec
-- Does an operator keep an advance that's larger than its top-up? That happens if it earns more than was expected, or the reserve can't cover every guarantee. The ticket on advances says that the top-up includes the advance, but a top-up that large would break rule 4 or 5. So for now the top-up is what it would be with no advance, and the operator gives back the excess in this settlement's net payments.
+None.
 
 ## Rules that must always hold
 1. The operators' shares and the change in the reserve equal the fares collected, to the centavo. Those include the city's subsidy.
@@ -20,17 +20,22 @@
 - Only its balance limits the reserve: what it opened with, plus what this settlement adds. It has no ceiling, and takes no levy on ordinary fares.
 - Before the settlement, the cash is with the operator whose reader took the fare, or that sold the pass, and each operator holds its advance too. The reserve has an account of its own, with its opening balance less the advances, so it appears in the net payments. The city holds the subsidy, and is the last to pay.
 - An advance is the first part of its operator's top-up. It changes the net payments, and no other figure.
+- An operator gives back any advance above its top-up, even one above its minimum.
 - A negative advance stops the whole settlement. So do advances that add up to more than `opening_reserve`, even if what this settlement adds to the reserve would cover them.
 - A pass that runs past the end of a period is settled whole when it ends. Until then its seller keeps the price, which isn't yet among the fares collected. If it was never used, the price goes to the reserve.
+- A pass counts toward no minimum until it's settled, so the reserve may top up a seller that's still holding the price.
+- A period with no journeys still pays guarantees.
+- The files aren't checked against totals, so one that's cut short can pass for a whole one.
 - The warning that taps may be missing is given even if the passes that it's for are worth 0.00.
 - A repeated tap is one by the same card, on the same route and in the same direction as another, no more than `repeat_seconds` after it, even if the rider tapped out in between. So two people can't travel on one card.
 - A tap that repeats a repeat is dropped too, so a chain of repeats counts once however long it goes on. With `repeat_seconds` at 60, boardings 100 seconds apart are two fares, but one if there's another tap halfway between.
 - Of a card's boardings in one instant, the one on the route that's listed first comes first, and so for its exits. If two differ only in their stop, the stop that's listed first counts.
 - Times are read to the microsecond, and any finer digits are dropped, even in a period's `from` and `until`.
 - Every time limit in the agreement includes its last instant. A pass, a period or a row of cards.csv includes its start, and not its end.
-- An exit on a route where riders needn't tap out is needless. It interrupts no ride, and counts only among the report's taps, and among the repeated ones if it's a repeat.
+- An exit on a route where riders needn't tap out is needless. It interrupts no ride, and counts only among the report's taps, and among the repeated ones if it's a repeat. Like any tap, it can be the earliest, which decides the warning.
 - An exit ends a ride only if it's the card's next tap, repeats and needless exits aside, and is on the same route. Of two taps in the same instant, an exit comes first.
 - The exception is the exit after a false start, as README.md says. Both exits are then the ride's, and it's timed and measured from the first boarding, whether or not a second entry was recorded.
+- A false start is timed from the boarding that counts, never from a repeat.
 - Any other exit is neither charged nor shared. Unless it's a repeat or needless, the report counts it as an exit with no boarding.
 - A ride's distance is the shortest way between its stops, changing lines where they have a stop of the same name. A route's lines must all join up.
 - Boarding a route that the journey has already used begins a new journey, at the full fare.

@@ -1020,3 +1020,45 @@ test "every id, class and operator is accepted in its composed form alone" with 
     expect_name_is_refused(other, not_composed)
   })
 }
+
+// Answers that may look like slips, and that the planners have confirmed
+
+test "an advance above the whole minimum is accepted, and the excess is given back" with scenarios {
+  with_example(() => {
+    tables = tables_in(run_with_advances([("Teleférico", "600.00")], "1000.00").stdout)
+    expect tables[0].ends_with("Teleférico 3.00 33.90 60.00 26.10 26.10 60.00 600.00")
+    expect tables[1].ends_with("Closing reserve 953.00")
+    expect tables[3]
+      == "From To Net payment; "
+        + "Metro Autobuses 41.00; Metro (reserve) 10.00; Teleférico (reserve) 543.00"
+  })
+}
+
+test "a period with no journeys still pays guarantees" with scenarios {
+  with_example(() => {
+    report = run_february().stdout
+    expect count(report, "Journeys") == 0
+    expect figure(report, "to guarantees") == "-10.00"
+  })
+}
+
+test "a pass counts toward no minimum until it's settled" with scenarios {
+  with_example(() => {
+    change(:passes, "01-11", "02-03")
+    expect tables_in(run_january().stdout)[0].contains("Metro 11.00 6.50 80.00 73.50 ")
+  })
+}
+
+test "a false start is timed from the boarding that counts, and not from a repeat" with scenarios {
+  taps = [
+    by_bus,
+    into_metro,
+    "07:15:30,Metro,Estadio,entry",
+    "07:16:10,Metro,Estadio,exit",
+    out_of_metro,
+  ]
+  with_example(() => {
+    expect settle_day(taps)
+      == Outcome { autobuses: "9.60", metro: "2.40", taps: 5, repeated: 1, stray_exits: 1 }
+  })
+}
