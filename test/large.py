@@ -110,3 +110,15 @@ expect_last_figure("to guarantees", -1000)
 expect_last_figure("Cable", 400)
 payments = [line.split() for line in report.split("\n\n")[-1].splitlines()[1:]]
 assert sum(Decimal(amount.replace(",", "")) for _, to, amount in payments if to == "Cable") == 600, payments
+
+# January's period has all of those taps. Then one more pass is sold, which began long before them.
+period = {"from": "2027-01-01T00:00:00-06:00", "until": "2027-02-01T00:00:00-06:00"}
+write_json("agreement.json", {**agreement, "subsidy_limit": discounts // 2, "period": period})
+assert settle() == report
+
+with open("passes.csv", "a") as file:
+    file.write("old,C0,Metro,1500,2026-07-01T00:00:00-06:00,2027-01-01T06:00:00-06:00\n")
+
+report = settle()
+assert report.startswith("Warning: taps may be missing for passes worth 1,500.00.\n\nTaps "), report
+expect_last_figure("Fares collected", collected + 1500)
