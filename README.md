@@ -7,7 +7,7 @@ A library, with a small command, that divides transfer fares and travel passes a
 
 That settles the files in example/, and prints [example/report.txt](example/report.txt). The command exits with 1 for a mistake in the files, with 2 for a wrong argument or a file that it can't read, and with 3 if it can't write the report. It settled 28 million taps in about 8 seconds and 850 MB, and in 9 seconds and 1 GB with a third of the cards reduced and 1.3 million rows in cards.csv.
 
-To use the library in another Stet project, run `stet add THIS_FOLDER city/one_fare` there, and `import city/one_fare`. [one_fare.stet](one_fare.stet) lists what it offers. Make a `Clearinghouse`, call `add_tap`, `add_pass` and `add_card_class` in any order, and then `settle`. [example/library.stet](example/library.stet) is a whole program that does so.
+To use the library in another Stet project, run `stet add THIS_FOLDER city/one_fare` there, and `import city/one_fare`. [one_fare.stet](one_fare.stet) lists what it offers. Make a `Clearinghouse`, call `add_tap`, `add_pass` and `add_card_class` in any order, and then `settle`. If you set a period, look at the settlement's `doubtful_passes`, which warns that taps may be missing. [example/library.stet](example/library.stet) is a whole program that does so.
 
 ## The files
 Amounts are in pesos, with at most two decimal places. Times carry their offset, as in `2027-01-04T07:00:00-06:00`. Each row of a CSV file is one line, so a cell can't hold a line break.

@@ -1,5 +1,7 @@
 # Reviews
 
+The owner has since answered questions 1 to 10. README.md and NOTES.md give today's rules.
+
 ## 2027-01-08: after advances (a7a90eb)
 **No bug was found.**
 
