@@ -37,9 +37,13 @@ fn is_composed(text: Str) -> Bool { text.is_ascii() or unicode.nfc(text) == text
 pub proof fn an_id_has_one_encoding(a: Id, b: Id) {
   claim if forms.are_equivalent(:nfc, utf8_chars(a), utf8_chars(b)) { a == b }
 
+  // They have the same composed form.
   forms.same_form_iff_equivalent(:nfc, a, b)
+
+  // Each is its own composed form, so they have the same characters.
   forms.form_matches_spec(:nfc, a)
   forms.form_matches_spec(:nfc, b)
+
   unicode.utf8_round_trips_text(a)
-  unicode.utf8_round_trips_text(b)
+  unicode.utf8_round_trips_text(b)  // So they have the same bytes.
 }
