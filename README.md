@@ -132,13 +132,13 @@ The library's types rule out values that are wrong in themselves, such as a nega
 - **A pass** with an unknown seller, or with the id of a different sale.
 - **A card's class** that has no fare on a listed route, or that puts the card in two classes at once.
 - **An operator, route or fare** that's listed twice.
-- **An operator** named `(reserve)` or `(city)`. So no two parties to the payments have the same name.
+- **An operator** named `(reserve)` or `(city)`. So no two parties to the payments have exactly the same name.
 - **A route** with an unknown operator, no ordinary fare, a reduced fare above the ordinary one, or lines that were found not to join up.
 - **Advances** that add up to more than the opening reserve.
 
 The proofs take what's supplied as true and complete. Apart from that warning, nothing can tell you of a missing tap, pass or class, or of an advance that's left out, or left in from the last settlement. What a reader collected is worked out from the fares, since a tap carries no amount.
 
-The claims take their meaning from definitions that the code doesn't use: `originals` in [repeats.stet](src/repeats.stet) for the taps that count, [travel.stet](src/travel.stet) for rides and journeys, [purchases.stet](src/purchases.stet) for a period's fares, passes and discounts, and [dues.stet](src/dues.stet) for prices and what each party is due. The claims themselves are in [agreement.stet](src/agreement.stet), [clearinghouse.stet](src/clearinghouse.stet), [statement.stet](src/statement.stet), [dues.stet](src/dues.stet), [repeat_laws.stet](src/repeat_laws.stet), [exit_laws.stet](src/exit_laws.stet) and [report.stet](src/report.stet).
+The claims take their meaning from definitions that the code doesn't use: `originals` in [repeats.stet](src/repeats.stet) for the taps that count, [travel.stet](src/travel.stet) for rides and journeys, [purchases.stet](src/purchases.stet) for a period's fares, passes and discounts, and [dues.stet](src/dues.stet) for prices and what each party is due. The claims themselves are in [agreement.stet](src/agreement.stet), [ids.stet](src/ids.stet), [clearinghouse.stet](src/clearinghouse.stet), [statement.stet](src/statement.stet), [dues.stet](src/dues.stet), [repeat_laws.stet](src/repeat_laws.stet), [exit_laws.stet](src/exit_laws.stet) and [report.stet](src/report.stet).
 
 The proofs stop at these, which are only tested:
 - Finding a stop by its name, seeing whether a route's lines join up, and working out the shortest ways along them. The proofs take each route's table of distances as given.
@@ -149,4 +149,4 @@ The proofs stop at these, which are only tested:
 - The counts of taps, journeys and passes, and the table of classes.
 - Reading the files, refusing ids and names with characters that can't be seen, and printing the report.
 
-The tests compare whole settlements, and the counts that the report prints, with a separate slow model. It varies every limit and the period, and has chains of repeats, repeats with other taps between them, false starts, needless exits, overlapping passes, classes that change during a journey, advances on both sides of their top-ups and a route with several lines.
+The tests compare whole settlements, and the warning and counts that the report prints, with a separate slow model. It varies every limit and the period, and has chains of repeats, repeats with other taps between them, false starts, needless exits, overlapping passes, classes that change during a journey, advances on both sides of their top-ups and a route with several lines.
