@@ -1,8 +1,5 @@
 # Notes
 
-## Open questions about the spec
-- Should a route's name in fares.csv be checked as its class is? A fare for a route that isn't listed is ignored, so a space after `Metro` in a reduced fare drops that fare with no warning. In example/reduced/, the student then pays the Metro's ordinary fare, and the fares are 21.51 in place of 20.01. For now it's ignored, as a misspelled route is.
-
 ## Rules that must always hold
 1. The operators' shares and the change in the reserve equal the fares collected, to the centavo. Those include the city's subsidy.
 2. A repeated tap never earns a second share or a second subsidy.

@@ -88,6 +88,8 @@ These stop the settlement, with exit code 1:
 - A class in cards.csv that has no fare on any listed route.
 - A card that's in two different classes at one instant.
 
+**A fare for a route that isn't listed is ignored,** with no warning, even if the name differs from a listed one only by a space. With a space after `Metro` in the student's fare, the student pays the Metro's ordinary fare, and the fares collected are 21.51 in place of 20.01.
+
 ## Advances
 The reserve may pay an operator part of its guarantee early. Give what it has paid since the last settlement as that operator's `advance`, which is otherwise 0.00. Don't take it off `opening_reserve`.
 - **An advance is the first part of the top-up.** So "Top-up", "Share" and "to guarantees" include it, and the reserve owes only the rest. It's no part of "Collected", "Earned" or "Fares collected", and doesn't lessen "Shortfall".
