@@ -1,7 +1,157 @@
-// These tests run the real main on a simulated machine that holds the files in example/.
+// Runs the real main on a simulated machine. A test starts from `example` or `reduced_example`,
+// edits a copy of it, and runs that. Each rule's tests are together in command/.
+
 import server/scenarios {
-  CommandResult, read_file, remove_file, run_command, start_command, write_file,
+  CommandResult, remove_file, run_command, start_command, write_file, read_file,
 }
+
+pub table File | file_name: Str {
+  agreement    | "agreement.json"
+  routes       | "routes.json"
+  fares        | "fares.csv"
+  cards        | "cards.csv"
+  passes       | "passes.csv"
+  taps         | "taps.csv"
+}
+
+// The planners' files. Each edit returns a new Folder, so none is left over for the next run.
+pub type Folder { files: Map<Text, List<u8>> }
+
+const example_files = embed "../example/"
+const reduced_files = embed "../example/reduced/"
+
+pub const example = Folder { files: Map.of(example_files, ((name, bytes)) => (name, bytes)) }
+
+pub const reduced_example = Folder {
+  files: Map.of(reduced_files, ((name, bytes)) => (name, bytes)),
+}
+
+pub fn Folder.has(self, file: File) -> Bool { @files.has(file.file_name) }
+pub fn Folder.contents(self, file: File) -> [u8] { @files[file.file_name] }
+
+pub fn Folder.lines(self, file: File) -> List<Text> {
+  @contents(file).utf8_lossy().lines().map(line => copy line)
+}
+
+pub fn Folder.with_file(take self, file: File, contents: [u8]) -> Folder {
+  @files[file.file_name] = contents
+  self
+}
+
+pub fn Folder.without(take self, file: File) -> Folder {
+  expect @files.swap_remove(file.file_name) is not none
+  self
+}
+
+// The text has to be there, or a test could pass with no edit made.
+pub fn Folder.replacing(self, file: File, before: Str, after: Str) -> Folder {
+  expect @contents(file).contains(before)
+  @with_file(file, @contents(file).replace(before, after))
+}
+
+// Adds rows to the end of a CSV file.
+pub fn Folder.adding(self, file: File, rows: Str) -> Folder {
+  @with_file(file, concat([@contents(file), rows]))
+}
+
+// Leaves a CSV file with its header and just these rows.
+pub fn Folder.with_rows(self, file: File, rows: Str) -> Folder {
+  @with_file(file, "{@lines(file)[0]}\n{rows}")
+}
+
+// Adds a term that the agreement doesn't have yet. `value` is JSON.
+pub fn Folder.with_term(self, name: Str, value: Str) -> Folder {
+  @replacing(:agreement, `"operators"`, "\"{name}\": {value}, \"operators\"")
+}
+
+fn Folder.write(self) {
+  for file in File.all {
+    path = "city/{file.file_name}"
+    if @has(file) { write_file(path, @contents(file)) } else { remove_file(path) }
+  }
+}
+
+pub fn Folder.run(self, arguments: Str = "city") -> CommandResult {
+  var outcome = CommandResult {}
+  scenarios.run(main, autostart: false, () => {
+    @write()
+    outcome = run_command(arguments)
+  })
+
+  outcome
+}
+
+// What's printed for a folder that has to settle.
+pub fn Folder.report(self) -> Text {
+  outcome = @run()
+  expect (outcome.exit_code, outcome.stderr) == (0, "")
+  outcome.stdout
+}
+
+// The figures in these two reports were checked by hand.
+pub const example_outcome = CommandResult { stdout: example.files["report.txt"].utf8_lossy() }
+
+pub const reduced_outcome = CommandResult {
+  stdout: reduced_example.files["report.txt"].utf8_lossy(),
+}
+
+pub fn refused(message: Str) -> CommandResult {
+  CommandResult { exit_code: 1, stderr: "one-fare: {message}\n" }
+}
+
+pub fn not_found(file_name: Str) -> CommandResult {
+  CommandResult { exit_code: 2, stderr: "one-fare: \"city/{file_name}\": no such file or folder\n" }
+}
+
+// A figure from the first row that has this label.
+pub fn figure(report: Str, label: Str, column: Int = 0) -> Text {
+  rows = report.lines().filter_map(line => line.trim().strip_prefix(label))
+  rows[0].words().list()[column]
+}
+
+pub fn count(report: Str, label: Str) -> Int {
+  figure(report, label).to_int() else panic("it's a count")
+}
+
+pub fn earnings(report: Str) -> List<Text> {
+  ["Autobuses", "Metro", "Teleférico"].map(name => figure(report, name, 1))
+}
+
+// Returns the report's sections after the first, without their padding.
+pub fn tables_in(report: Str) -> List<Text> {
+  sections = report.split_text("\n\n").list()
+  sections[1..].map(section => {
+    section.lines().map(line => line.words().list().join(" ")).join("; ")
+  })
+}
+
+pub const operators_header = "Operator Collected Earned Minimum Shortfall Top-up Share"
+
+test "both examples are settled" with scenarios {
+  expect example.run() == example_outcome
+  expect reduced_example.run() == reduced_outcome
+}
+
+test "a missing folder or argument exits with 2" with scenarios {
+  expect example.run("town") == CommandResult {
+    exit_code: 2,
+    stderr: "one-fare: \"town/agreement.json\": no such file or folder\n",
+  }
+
+  expect example.run("").exit_code == 2
+  expect example.run("--help").stdout.contains("usage")
+}
+
+test "a report that can't be written exits with 3" with scenarios {
+  scenarios.run(main, autostart: false, () => {
+    example.write()
+    process = start_command("city")
+    process.close_output()
+    expect process.wait_for_exit(1m) == 3
+  })
+}
+
+// The tests from here on are still to be moved to command/.
 
 const agreement_json: [u8] = embed "../example/agreement.json"
 const routes_json: [u8] = embed "../example/routes.json"
@@ -9,106 +159,19 @@ const fares_csv: [u8] = embed "../example/fares.csv"
 const passes_csv: [u8] = embed "../example/passes.csv"
 const taps_csv: [u8] = embed "../example/taps.csv"
 
-// The figures in this file were checked by hand.
-const report_txt: [u8] = embed "../example/report.txt"
-
-table File  | file_name: Str   | contents: [u8] {
-  agreement | "agreement.json" | agreement_json
-  routes    | "routes.json"    | routes_json
-  fares     | "fares.csv"      | fares_csv
-  passes    | "passes.csv"     | passes_csv
-  taps      | "taps.csv"       | taps_csv
-}
-
 fn with_example(scene: fn()) {
   scenarios.run(main, autostart: false, () => {
-    for file in File.all { write_file("city/{file.file_name}", file.contents) }
+    example.write()
     scene()
   })
 }
 
 // Runs the command with one change to one file.
 fn run_with(file: File, before: Str, after: Str) -> CommandResult {
-  write_file("city/{file.file_name}", file.contents.replace(before, after))
+  write_file("city/{file.file_name}", example.contents(file).replace(before, after))
   outcome = run_command("city")
-  write_file("city/{file.file_name}", file.contents)
+  write_file("city/{file.file_name}", example.contents(file))
   outcome
-}
-
-fn settled() -> CommandResult { CommandResult { stdout: report_txt.utf8_lossy() } }
-
-fn refused(message: Str) -> CommandResult {
-  CommandResult { exit_code: 1, stderr: "one-fare: {message}\n" }
-}
-
-test "the example is settled" with scenarios {
-  with_example(() => { expect run_command("city") == settled() })
-}
-
-test "a spreadsheet's line endings, mark and quotes change nothing" with scenarios {
-  with_example(() => {
-    expect run_with(:taps, "\n", "\r\n") == settled()
-    expect run_with(:taps, "card,", "\u{feff}card,") == settled()
-    expect run_with(:taps, "Ruta 12", `"Ruta 12"`) == settled()
-    expect run_with(:taps, "07:20:00-06:00", "13:20:00Z") == settled()
-  })
-}
-
-test "a mistake is refused with its place, and nothing is printed" with scenarios {
-  with_example(() => {
-    expect run_with(:taps, "Estadio", "Stadium")
-      == refused(`taps.csv: line 4: the route "Metro" has no stop "Stadium"`)
-    expect run_with(:taps, "08:10:00-06:00", "08:10:00")
-      == refused(`taps.csv: time: must be a date and time, such as 2026-01-02T03:04:05Z, on line 8`)
-    expect run_with(:taps, "beto", "") == refused(`taps.csv: card: can't be blank, on line 8`)
-    expect run_with(:taps, "beto", `"beto`) == refused(`taps.csv: line 8: a quote isn't closed`)
-    expect run_with(:taps, "Centro,entry", "Centro")
-      == refused(`taps.csv: line 8: a row has a different number of cells than the header`)
-    expect run_with(:fares, "9.00", "9.005")
-      == refused(`fares.csv: fare: must be a number with at most 2 decimal places, on line 2`)
-    expect run_with(:fares, "9.00", "-9.00")
-      == refused(`fares.csv: fare: can't be negative, on line 2`)
-    expect run_with(:fares, "Ruta 12", "Ruta 21") == refused(`the route "Ruta 12" has no fare`)
-    expect run_with(:passes, "01-11", "01-04")
-      == refused(`passes.csv: valid_until has to be later than valid_from, on line 2`)
-    expect run_with(:passes, "id,card,seller,price,valid_from,valid_until\n", "")
-      == refused(`passes.csv: the header has no column "id"`)
-    expect run_with(:passes, "120.00", "92233720368547758.07")
-      == refused("the amounts or distances are too large to add up")
-    expect run_with(:agreement, ": 40", ": 101")
-      == refused(`agreement.json: "boarding_percent": must be 0 to 100`)
-    expect run_with(:agreement, `"minimum": 80`, `"minimun": 80`) == refused(
-      `agreement.json: "operators[1]": line 4: minimun isn't allowed here. Did you mean minimum?`
-    )
-    expect run_with(:routes, `, "typical_km": 4`, "")
-      == refused(`routes.json: "[0]": needs either typical_km or lines, and not both`)
-  })
-}
-
-test "two stray quotes don't swallow the taps between them" with scenarios {
-  damaged = taps_csv.replace("ana,2027-01-04T07:20", `"ana,2027-01-04T07:20`)
-  with_example(() => {
-    write_file("city/taps.csv", damaged.replace("beto", `beto"`))
-    expect run_command("city") == refused("taps.csv: line 4: a quote isn't closed")
-  })
-}
-
-test "no cell of any file takes in the lines below it" with scenarios {
-  file = each(File.fares, File.passes, File.taps)
-
-  // A column that the command doesn't read could hide rows too.
-  var rows = file.contents.utf8_lossy().lines().map(line => csv.rows("{line},note", ',')[0])
-  column = each(0..rows[0].size)
-  opened = each(0..rows.size)
-  closed = each(opened..rows.size)
-  rows[opened][column].insert(0, `"`)
-  rows[closed][column].add(`"`)
-
-  with_example(() => {
-    write_file("city/{file.file_name}", rows.map(row => row.join(",")).join("\n"))
-    unclosed = refused("{file.file_name}: line {opened + 1}: a quote isn't closed")
-    expect run_command("city") == if closed == opened { settled() } else { unclosed }
-  })
 }
 
 test "names are matched as they're spelled, and a stop is listed once on a line" with scenarios {
@@ -171,62 +234,12 @@ test "nothing that can't be seen makes another card or sale" with scenarios {
 
 test "a card may have any characters that show" with scenarios {
   card = each("0", "0412 7730 9921", "04:A2:9F/b", "Muñoz", "Jos\u{e9}", "x\u{301}")
-  with_example(() => { expect run_with(:taps, "beto", card) == settled() })
-}
-
-test "a distance may be 40,000 km, and no more" with scenarios {
-  with_example(() => {
-    expect run_with(:routes, `"Mercado": 6`, `"Mercado": 40000`).exit_code == 0
-    expect run_with(:routes, `"Mercado": 6`, `"Mercado": 40000.001`)
-      == refused(`routes.json: "[1].lines[0].*, line 4": must be 0 to 40000`)
-    expect run_with(:routes, `"typical_km": 4`, `"typical_km": 40000.001`)
-      == refused(`routes.json: "[0].typical_km": must be 0 to 40000`)
-  })
+  with_example(() => { expect run_with(:taps, "beto", card) == example_outcome })
 }
 
 test "a fare for a route that isn't listed is ignored" with scenarios {
   with_example(() => {
-    expect run_with(:fares, "Metro,", "Tranvía,1.00,1.00\nMetro,") == settled()
-  })
-}
-
-test "a missing folder or argument exits with 2" with scenarios {
-  with_example(() => {
-    expect run_command("town") == CommandResult {
-      exit_code: 2,
-      stderr: "one-fare: \"town/agreement.json\": no such file or folder\n",
-    }
-
-    expect run_command("").exit_code == 2
-    expect run_command("--help").stdout.contains("usage")
-  })
-}
-
-test "a report that can't be written exits with 3" with scenarios {
-  with_example(() => {
-    process = start_command("city")
-    process.close_output()
-    expect process.wait_for_exit(1m) == 3
-  })
-}
-
-// Changes one byte of a file, or cuts the file off there.
-test "a damaged file is settled or refused, and never crashes" (
-  file: File,
-  position: u16,
-  new_byte: u8?,
-) with scenarios {
-  var damaged = copy file.contents
-  index = Int(position) % damaged.size
-  if new_byte is some(byte) { damaged[index] = byte } else { damaged.truncate(index) }
-  with_example(() => {
-    write_file("city/{file.file_name}", damaged)
-    outcome = run_command("city")
-    expect (outcome.exit_code, outcome.stdout.is_empty(), outcome.stderr.is_empty()) is (
-      0,
-      false,
-      true,
-    ) | (1, true, false)
+    expect run_with(:fares, "Metro,", "Tranvía,1.00,1.00\nMetro,") == example_outcome
   })
 }
 
@@ -278,16 +291,6 @@ fn settle_day(taps: [Str], pass_price: Str? = none) -> Outcome {
     journeys: count(report, "Journeys"),
     incomplete: count(report, "incomplete"),
   }
-}
-
-// A figure from the first row that has this label.
-fn figure(report: Str, label: Str, column: Int = 0) -> Text {
-  rows = report.lines().filter_map(line => line.trim().strip_prefix(label))
-  rows[0].words().list()[column]
-}
-
-fn count(report: Str, label: Str) -> Int {
-  figure(report, label).to_int() else panic("it's a count")
 }
 
 const by_bus = "07:00:00,Ruta 12,,entry"
@@ -399,7 +402,7 @@ fn run_with_fares(more: Str, cards: Str = cards_header) -> CommandResult {
 }
 
 test "reduced fares that no card has change nothing" with scenarios {
-  with_example(() => { expect run_with_fares("") == settled() })
+  with_example(() => { expect run_with_fares("") == example_outcome })
 }
 
 test "a reduced fare that's too high, or given twice, is refused" with scenarios {
@@ -419,8 +422,8 @@ fn run_with_cards(contents: Str) -> CommandResult { run_with_fares("", contents)
 
 test "a card that has a class and no taps changes nothing" with scenarios {
   with_example(() => {
-    expect run_with_cards(cards_header) == settled()
-    expect run_with_cards("{cards_header}dora,student,{january}") == settled()
+    expect run_with_cards(cards_header) == example_outcome
+    expect run_with_cards("{cards_header}dora,student,{january}") == example_outcome
   })
 }
 
@@ -458,7 +461,8 @@ test "an operator can't be named as the city is" with scenarios {
 
 test "a subsidy limit moves nothing without a discount, and can't be negative" with scenarios {
   with_example(() => {
-    expect run_with(:agreement, `"operators"`, `"subsidy_limit": 100.00, "operators"`) == settled()
+    expect run_with(:agreement, `"operators"`, `"subsidy_limit": 100.00, "operators"`)
+      == example_outcome
     expect run_with(:agreement, `"operators"`, `"subsidy_limit": -0.01, "operators"`)
       == refused(`agreement.json: "subsidy_limit": can't be negative`)
   })
@@ -474,14 +478,6 @@ data Trial {
 }
 
 fn Trial.tables(self) -> List<Text> { tables_in(@report()) }
-
-// Returns the report's sections after the counts, without their padding.
-fn tables_in(report: Str) -> List<Text> {
-  sections = report.split_text("\n\n").list()
-  sections[1..].map(section => {
-    section.lines().map(line => line.words().list().join(" ")).join("; ")
-  })
-}
 
 fn Trial.report(self) -> Text {
   agreement = agreement_json
@@ -500,7 +496,6 @@ fn taps_of(card: Str, taps: [Str] = [by_bus, into_metro, out_of_metro]) -> Text 
   taps.map(tap => "{card},2027-01-04T{tap[..8]}-06:00{tap[8..]}\n").join("")
 }
 
-const operators_header = "Operator Collected Earned Minimum Shortfall Top-up Share"
 const idle_cable_car = "Teleférico 0.00 0.00 0.00 0.00 0.00 0.00"
 const no_other_discounts = "Teleférico 0.00 0.00; (reserve) 0.00 0.00"
 
@@ -608,26 +603,6 @@ test "a discount is left to the period in which its journey begins" with scenari
   })
 }
 
-// Changes one byte of either file, or cuts the file off there.
-test "damaged classes are settled or refused, and never crash" (position: u16, new_byte: u8?)
-    with scenarios {
-  (file, contents) = each(("fares.csv", reduced_fares), ("cards.csv", january_cards))
-  var damaged = copy contents.bytes
-  index = Int(position) % damaged.size
-  if new_byte is some(byte) { damaged[index] = byte } else { damaged.truncate(index) }
-  with_example(() => {
-    write_file("city/fares.csv", reduced_fares)
-    write_file("city/cards.csv", january_cards)
-    write_file("city/{file}", damaged)
-    outcome = run_command("city")
-    expect (outcome.exit_code, outcome.stdout.is_empty(), outcome.stderr.is_empty()) is (
-      0,
-      false,
-      true,
-    ) | (1, true, false)
-  })
-}
-
 // Advances
 
 // Runs the example with these operators' advances.
@@ -705,11 +680,9 @@ test "a reserve that shrinks is paid, if its advances left it short" with scenar
   })
 }
 
-const reduced_example = embed "../example/reduced/"
-
 test "the city pays after the reserve has paid the rest of a top-up" with scenarios {
   with_example(() => {
-    for (name, contents) in reduced_example {
+    for (name, contents) in reduced_files {
       changed = contents
         .replace(`"opening_reserve": 0.00`, `"opening_reserve": 5.00`)
         .replace(`"Teleférico"}`, `"Teleférico", "minimum": 4.00, "advance": 1.50}`)
@@ -738,7 +711,7 @@ test "a negative advance, or more than the reserve opened with, is refused" with
 test "advances of 0.00 leave the report as it was" with scenarios {
   with_example(() => {
     expect run_with_advances([("Autobuses", "0.00"), ("Metro", "0.00"), ("Teleférico", "0.00")])
-      == settled()
+      == example_outcome
   })
 }
 
@@ -768,10 +741,6 @@ fn run_between(from: Str, until: Str) -> CommandResult {
 fn run_january() -> CommandResult { run_between("01-01T00:00:00", "02-01T00:00:00") }
 fn run_february() -> CommandResult { run_between("02-01T00:00:00", "03-01T00:00:00") }
 
-fn earnings(report: Str) -> List<Text> {
-  ["Autobuses", "Metro", "Teleférico"].map(name => figure(report, name, 1))
-}
-
 const warning = "Warning: taps may be missing for passes worth 120.00.\n\n"
 const taps_header = "card,time,route,stop,direction\n"
 const february_tap = "carla,2027-02-01T08:00:00-06:00,Ruta 12,,entry\n"
@@ -800,16 +769,16 @@ test "a pass that's settled with only the month's taps has a warning" with scena
 test "the warning is for a period's pass that began over a day before any tap" with scenarios {
   with_example(() => {
     change(:passes, "01-04T00:00:00", "01-03T07:00:00")
-    expect run_january() == settled()
+    expect run_january() == example_outcome
 
     change(:passes, "07:00:00", "06:59:59")
-    warned = CommandResult { stdout: warning + settled().stdout }
+    warned = CommandResult { stdout: warning + example_outcome.stdout }
     expect run_january() == warned
 
     sale = "P-1,carla,Metro,120.00,2027-01-03T06:59:59-06:00,2027-01-11T00:00:00-06:00\n"
     change(:passes, sale, sale + sale)
     expect run_january() == warned
-    expect run_command("city") == settled()
+    expect run_command("city") == example_outcome
 
     change(:passes, "01-11", "02-03")
     expect run_january().stdout.starts_with("Taps ")
@@ -822,7 +791,7 @@ test "a period that stops just short of midnight is refused" with scenarios {
   until = each("01-31T23:59:59", "01-31T23:59:00", "01-31T23:59:59.999999")
   with_example(() => {
     change(:passes, "01-11", "02-01")
-    expect run_january() == settled()
+    expect run_january() == example_outcome
     expect run_between("01-01T00:00:00", until) == refused(
       `agreement.json: "period.until": has to be exactly on a quarter of an hour, in UTC`
     )
@@ -832,7 +801,7 @@ test "a period that stops just short of midnight is refused" with scenarios {
 test "a period may begin on any quarter of an hour, and at no other time" with scenarios {
   with_example(() => {
     change(:passes, "01-11", "02-01")
-    expect run_between("01-01T03:45:00", "02-01T00:00:00") == settled()
+    expect run_between("01-01T03:45:00", "02-01T00:00:00") == example_outcome
     expect run_between("01-01T00:00:01", "02-01T00:00:00")
       == refused(`agreement.json: "period.from": has to be exactly on a quarter of an hour, in UTC`)
   })
@@ -842,13 +811,9 @@ test "a period may begin on any quarter of an hour, and at no other time" with s
 
 fn with_reduced_example(scene: fn()) {
   scenarios.run(main, autostart: false, () => {
-    for (name, contents) in reduced_example { write_file("city/{name}", contents) }
+    for (name, contents) in reduced_files { write_file("city/{name}", contents) }
     scene()
   })
-}
-
-fn not_found(file_name: Str) -> CommandResult {
-  CommandResult { exit_code: 2, stderr: "one-fare: \"city/{file_name}\": no such file or folder\n" }
 }
 
 fn fares_collected() -> Text {
@@ -881,7 +846,7 @@ test "a reduced fare on a route that isn't listed needs no cards.csv" with scena
 
 // Any of the routes, listed or not, may have a reduced fare, even one that takes nothing off.
 test "only a cards.csv that could give no card a class may be left out" with scenarios {
-  forgotten = each(File.all.map(file => file.file_name) + ["cards.csv"])
+  forgotten = each(File.all.map(file => file.file_name))
   var fares = reduced_fares.lines()[..4].join("\n"), has_class = false
   for route in ["Tranvía", "Ruta 12", "Metro", "Cable 1"] {
     if each(false, true) {
@@ -895,14 +860,13 @@ test "only a cards.csv that could give no card a class may be left out" with sce
     write_file("city/cards.csv", cards_header)
     remove_file("city/{forgotten}")
     is_needed = has_class or forgotten != "cards.csv"
-    expect run_command("city") == if is_needed { not_found(forgotten) } else { settled() }
+    expect run_command("city") == if is_needed { not_found(forgotten) } else { example_outcome }
   })
 }
 
 // Names that look alike
 
 const not_visible = "has a space at one end, or an invisible character"
-const reduced_report_txt: [u8] = embed "../example/reduced/report.txt"
 
 test "a space after a fare's class doesn't make another class" with scenarios {
   unseen = each(" ", "\u{200b}")
@@ -916,7 +880,7 @@ test "a class that's all spaces is the ordinary fare" with scenarios {
   spaces = each("  ", "\t", "\u{a0}", "\u{2000}", " \u{200b}")
   with_reduced_example(() => {
     change(:fares, "8.00,3.00,", "8.00,3.00,{spaces}")
-    expect run_command("city") == CommandResult { stdout: reduced_report_txt.utf8_lossy() }
+    expect run_command("city") == reduced_outcome
   })
 }
 
@@ -956,7 +920,7 @@ test "nothing that can't be seen makes another class or operator" with scenarios
   with_example(() => {
     if name == "s tudent" {
       cards = "{cards_header}dora,{name},{january}"
-      expect run_with_fares("Metro,1.00,1.00,{name}", cards) == settled()
+      expect run_with_fares("Metro,1.00,1.00,{name}", cards) == example_outcome
       expect run_with_operator(name).exit_code == 0
     } else {
       expect_name_is_refused(name, not_visible)
@@ -971,7 +935,7 @@ const not_composed = "isn't in Unicode's composed form (NFC)"
 test "a repeated tap doesn't earn again under a card that looks the same" with scenarios {
   with_example(() => {
     change(:taps, "ana,", "Pe\u{f1}a,")
-    expect run_command("city") == settled()
+    expect run_command("city") == example_outcome
     change(:taps, "Pe\u{f1}a,2027-01-04T07:00:00", "Pen\u{303}a,2027-01-04T07:00:00")
     expect run_command("city") == refused("taps.csv: card: {not_composed}, on line 2")
   })
@@ -1005,11 +969,11 @@ const encodings: List<(Text, Text)> = [
 test "every id, class and operator is accepted in its composed form alone" with scenarios {
   (composed, other) = each(encodings)
   with_example(() => {
-    expect run_with(:taps, "beto", composed) == settled()
-    expect run_with(:passes, "P-1", composed) == settled()
+    expect run_with(:taps, "beto", composed) == example_outcome
+    expect run_with(:passes, "P-1", composed) == example_outcome
     expect run_with_operator(composed).exit_code == 0
     cards = "{cards_header}{composed},{composed},{january}"
-    expect run_with_fares("Metro,1.00,1.00,{composed}", cards) == settled()
+    expect run_with_fares("Metro,1.00,1.00,{composed}", cards) == example_outcome
 
     expect run_with(:taps, "beto", other) == refused("taps.csv: card: {not_composed}, on line 8")
     expect run_with(:passes, "P-1", other) == refused("passes.csv: id: {not_composed}, on line 2")
