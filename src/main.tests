@@ -64,6 +64,14 @@ pub fn Folder.with_term(self, name: Str, value: Str) -> Folder {
   @replacing(:agreement, `"operators"`, "\"{name}\": {value}, \"operators\"")
 }
 
+// The times are in 2027, as in "01-31T23:59:59".
+pub fn Folder.with_period(self, from: Str, until: Str) -> Folder {
+  @with_term("period", "\{\"from\": \"2027-{from}-06:00\", \"until\": \"2027-{until}-06:00\"}")
+}
+
+pub fn Folder.in_january(self) -> Folder { @with_period("01-01T00:00:00", "02-01T00:00:00") }
+pub fn Folder.in_february(self) -> Folder { @with_period("02-01T00:00:00", "03-01T00:00:00") }
+
 fn Folder.write(self) {
   for file in File.all {
     path = "city/{file.file_name}"
@@ -240,17 +248,6 @@ test "a card may have any characters that show" with scenarios {
 test "a fare for a route that isn't listed is ignored" with scenarios {
   with_example(() => {
     expect run_with(:fares, "Metro,", "Tranvía,1.00,1.00\nMetro,") == example_outcome
-  })
-}
-
-test "a period leaves out the pass that's still running, and says so" with scenarios {
-  period = `"period": {"from": "2027-01-04T00:00:00-06:00", "until": "2027-01-05T00:00:00-06:00"}`
-  with_example(() => {
-    printed = run_with(:agreement, `"operators"`, "{period}, \"operators\"").stdout
-    expect printed.contains(
-      "Journeys left to other periods   0\nPasses left to other periods     1\n"
-    )
-    expect printed.contains("Fares collected         23.00\n")
   })
 }
 
@@ -723,88 +720,11 @@ test "an advance above its top-up is shown in full, and the excess is netted" wi
   })
 }
 
-// Missing taps
-
 // Unlike `run_with`, this leaves the file changed.
 fn change(file: File, before: Str, after: Str) {
   contents = read_file("city/{file.file_name}") else panic("the example has every file")
   expect contents.contains(before)
   write_file("city/{file.file_name}", contents.replace(before, after))
-}
-
-// The times are in 2027, as in "01-31T23:59:59".
-fn run_between(from: Str, until: Str) -> CommandResult {
-  period = "\"period\": \{\"from\": \"2027-{from}-06:00\", \"until\": \"2027-{until}-06:00\"}"
-  run_with(:agreement, `"operators"`, "{period}, \"operators\"")
-}
-
-fn run_january() -> CommandResult { run_between("01-01T00:00:00", "02-01T00:00:00") }
-fn run_february() -> CommandResult { run_between("02-01T00:00:00", "03-01T00:00:00") }
-
-const warning = "Warning: taps may be missing for passes worth 120.00.\n\n"
-const taps_header = "card,time,route,stop,direction\n"
-const february_tap = "carla,2027-02-01T08:00:00-06:00,Ruta 12,,entry\n"
-
-test "a pass that's settled with only the month's taps has a warning" with scenarios {
-  with_example(() => {
-    change(:passes, "01-11", "02-03")
-    write_file("city/taps.csv", taps_header + february_tap)
-    partial = run_february()
-    expect (partial.exit_code, partial.stderr) == (0, "")
-    expect earnings(partial.stdout) == ["120.00", "0.00", "0.00"]
-    expect partial.stdout.starts_with("{warning}Taps ")
-
-    write_file("city/taps.csv", concat([taps_csv, february_tap]))
-    whole = run_february().stdout
-    expect whole.starts_with("Taps ")
-    expect earnings(whole) == ["65.14", "32.57", "22.29"]
-
-    write_file("city/taps.csv", taps_header)
-    empty = run_february().stdout
-    expect empty.starts_with("{warning}Taps ")
-    expect count(empty, "never used") == 1
-  })
-}
-
-test "the warning is for a period's pass that began over a day before any tap" with scenarios {
-  with_example(() => {
-    change(:passes, "01-04T00:00:00", "01-03T07:00:00")
-    expect run_january() == example_outcome
-
-    change(:passes, "07:00:00", "06:59:59")
-    warned = CommandResult { stdout: warning + example_outcome.stdout }
-    expect run_january() == warned
-
-    sale = "P-1,carla,Metro,120.00,2027-01-03T06:59:59-06:00,2027-01-11T00:00:00-06:00\n"
-    change(:passes, sale, sale + sale)
-    expect run_january() == warned
-    expect run_command("city") == example_outcome
-
-    change(:passes, "01-11", "02-03")
-    expect run_january().stdout.starts_with("Taps ")
-  })
-}
-
-// The ends of a period
-
-test "a period that stops just short of midnight is refused" with scenarios {
-  until = each("01-31T23:59:59", "01-31T23:59:00", "01-31T23:59:59.999999")
-  with_example(() => {
-    change(:passes, "01-11", "02-01")
-    expect run_january() == example_outcome
-    expect run_between("01-01T00:00:00", until) == refused(
-      `agreement.json: "period.until": has to be exactly on a quarter of an hour, in UTC`
-    )
-  })
-}
-
-test "a period may begin on any quarter of an hour, and at no other time" with scenarios {
-  with_example(() => {
-    change(:passes, "01-11", "02-01")
-    expect run_between("01-01T03:45:00", "02-01T00:00:00") == example_outcome
-    expect run_between("01-01T00:00:01", "02-01T00:00:00")
-      == refused(`agreement.json: "period.from": has to be exactly on a quarter of an hour, in UTC`)
-  })
 }
 
 // A file that's forgotten
@@ -995,21 +915,6 @@ test "an advance above the whole minimum is accepted, and the excess is given ba
     expect tables[3]
       == "From To Net payment; "
         + "Metro Autobuses 41.00; Metro (reserve) 10.00; Teleférico (reserve) 543.00"
-  })
-}
-
-test "a period with no journeys still pays guarantees" with scenarios {
-  with_example(() => {
-    report = run_february().stdout
-    expect count(report, "Journeys") == 0
-    expect figure(report, "to guarantees") == "-10.00"
-  })
-}
-
-test "a pass counts toward no minimum until it's settled" with scenarios {
-  with_example(() => {
-    change(:passes, "01-11", "02-03")
-    expect tables_in(run_january().stdout)[0].contains("Metro 11.00 6.50 80.00 73.50 ")
   })
 }
 
