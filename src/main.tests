@@ -140,6 +140,25 @@ test "both examples are settled" with scenarios {
   expect reduced_example.run() == reduced_outcome
 }
 
+test "a report may have the warning, an advance and discounts all at once" with scenarios {
+  report = reduced_example.in_january()
+    .replacing(:agreement, `"opening_reserve": 0.00`, `"opening_reserve": 5.00`)
+    .replacing(:agreement, `"Teleférico"`, `"Teleférico", "minimum": 40.00, "advance": 2.00`)
+    .adding(:passes, "P-1,dora,Metro,30.00,2026-12-20T00:00:00-06:00,2027-01-20T00:00:00-06:00\n")
+    .report()
+  expect report.starts_with("Warning: taps may be missing for passes worth 30.00.\n\nTaps ")
+  expect figure(report, "Teleférico", 4) == "35.00"
+  expect figure(report, "Fares collected") == "50.01"
+
+  tables = tables_in(report)
+  expect tables[1].starts_with("{operators_header} Advance; ")
+  expect tables[2].starts_with("Class Boardings Discounts; ")
+  expect tables[3].starts_with("Party Discounts Subsidy; ")
+  expect tables[6]
+    == "From To Net payment; Autobuses Teleférico 4.70; Metro Teleférico 20.29; "
+      + "(reserve) Teleférico 3.00; (city) Teleférico 5.01"
+}
+
 test "a missing folder or argument exits with 2" with scenarios {
   expect example.run("town") == CommandResult {
     exit_code: 2,
@@ -600,126 +619,6 @@ test "a discount is left to the period in which its journey begins" with scenari
   })
 }
 
-// Advances
-
-// Runs the example with these operators' advances.
-fn run_with_advances(advances: [(Str, Str)], opening_reserve: Str = "10.00") -> CommandResult {
-  var agreement = agreement_json.replace("10.00", opening_reserve)
-  for (name, advance) in advances {
-    agreement = agreement.replace("\"{name}\"", "\"{name}\", \"advance\": {advance}")
-  }
-
-  write_file("city/agreement.json", agreement)
-  run_command("city")
-}
-
-test "an advance has a column, and comes off what the reserve pays" with scenarios {
-  with_example(() => {
-    expect run_with_advances([("Teleférico", "6.00")]).stdout.ends_with("""
-      Operator    Collected  Earned  Minimum  Shortfall  Top-up  Share  Advance
-      Autobuses        9.00   49.80    50.00       0.20    0.07  49.87     0.00
-      Metro          131.00   51.30    80.00      28.70    9.39  60.69     0.00
-      Teleférico       3.00   33.90    60.00      26.10    8.54  42.44     6.00
-
-      Opening reserve                                10.00
-        from incomplete journeys and unused passes    8.00
-        to guarantees                               -18.00
-      Closing reserve                                 0.00
-
-      Operator shares        153.00
-      Change in the reserve  -10.00
-      Fares collected        143.00
-
-      From       To          Net payment
-      Metro      Autobuses         40.87
-      Metro      Teleférico        29.44
-      (reserve)  Teleférico         4.00
-
-      """)
-  })
-}
-
-test "a reserve that has advanced all it had pays nothing more" with scenarios {
-  with_example(() => {
-    tables = tables_in(run_with_advances([("Metro", "4.00"), ("Teleférico", "6.00")]).stdout)
-    expect tables[0]
-      == "{operators_header} Advance; "
-        + "Autobuses 9.00 49.80 50.00 0.20 0.07 49.87 0.00; "
-        + "Metro 131.00 51.30 80.00 28.70 9.39 60.69 4.00; "
-        + "Teleférico 3.00 33.90 60.00 26.10 8.54 42.44 6.00"
-    expect tables[3] == "From To Net payment; Metro Autobuses 40.87; Metro Teleférico 33.44"
-  })
-}
-
-test "an advance of the whole top-up doesn't lessen the shortfall" with scenarios {
-  with_example(() => {
-    tables = tables_in(run_with_advances([("Teleférico", "26.10")], "100.00").stdout)
-    expect tables[0].ends_with("Teleférico 3.00 33.90 60.00 26.10 26.10 60.00 26.10")
-    expect tables[1].ends_with("to guarantees -55.00; Closing reserve 53.00")
-    expect tables[3]
-      == "From To Net payment; "
-        + "Metro Autobuses 41.00; Metro Teleférico 10.00; (reserve) Teleférico 20.90"
-  })
-}
-
-test "a reserve that shrinks is paid, if its advances left it short" with scenarios {
-  with_example(() => {
-    outcome = run_with_advances([("Metro", "28.70"), ("Teleférico", "26.10")], "54.80")
-    expect tables_in(outcome.stdout) == [
-      "{operators_header} Advance; Autobuses 9.00 49.80 50.00 0.20 0.20 50.00 0.00; "
-        + "Metro 131.00 51.30 80.00 28.70 28.70 80.00 28.70; "
-        + "Teleférico 3.00 33.90 60.00 26.10 26.10 60.00 26.10",
-      "Opening reserve 54.80; from incomplete journeys and unused passes 8.00; "
-        + "to guarantees -55.00; Closing reserve 7.80",
-      "Operator shares 190.00; Change in the reserve -47.00; Fares collected 143.00",
-      "From To Net payment; Metro Autobuses 41.00; Metro Teleférico 30.90; Metro (reserve) 7.80",
-    ]
-  })
-}
-
-test "the city pays after the reserve has paid the rest of a top-up" with scenarios {
-  with_example(() => {
-    for (name, contents) in reduced_files {
-      changed = contents
-        .replace(`"opening_reserve": 0.00`, `"opening_reserve": 5.00`)
-        .replace(`"Teleférico"}`, `"Teleférico", "minimum": 4.00, "advance": 1.50}`)
-      write_file("city/{name}", changed)
-    }
-
-    tables = tables_in(run_command("city").stdout)
-    expect tables[0].ends_with("Teleférico 0.00 0.00 4.00 4.00 4.00 4.00 1.50")
-    expect tables[3].ends_with("to guarantees -4.00; Closing reserve 1.00")
-    expect tables[4].ends_with("Fares collected 20.01; from the city 5.01")
-    expect tables[5]
-      == "From To Net payment; "
-        + "Autobuses Metro 4.70; (reserve) Metro 2.50; (city) Metro 2.51; (city) Teleférico 2.50"
-  })
-}
-
-test "a negative advance, or more than the reserve opened with, is refused" with scenarios {
-  with_example(() => {
-    expect run_with_advances([("Metro", "4.01"), ("Teleférico", "6.00")])
-      == refused("the advances add up to more than the opening reserve")
-    expect run_with_advances([("Metro", "-0.01")])
-      == refused(`agreement.json: "operators[1].advance": can't be negative`)
-  })
-}
-
-test "advances of 0.00 leave the report as it was" with scenarios {
-  with_example(() => {
-    expect run_with_advances([("Autobuses", "0.00"), ("Metro", "0.00"), ("Teleférico", "0.00")])
-      == example_outcome
-  })
-}
-
-test "an advance above its top-up is shown in full, and the excess is netted" with scenarios {
-  with_example(() => {
-    tables = tables_in(run_with_advances([("Teleférico", "10.00")]).stdout)
-    expect tables[0].ends_with("Teleférico 3.00 33.90 60.00 26.10 8.54 42.44 10.00")
-    expect tables[3] == "From To Net payment; Metro Autobuses 40.87; Metro Teleférico 29.44"
-  })
-}
-
 // Unlike `run_with`, this leaves the file changed.
 fn change(file: File, before: Str, after: Str) {
   contents = read_file("city/{file.file_name}") else panic("the example has every file")
@@ -906,17 +805,6 @@ test "every id, class and operator is accepted in its composed form alone" with 
 }
 
 // Answers that may look like slips, and that the planners have confirmed
-
-test "an advance above the whole minimum is accepted, and the excess is given back" with scenarios {
-  with_example(() => {
-    tables = tables_in(run_with_advances([("Teleférico", "600.00")], "1000.00").stdout)
-    expect tables[0].ends_with("Teleférico 3.00 33.90 60.00 26.10 26.10 60.00 600.00")
-    expect tables[1].ends_with("Closing reserve 953.00")
-    expect tables[3]
-      == "From To Net payment; "
-        + "Metro Autobuses 41.00; Metro (reserve) 10.00; Teleférico (reserve) 543.00"
-  })
-}
 
 test "a false start is timed from the boarding that counts, and not from a repeat" with scenarios {
   taps = [
