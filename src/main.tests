@@ -96,6 +96,15 @@ pub fn Folder.report(self) -> Text {
   outcome.stdout
 }
 
+pub const by_bus = "07:00:00,Ruta 12,,entry"
+pub const into_metro = "07:15:00,Metro,Estadio,entry"
+pub const out_of_metro = "07:32:00,Metro,Mercado,exit"
+
+// Rows for taps.csv, on January 4. Each tap is `clock,route,stop,direction`.
+pub fn taps_of(card: Str, taps: [Str] = [by_bus, into_metro, out_of_metro]) -> Text {
+  taps.map(tap => "{card},2027-01-04T{tap[..8]}-06:00{tap[8..]}\n").join("")
+}
+
 // The figures in these two reports were checked by hand.
 pub const example_outcome = CommandResult { stdout: example.files["report.txt"].utf8_lossy() }
 
@@ -270,127 +279,6 @@ test "a fare for a route that isn't listed is ignored" with scenarios {
   })
 }
 
-// What a report says. The amounts are what was earned, and what the reserve got before guarantees.
-data Outcome {
-  autobuses: Text = "0.00",
-  metro: Text = "0.00",
-  teleferico: Text = "0.00",
-  reserve: Text = "0.00",
-  taps: Int,
-  repeated: Int = 0,
-  stray_exits: Int = 0,
-  journeys: Int = 1,
-  incomplete: Int = 0,
-}
-
-// Settles one card's day in the example city. Each tap is `clock,route,stop,direction`.
-fn settle_day(taps: [Str], pass_price: Str? = none) -> Outcome {
-  var taps_file: Text = "card,time,route,stop,direction\n"
-  for tap in taps { taps_file.add("ana,2027-01-04T{tap[..8]}-06:00{tap[8..]}\n") }
-  write_file("city/taps.csv", taps_file)
-
-  var passes_file: Text = "id,card,seller,price,valid_from,valid_until\n"
-  if pass_price is some(price) {
-    passes_file.add("P,ana,Metro,{price},2027-01-04T00:00:00-06:00,2027-01-05T00:00:00-06:00\n")
-  }
-
-  write_file("city/passes.csv", passes_file)
-  report = run_command("city").stdout
-  Outcome {
-    autobuses: figure(report, "Autobuses", 1),
-    metro: figure(report, "Metro", 1),
-    teleferico: figure(report, "Teleférico", 1),
-    reserve: figure(report, "from incomplete journeys and unused passes"),
-    taps: count(report, "Taps"),
-    repeated: count(report, "repeated"),
-    stray_exits: count(report, "exits with no boarding"),
-    journeys: count(report, "Journeys"),
-    incomplete: count(report, "incomplete"),
-  }
-}
-
-const by_bus = "07:00:00,Ruta 12,,entry"
-const into_metro = "07:15:00,Metro,Estadio,entry"
-
-test "a missed metro exit doesn't cost the bus its part" with scenarios {
-  with_example(() => {
-    expect settle_day([by_bus, into_metro])
-      == Outcome { autobuses: "6.00", reserve: "6.00", taps: 2, incomplete: 1 }
-  })
-}
-
-test "the rides on both sides of a missed exit share the rest of the fare" with scenarios {
-  taps = [by_bus, into_metro, "07:40:00,Cable 1,Mercado,entry", "07:50:00,Cable 1,Mirador,exit"]
-  with_example(() => {
-    expect settle_day(taps)
-      == Outcome { autobuses: "6.00", teleferico: "4.00", reserve: "5.00", taps: 4, incomplete: 1 }
-  })
-}
-
-test "a missed exit takes only its own ride's part of a pass" with scenarios {
-  taps = [by_bus, into_metro, "18:00:00,Cable 1,Mercado,entry", "18:10:00,Cable 1,Mirador,exit"]
-  with_example(() => {
-    expect settle_day(taps, pass_price: "100.00") == Outcome {
-      autobuses: "40.00",
-      teleferico: "26.67",
-      reserve: "33.33",
-      taps: 4,
-      journeys: 2,
-      incomplete: 1,
-    }
-  })
-}
-
-const out_of_metro = "07:32:00,Metro,Mercado,exit"
-
-test "a bus exit just after a metro boarding doesn't spoil the metro ride" with scenarios {
-  with_example(() => {
-    expect settle_day([by_bus, into_metro, "07:15:30,Ruta 12,,exit", out_of_metro])
-      == Outcome { autobuses: "5.28", metro: "6.72", taps: 4 }
-  })
-}
-
-test "a bus exit that's made again still counts as a repeated tap" with scenarios {
-  taps = [by_bus, into_metro, "07:15:30,Ruta 12,,exit", "07:15:35,Ruta 12,,exit", out_of_metro]
-  with_example(() => {
-    expect settle_day(taps) == Outcome { autobuses: "5.28", metro: "6.72", taps: 5, repeated: 1 }
-  })
-}
-
-const steps_out = "07:15:20,Metro,Estadio,exit"
-
-test "a false start doesn't wipe out the real ride, with or without a second entry" with scenarios {
-  with_example(() => {
-    expect settle_day([by_bus, into_metro, steps_out, "07:15:50,Metro,Estadio,entry", out_of_metro])
-      == Outcome { autobuses: "5.28", metro: "6.72", taps: 5, repeated: 1 }
-    expect settle_day([by_bus, into_metro, steps_out, out_of_metro])
-      == Outcome { autobuses: "5.28", metro: "6.72", taps: 4 }
-  })
-}
-
-test "stepping out after a minute is a false start, and a second later it isn't" with scenarios {
-  with_example(() => {
-    expect settle_day([by_bus, into_metro, "07:16:00,Metro,Estadio,exit", out_of_metro])
-      == Outcome { autobuses: "5.28", metro: "6.72", taps: 4 }
-    expect settle_day([by_bus, into_metro, "07:16:01,Metro,Estadio,exit", out_of_metro])
-      == Outcome { autobuses: "9.60", metro: "2.40", taps: 4, stray_exits: 1 }
-  })
-}
-
-test "an entry after a false start begins a second journey if it's no repeat" with scenarios {
-  with_example(() => {
-    expect settle_day([by_bus, into_metro, steps_out, "07:16:01,Metro,Estadio,entry", out_of_metro])
-      == Outcome { autobuses: "9.60", metro: "10.40", taps: 5, journeys: 2 }
-  })
-}
-
-test "a false start with no later exit is a ride of no distance" with scenarios {
-  with_example(() => {
-    expect settle_day([by_bus, into_metro, steps_out, "07:15:50,Metro,Estadio,entry"])
-      == Outcome { autobuses: "9.60", metro: "2.40", taps: 4, repeated: 1 }
-  })
-}
-
 test "an operator can't be named as the reserve is" with scenarios {
   with_example(() => {
     expect run_with(:agreement, `60.00}`, `60.00}, {"name": "(reserve)"}`)
@@ -506,10 +394,6 @@ fn Trial.report(self) -> Text {
   write_file("city/taps.csv", "card,time,route,stop,direction\n{@taps}")
   write_file("city/passes.csv", "id,card,seller,price,valid_from,valid_until\n{@passes}")
   run_with_cards(@cards).stdout
-}
-
-fn taps_of(card: Str, taps: [Str] = [by_bus, into_metro, out_of_metro]) -> Text {
-  taps.map(tap => "{card},2027-01-04T{tap[..8]}-06:00{tap[8..]}\n").join("")
 }
 
 const idle_cable_car = "Teleférico 0.00 0.00 0.00 0.00 0.00 0.00"
@@ -805,17 +689,3 @@ test "every id, class and operator is accepted in its composed form alone" with 
 }
 
 // Answers that may look like slips, and that the planners have confirmed
-
-test "a false start is timed from the boarding that counts, and not from a repeat" with scenarios {
-  taps = [
-    by_bus,
-    into_metro,
-    "07:15:30,Metro,Estadio,entry",
-    "07:16:10,Metro,Estadio,exit",
-    out_of_metro,
-  ]
-  with_example(() => {
-    expect settle_day(taps)
-      == Outcome { autobuses: "9.60", metro: "2.40", taps: 5, repeated: 1, stray_exits: 1 }
-  })
-}
