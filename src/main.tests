@@ -96,6 +96,17 @@ pub fn Folder.report(self) -> Text {
   outcome.stdout
 }
 
+// The first example with the second's fares, though no card has a class yet.
+pub fn example_with_classes() -> Folder {
+  example
+    .with_file(:fares, reduced_example.contents(:fares))
+    .with_file(:cards, reduced_example.contents(:cards))
+    .with_rows(:cards, "")
+}
+
+// The last two cells of a row for passes.csv or cards.csv.
+pub const january = "2027-01-01T00:00:00-06:00,2027-02-01T00:00:00-06:00"
+
 pub const by_bus = "07:00:00,Ruta 12,,entry"
 pub const into_metro = "07:15:00,Metro,Estadio,entry"
 pub const out_of_metro = "07:32:00,Metro,Mercado,exit"
@@ -210,64 +221,6 @@ fn run_with(file: File, before: Str, after: Str) -> CommandResult {
   outcome
 }
 
-test "names are matched as they're spelled, and a stop is listed once on a line" with scenarios {
-  with_example(() => {
-    expect run_with(:taps, "Metro", "metro")
-      == refused(`taps.csv: line 4: there's no route "metro"`)
-    expect run_with(:taps, "Estadio", "Estadio ")
-      == refused(`taps.csv: line 4: the route "Metro" has no stop "Estadio "`)
-    expect run_with(:routes, "Teleférico", "Teleferico")
-      == refused(`the agreement has no operator "Teleferico"`)
-    expect run_with(:routes, `"Mercado": 6`, `"Mercado": 6, "Estadio": 9`)
-      == refused(`routes.json: "[1].lines[0].*, line 4": appears twice`)
-
-    // On another card, the repeated tap is a fare of its own.
-    printed = run_with(:taps, "ana,2027-01-04T07:00:04", "Ana,2027-01-04T07:00:04").stdout
-    expect printed.contains("Fares collected        152.00\n")
-  })
-}
-
-test "a space after a card doesn't turn a repeated tap into a second fare" with scenarios {
-  with_example(() => {
-    expect run_with(:taps, "ana,2027-01-04T07:00:04", "ana ,2027-01-04T07:00:04")
-      == refused("taps.csv: card: has a space at one end, or an invisible character, on line 3")
-  })
-}
-
-const unseen_characters: List<Text> = [
-  " ",
-  "\t",
-  "\u{0}",
-  "\u{a0}",
-  "\u{ad}",
-  "\u{200b}",
-  "\u{200e}",
-  "\u{2800}",
-  "\u{3164}",
-  "\u{feff}",
-]
-
-test "nothing that can't be seen makes another card or sale" with scenarios {
-  (file, column, id, line) = each(
-    (File.taps, "card", "beto", 8),
-    (File.passes, "card", "carla", 2),
-    (File.passes, "id", "P-1", 2),
-  )
-  unseen = each(unseen_characters)
-  at = each(0, 1, id.size)
-  message = "{column}: has a space at one end, or an invisible character, on line {line}"
-  with_example(() => {
-    outcome = run_with(file, id, "{id[..at]}{unseen}{id[at..]}")
-
-    // A plain space in the middle does show, and card numbers are often written with some.
-    if unseen == " " and at == 1 {
-      expect outcome.exit_code == 0
-    } else {
-      expect outcome == refused("{file.file_name}: {message}")
-    }
-  })
-}
-
 test "a card may have any characters that show" with scenarios {
   card = each("0", "0412 7730 9921", "04:A2:9F/b", "Muñoz", "Jos\u{e9}", "x\u{301}")
   with_example(() => { expect run_with(:taps, "beto", card) == example_outcome })
@@ -276,13 +229,6 @@ test "a card may have any characters that show" with scenarios {
 test "a fare for a route that isn't listed is ignored" with scenarios {
   with_example(() => {
     expect run_with(:fares, "Metro,", "Tranvía,1.00,1.00\nMetro,") == example_outcome
-  })
-}
-
-test "an operator can't be named as the reserve is" with scenarios {
-  with_example(() => {
-    expect run_with(:agreement, `60.00}`, `60.00}, {"name": "(reserve)"}`)
-      == refused(`the name "(reserve)" is taken by the reserve, so no operator can have it`)
   })
 }
 
@@ -319,7 +265,6 @@ test "a reduced fare that's too high, or given twice, is refused" with scenarios
 }
 
 const cards_header = "card,class,valid_from,valid_until\n"
-const january = "2027-01-01T00:00:00-06:00,2027-02-01T00:00:00-06:00"
 const january_cards = "{cards_header}ana,student,{january}\nbeto,senior,{january}\n"
 
 fn run_with_cards(contents: Str) -> CommandResult { run_with_fares("", contents) }
@@ -353,13 +298,6 @@ test "cards.csv is checked as passes.csv is" with scenarios {
       == refused("cards.csv: class: can't be blank, on line 3")
     expect run_with_cards(january_cards.replace("02-01", "01-01"))
       == refused("cards.csv: valid_until has to be later than valid_from, on line 2")
-  })
-}
-
-test "an operator can't be named as the city is" with scenarios {
-  with_example(() => {
-    expect run_with(:agreement, `60.00}`, `60.00}, {"name": "(city)"}`)
-      == refused(`the name "(city)" is taken by the city, so no operator can have it`)
   })
 }
 
@@ -566,126 +504,3 @@ test "only a cards.csv that could give no card a class may be left out" with sce
     expect run_command("city") == if is_needed { not_found(forgotten) } else { example_outcome }
   })
 }
-
-// Names that look alike
-
-const not_visible = "has a space at one end, or an invisible character"
-
-test "a space after a fare's class doesn't make another class" with scenarios {
-  unseen = each(" ", "\u{200b}")
-  with_reduced_example(() => {
-    change(:fares, "1.50,student", "1.50,student{unseen}")
-    expect run_command("city") == refused("fares.csv: class: {not_visible}, on line 6")
-  })
-}
-
-test "a class that's all spaces is the ordinary fare" with scenarios {
-  spaces = each("  ", "\t", "\u{a0}", "\u{2000}", " \u{200b}")
-  with_reduced_example(() => {
-    change(:fares, "8.00,3.00,", "8.00,3.00,{spaces}")
-    expect run_command("city") == reduced_outcome
-  })
-}
-
-// Gives Teleférico another name, in the agreement and the routes.
-fn run_with_operator(name: Text) -> CommandResult {
-  write_file("city/routes.json", routes_json.replace(`"Teleférico"`, json.encode(name)))
-  outcome = run_with(:agreement, `"Teleférico"`, json.encode(name))
-  write_file("city/routes.json", routes_json)
-  outcome
-}
-
-test "a space after an operator's name doesn't make a second reserve or Metro" with scenarios {
-  with_example(() => {
-    refusal = refused("agreement.json: \"operators[2].name\": {not_visible}")
-    expect run_with_operator("(reserve) ") == refusal
-    expect run_with_operator("Metro ") == refusal
-    expect figure(run_with_operator("Cable del Sur").stdout, "Cable del Sur", 5) == "42.44"
-  })
-}
-
-// Tries the name as an operator's, and as a class in either file.
-fn expect_name_is_refused(name: Str, reason: Str) {
-  expect run_with_operator(name) == refused("agreement.json: \"operators[2].name\": {reason}")
-  for route in ["Metro", "Tranvía"] {
-    expect run_with_fares("{route},1.00,1.00,{name}")
-      == refused("fares.csv: class: {reason}, on line 8")
-  }
-
-  expect run_with_cards("{cards_header}dora,{name},{january}")
-    == refused("cards.csv: class: {reason}, on line 2")
-}
-
-test "nothing that can't be seen makes another class or operator" with scenarios {
-  unseen = each(unseen_characters)
-  at = each(0, 1, 7)
-  name = "{"student"[..at]}{unseen}{"student"[at..]}"
-  with_example(() => {
-    if name == "s tudent" {
-      cards = "{cards_header}dora,{name},{january}"
-      expect run_with_fares("Metro,1.00,1.00,{name}", cards) == example_outcome
-      expect run_with_operator(name).exit_code == 0
-    } else {
-      expect_name_is_refused(name, not_visible)
-    }
-  })
-}
-
-// Ids that look alike
-
-const not_composed = "isn't in Unicode's composed form (NFC)"
-
-test "a repeated tap doesn't earn again under a card that looks the same" with scenarios {
-  with_example(() => {
-    change(:taps, "ana,", "Pe\u{f1}a,")
-    expect run_command("city") == example_outcome
-    change(:taps, "Pe\u{f1}a,2027-01-04T07:00:00", "Pen\u{303}a,2027-01-04T07:00:00")
-    expect run_command("city") == refused("taps.csv: card: {not_composed}, on line 2")
-  })
-}
-
-test "a blank Braille cell after a card doesn't turn a repeat into a fare" with scenarios {
-  with_example(() => {
-    expect run_with(:taps, "ana,2027-01-04T07:00:04", "ana\u{2800},2027-01-04T07:00:04")
-      == refused("taps.csv: card: {not_visible}, on line 3")
-  })
-}
-
-test "a sale doesn't count twice under two spellings of its id" with scenarios {
-  sale = "carla,Metro,120.00,2027-01-04T00:00:00-06:00,2027-01-11T00:00:00-06:00\n"
-  with_example(() => {
-    expect run_with(:passes, "P-1,{sale}", "A\u{d1}O-1,{sale}AN\u{303}O-1,{sale}")
-      == refused("passes.csv: id: {not_composed}, on line 3")
-  })
-}
-
-// Each composed text, and another encoding of it.
-const encodings: List<(Text, Text)> = [
-  ("Jos\u{e9}", "Jose\u{301}"),
-  ("Jos\u{e9}", "Jose\u{341}"),
-  ("\u{1ec7}", "\u{ea}\u{323}"),
-  ("q\u{323}\u{307}", "q\u{307}\u{323}"),  // These marks stay apart, but have one order.
-  ("K-1", "\u{212a}-1"),
-  ("\u{d55c}", "\u{1112}\u{1161}\u{11ab}"),
-]
-
-test "every id, class and operator is accepted in its composed form alone" with scenarios {
-  (composed, other) = each(encodings)
-  with_example(() => {
-    expect run_with(:taps, "beto", composed) == example_outcome
-    expect run_with(:passes, "P-1", composed) == example_outcome
-    expect run_with_operator(composed).exit_code == 0
-    cards = "{cards_header}{composed},{composed},{january}"
-    expect run_with_fares("Metro,1.00,1.00,{composed}", cards) == example_outcome
-
-    expect run_with(:taps, "beto", other) == refused("taps.csv: card: {not_composed}, on line 8")
-    expect run_with(:passes, "P-1", other) == refused("passes.csv: id: {not_composed}, on line 2")
-    expect run_with(:passes, "carla", other)
-      == refused("passes.csv: card: {not_composed}, on line 2")
-    expect run_with_cards("{cards_header}{other},student,{january}")
-      == refused("cards.csv: card: {not_composed}, on line 2")
-    expect_name_is_refused(other, not_composed)
-  })
-}
-
-// Answers that may look like slips, and that the planners have confirmed
