@@ -2,7 +2,12 @@
 
 import json
 import ./agreement { Agreement, Operator }
+import ./classes { CardClass }
+import ./clearinghouse { Clearinghouse, Settlement, Tap }
+import ./ids { Id, Name }
+import ./money { Amount }
 import ./network { Fare, Network, Route }
+import ./passes { Pass }
 
 pub const terms = Agreement {
   operators: [Operator { name: "Buses" }, Operator { name: "Metro" }, Operator { name: "Cable" }],
@@ -50,4 +55,48 @@ pub const reduced_fares: List<Fare> = [
 
 pub fn city_network() -> Network { Network.new(terms.operators, routes(), fares) }
 
+// The helpers below take their times in minutes.
+pub const one_day = 24 * 60
+
 pub fn minute(count: Int) -> Moment { Moment.epoch() + 1m * count }
+
+pub fn tap_in(at: Int, route: Name, stop: Text = "", card: Id = "ana") -> Tap {
+  Tap { card, time: minute(at), route, stop, direction: :entry }
+}
+
+pub fn tap_out(at: Int, route: Name, stop: Text, card: Id = "ana") -> Tap {
+  Tap { card, time: minute(at), route, stop, direction: :exit }
+}
+
+pub fn pass(id: Id, price: Amount, from: Int, until: Int) -> Pass {
+  Pass {
+    id,
+    card: "ana",
+    seller: "Cable",
+    price,
+    valid_from: minute(from),
+    valid_until: minute(until),
+  }
+}
+
+pub fn house_with(
+  taps: [Tap],
+  sales: [Pass] = [],
+  rows: [CardClass] = [],
+  agreement: Agreement = terms,
+) -> Clearinghouse {
+  var house = Clearinghouse.new(agreement, routes(), fares + reduced_fares)
+  for tap in taps { house.add_tap(tap) }
+  for sale in sales { house.add_pass(sale) }
+  for row in rows { house.add_card_class(row) }
+  house
+}
+
+pub fn settled(
+  taps: [Tap],
+  sales: [Pass] = [],
+  rows: [CardClass] = [],
+  agreement: Agreement = terms,
+) -> Settlement {
+  house_with(taps, sales, rows, agreement).settle()
+}

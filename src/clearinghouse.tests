@@ -1,20 +1,6 @@
 import ./agreement { Operator, Period }
-import ./city { minute, terms }
+import ./city { house_with, minute, one_day, pass, settled, tap_in, tap_out, terms }
 import ./money { Amount, Pesos }
-
-fn tap_in(at: Int, route: Name, stop: Text = "", card: Id = "ana") -> Tap {
-  Tap { card, time: minute(at), route, stop, direction: :entry }
-}
-
-fn tap_out(at: Int, route: Name, stop: Text, card: Id = "ana") -> Tap {
-  Tap { card, time: minute(at), route, stop, direction: :exit }
-}
-
-fn with_taps(taps: [Tap], agreement: Agreement = terms) -> Clearinghouse {
-  var house = Clearinghouse.new(agreement, city.routes(), city.fares + city.reduced_fares)
-  for tap in taps { house.add_tap(tap) }
-  house
-}
 
 fn Settlement.collected(self) -> List<Amount> { @statement.lines.map(line => line.collected) }
 fn Settlement.earned(self) -> List<Amount> { @statement.lines.map(line => line.earned) }
@@ -25,39 +11,37 @@ fn commute() -> List<Tap> {
 }
 
 test "a discounted transfer is divided by boardings and distance" {
-  settlement = with_taps(commute()).settle()
+  settlement = settled(commute())
   expect settlement.collected() == [8.00, 2.00, 0]
   expect settlement.earned() == [3.20, 6.80, 0]
   expect settlement.counts == Counts { taps: 3, journeys: 1 }
 }
 
 test "a repeated tap earns nothing more" {
-  settlement =
-    with_taps(commute() + commute() + [tap_in(1, "bus"), tap_in(21, "metro", "A")]).settle()
-  expect settlement.statement == with_taps(commute()).settle().statement
+  settlement = settled(commute() + commute() + [tap_in(1, "bus"), tap_in(21, "metro", "A")])
+  expect settlement.statement == settled(commute()).statement
   expect settlement.counts == Counts { taps: 8, repeated_taps: 5, journeys: 1 }
 }
 
 test "a chain of repeats earns nothing more, even with other taps in between" {
   chain = List.filled_by(45, at => tap_in(at + 1, "bus"))
-  settlement = with_taps(chain + commute()).settle()
-  expect settlement.statement == with_taps(commute()).settle().statement
+  settlement = settled(chain + commute())
+  expect settlement.statement == settled(commute()).statement
   expect settlement.counts == Counts { taps: 48, repeated_taps: 45, journeys: 1 }
 }
 
 test "a repeat that joins two boardings into one chain leaves one fare" {
   apart = [tap_in(0, "bus"), tap_in(2, "bus")]
-  expect with_taps(apart).settle().earned() == [16.00, 0, 0]
-  expect with_taps(apart + [tap_in(1, "bus")]).settle().earned() == [8.00, 0, 0]
+  expect settled(apart).earned() == [16.00, 0, 0]
+  expect settled(apart + [tap_in(1, "bus")]).earned() == [8.00, 0, 0]
 }
 
 test "two cards at one reader are two fares" {
-  expect with_taps([tap_in(0, "bus"), tap_in(0, "bus", card: "beto")]).settle().earned()
-    == [16.00, 0, 0]
+  expect settled([tap_in(0, "bus"), tap_in(0, "bus", card: "beto")]).earned() == [16.00, 0, 0]
 }
 
 test "the reserve takes a fare's part for a ride that lacks its exit" {
-  settlement = with_taps([tap_in(0, "bus"), tap_in(20, "metro", "A")]).settle()
+  settlement = settled([tap_in(0, "bus"), tap_in(20, "metro", "A")])
   expect settlement.earned() == [5.00, 0, 0]
   expect settlement.statement.reserve.closing == 5.00
   expect settlement.counts == Counts { taps: 2, journeys: 1, incomplete_journeys: 1 }
@@ -72,39 +56,22 @@ test "a tie goes to the operator of the first ride that earns, and to the reserv
     tap_out(510, "cable", "B"),
   ]
   (price, earned) = each((1, [1, 0, 0]), (2, [1, 0, 1]))
-  var house = with_taps(taps, Agreement { ..terms, boarding_percent: 100 })
-  house.add_pass(pass("p", Pesos.units(price), 0, 1000))
-  expect house.settle().earned().map(amount => amount.units) == earned[..]
+  sales = [pass("p", Pesos.units(price), 0, 1000)]
+  settlement = settled(taps, sales, agreement: Agreement { ..terms, boarding_percent: 100 })
+  expect settlement.earned().map(amount => amount.units) == earned[..]
 }
 
 test "an exit with no boarding is counted, and not charged" {
-  settlement = with_taps([tap_out(0, "metro", "A"), tap_out(5, "bus", "")]).settle()
+  settlement = settled([tap_out(0, "metro", "A"), tap_out(5, "bus", "")])
   expect settlement.statement.collected == 0
   expect settlement.counts == Counts { taps: 2, stray_exits: 1 }
 }
 
 test "a tap at an unknown place is refused, and changes nothing" {
-  var house = with_taps([])
+  var house = house_with([])
   expect house.add_tap(tap_in(0, "tram")) fails Problem.unknown_route("tram")
   expect house.add_tap(tap_in(0, "metro", "Z")) fails Problem.unknown_stop("metro", "Z")
-  expect house == with_taps([])
-}
-
-fn pass(id: Id, price: Amount, from: Int, until: Int) -> Pass {
-  Pass {
-    id,
-    card: "ana",
-    seller: "Cable",
-    price,
-    valid_from: minute(from),
-    valid_until: minute(until),
-  }
-}
-
-fn settled(taps: [Tap], sales: [Pass]) -> Settlement {
-  var house = with_taps(taps)
-  for sale in sales { house.add_pass(sale) }
-  house.settle()
+  expect house == house_with([])
 }
 
 test "a pass is spread over the rides that were taken on it" {
@@ -150,24 +117,21 @@ test "where passes overlap, a ride counts only for the one that ends first" {
   expect settled(commute(), sales.reversed()).earned() == [30.00, 100.00, 0]
 }
 
-test "a sale that's reported twice counts once, and a doubtful one is refused" {
+test "a sale that's reported twice counts once, and a reused id or unknown seller is refused" {
   sale = pass("p", 30.00, 0, 1000)
   expect settled([], [sale, sale]) == settled([], [sale])
   expect settled([], [sale, Pass { ..sale, price: 31.00 }]) fails Problem.two_passes("p")
   expect settled([], [Pass { ..sale, seller: "Shop" }]) fails Problem.unknown_operator("Shop")
 }
 
-fn settled_between(from: Int, until: Int, taps: [Tap], sales: [Pass]) -> Settlement {
-  var house = with_taps(taps)
-  for sale in sales { house.add_pass(sale) }
-  house.agreement.period = Period { from: minute(from), until: minute(until) }
-  house.settle()
+fn between(from: Int, until: Int) -> Agreement {
+  Agreement { ..terms, period: Period { from: minute(from), until: minute(until) } }
 }
 
 test "a journey is settled whole, in the period in which it begins" {
-  expect settled_between(0, 15, commute(), []).earned() == [3.20, 6.80, 0]
+  expect settled(commute(), agreement: between(0, 15)).earned() == [3.20, 6.80, 0]
   for (from, until) in [(-15, 0), (15, 105)] {
-    settlement = settled_between(from, until, commute(), [])
+    settlement = settled(commute(), agreement: between(from, until))
     expect settlement.statement.collected == 0
     expect settlement.counts == Counts { taps: 3, other_journeys: 1 }
   }
@@ -175,18 +139,16 @@ test "a journey is settled whole, in the period in which it begins" {
 
 test "a pass is settled whole when it ends, and its rides are never charged as fares" {
   sales = [pass("p", 30.00, 0, 1200)]
-  expect settled_between(600, 1200, commute(), sales).earned() == [9.60, 20.40, 0]
+  expect settled(commute(), sales, agreement: between(600, 1200)).earned() == [9.60, 20.40, 0]
   for (from, until) in [(0, 600), (1200, 1800)] {
-    settlement = settled_between(from, until, commute(), sales)
+    settlement = settled(commute(), sales, agreement: between(from, until))
     expect settlement.statement.collected == 0
     expect settlement.counts == Counts { taps: 3, other_passes: 1 }
   }
 }
 
-const one_day = 24 * 60
-
 fn warning_for(taps: [Tap], sales: [Pass]) -> Amount? {
-  settled_between(0, one_day, taps, sales).doubtful_passes
+  settled(taps, sales, agreement: between(0, one_day)).doubtful_passes
 }
 
 test "a tap of any card or kind, up to 24 hours after a pass begins, spares it the warning" {
@@ -224,8 +186,8 @@ test "a tap is a repeat for exactly the agreed time" {
   agreement = Agreement { ..terms, repeat_seconds: limit }
   first = tap_in(0, "bus")
   again = first.later(1s * limit)
-  expect with_taps([first, again], agreement).settle().earned() == [8.00, 0, 0]
-  expect with_taps([first, again.later(1us)], agreement).settle().earned() == [16.00, 0, 0]
+  expect settled([first, again], agreement: agreement).earned() == [8.00, 0, 0]
+  expect settled([first, again.later(1us)], agreement: agreement).earned() == [16.00, 0, 0]
 }
 
 test "a rider may transfer for exactly the agreed time" {
@@ -233,8 +195,8 @@ test "a rider may transfer for exactly the agreed time" {
   agreement = Agreement { ..terms, transfer_minutes: limit }
   first = tap_in(0, "bus")
   second = tap_in(limit, "feeder")
-  expect with_taps([first, second], agreement).settle().collected() == [8.00, 0, 0]
-  expect with_taps([first, second.later(1us)], agreement).settle().collected() == [12.01, 0, 0]
+  expect settled([first, second], agreement: agreement).collected() == [8.00, 0, 0]
+  expect settled([first, second.later(1us)], agreement: agreement).collected() == [12.01, 0, 0]
 }
 
 test "a ride may last for exactly the agreed time" {
@@ -245,8 +207,8 @@ test "a ride may last for exactly the agreed time" {
 
   // An exit in the same instant comes before the boarding, so a limit of 0 allows no ride.
   earned: Amount = if limit == 0 { 0 } else { 5.00 }
-  expect with_taps([entry, exit], agreement).settle().earned() == [0, earned, 0]
-  expect with_taps([entry, exit.later(1us)], agreement).settle().counts
+  expect settled([entry, exit], agreement: agreement).earned() == [0, earned, 0]
+  expect settled([entry, exit.later(1us)], agreement: agreement).counts
     == Counts { taps: 2, stray_exits: 1, journeys: 1, incomplete_journeys: 1 }
 }
 
@@ -256,8 +218,8 @@ test "stepping out is a false start for exactly the agreed time" {
   entry = tap_in(0, "metro", "A")
   stepped_out = tap_out(0, "metro", "A").later(1s * limit)
   exit = tap_out(1, "metro", "C").later(2s * limit)
-  expect with_taps([entry, stepped_out, exit], agreement).settle().counts.stray_exits == 0
-  expect with_taps([entry, stepped_out.later(1us), exit], agreement).settle().counts.stray_exits
+  expect settled([entry, stepped_out, exit], agreement: agreement).counts.stray_exits == 0
+  expect settled([entry, stepped_out.later(1us), exit], agreement: agreement).counts.stray_exits
     == 1
 }
 
@@ -268,7 +230,7 @@ test "an exit that repeats a false start's doesn't end the ride" {
     tap_out(21, "metro", "A"),
     tap_out(22, "metro", "C"),
   ]
-  settlement = with_taps(taps).settle()
+  settlement = settled(taps)
   expect settlement.earned() == [8.00, 2.00, 0]
   expect settlement.counts == Counts { taps: 4, repeated_taps: 1, journeys: 1 }
 }
@@ -276,18 +238,20 @@ test "an exit that repeats a false start's doesn't end the ride" {
 test "a journey has as many transfers as were agreed" {
   (max_transfers, centavos) = each((0, 2401), (1, 1700), (2, 1751), (3, 1350), (1 << 56, 1350))
   taps = [tap_in(0, "bus"), tap_in(5, "metro", "A"), tap_in(10, "cable", "A"), tap_in(15, "feeder")]
-  settlement = with_taps(taps, Agreement { ..terms, max_transfers }).settle()
+  settlement = settled(taps, agreement: Agreement { ..terms, max_transfers })
   expect settlement.statement.collected.units == centavos
 }
 
 test "an agreement that has an operator named as the reserve is refused" {
   operators = terms.operators + [Operator { name: "(reserve)" }]
-  expect with_taps([], Agreement { ..terms, operators }) fails Problem.name_taken("(reserve)")
+  expect house_with([], agreement: Agreement { ..terms, operators }) fails Problem.name_taken(
+    "(reserve)"
+  )
 }
 
 test "only exactly the reserve's name is taken" {
   operators = terms.operators + [Operator { name: each("reserve", "(Reserve)", "(reserve) 2") }]
-  expect with_taps([], Agreement { ..terms, operators }).settle().statement.lines.size == 4
+  expect settled([], agreement: Agreement { ..terms, operators }).statement.lines.size == 4
 }
 
 fn in_class(class: Name, from: Int, until: Int, card: Id = "ana") -> CardClass {
@@ -295,7 +259,7 @@ fn in_class(class: Name, from: Int, until: Int, card: Id = "ana") -> CardClass {
 }
 
 test "a card can't be in two classes at one instant, and a refusal changes nothing" {
-  var house = with_taps([])
+  var house = house_with([])
   house.add_card_class(in_class("student", 10, 20))
   before = copy house
   (from, until) = each((0, 11), (19, 30), (12, 13), (10, 20), (0, 30))
@@ -311,7 +275,7 @@ test "a card can't be in two classes at one instant, and a refusal changes nothi
 }
 
 test "rows of one class may overlap, and rows of two may touch or be on other cards" {
-  var house = with_taps([])
+  var house = house_with([])
   house.add_card_class(in_class("student", 10, 20))
   house.add_card_class(in_class("student", 15, 25))
   house.add_card_class(in_class("senior", 0, 10))
@@ -320,30 +284,26 @@ test "rows of one class may overlap, and rows of two may touch or be on other ca
   expect house.cards.values().map(card => card.classes.size) == [4, 1]
 }
 
-fn settled_in(rows: [CardClass], taps: [Tap]) -> Settlement {
-  var house = with_taps(taps)
-  for row in rows { house.add_card_class(row) }
-  house.settle()
-}
-
 test "each boarding is priced by the card's class at that instant" {
-  expect settled_in([in_class("student", 0, 21)], commute()).collected() == [4.01, 1.00, 0]
-  expect settled_in([in_class("student", 0, 20)], commute()).collected() == [4.01, 2.00, 0]
-  expect settled_in([in_class("student", 20, 21)], commute()).collected() == [8.00, 1.00, 0]
-  expect settled_in([in_class("student", 0, 21, "beto")], commute()).collected() == [8.00, 2.00, 0]
+  expect settled(commute(), rows: [in_class("student", 0, 21)]).collected() == [4.01, 1.00, 0]
+  expect settled(commute(), rows: [in_class("student", 0, 20)]).collected() == [4.01, 2.00, 0]
+  expect settled(commute(), rows: [in_class("student", 20, 21)]).collected() == [8.00, 1.00, 0]
+  expect settled(commute(), rows: [in_class("student", 0, 21, "beto")]).collected()
+    == [8.00, 2.00, 0]
 
-  both = settled_in([in_class("senior", 20, 30), in_class("student", 0, 20)], commute())
+  both = settled(commute(), rows: [in_class("senior", 20, 30), in_class("student", 0, 20)])
   expect both.collected() == [4.01, 0, 0]
   expect both.counts.journeys == 1
 }
 
 test "a class pays the ordinary fare where it has none of its own" {
-  expect settled_in([in_class("student", 0, 9)], [tap_in(0, "feeder")]).collected() == [4.01, 0, 0]
+  expect settled([tap_in(0, "feeder")], rows: [in_class("student", 0, 9)]).collected()
+    == [4.01, 0, 0]
 }
 
 test "a repeat after a class begins doesn't reduce the fare" {
   taps = [tap_in(0, "bus"), tap_in(1, "bus")]
-  expect settled_in([in_class("senior", 1, 9)], taps).collected() == [8.00, 0, 0]
+  expect settled(taps, rows: [in_class("senior", 1, 9)]).collected() == [8.00, 0, 0]
 }
 
 // The operators' discounts, and then the reserve's.
@@ -353,22 +313,20 @@ fn Settlement.discounts(self) -> List<Amount> {
 
 test "a discount is divided as a fare is, and rounded by itself" {
   // 5.01 is paid and 4.99 is taken off, of which the bus has 32%.
-  settlement = settled_in([in_class("student", 0, 99)], commute())
+  settlement = settled(commute(), rows: [in_class("student", 0, 99)])
   expect settlement.earned() == [1.60, 3.41, 0]
   expect settlement.discounts() == [1.60, 3.39, 0, 0]
   expect settlement.statement.discounts == 4.99
 }
 
 test "the reserve has a discount's part for a ride that lacks its exit" {
-  settlement = settled_in([in_class("student", 0, 99)], commute()[..2])
+  settlement = settled(commute()[..2], rows: [in_class("student", 0, 99)])
   expect settlement.discounts() == [2.50, 0, 0, 2.49]
 }
 
 test "a ride on a pass has no discount" {
-  var house = with_taps(commute())
-  house.add_card_class(in_class("student", 0, 99))
-  house.add_pass(pass("p", 30.00, 0, 99))
-  expect house.settle() == settled(commute(), [pass("p", 30.00, 0, 99)])
+  sales = [pass("p", 30.00, 0, 99)]
+  expect settled(commute(), sales, rows: [in_class("student", 0, 99)]) == settled(commute(), sales)
 }
 
 test "discounts that can't be added up are refused" {
@@ -386,7 +344,7 @@ test "discounts that can't be added up are refused" {
 fn with_advances(opening_reserve: Amount, advances: [Amount]) -> Clearinghouse {
   var agreement = Agreement { ..terms, opening_reserve }
   for at, advance in advances { agreement.operators[at].advance = advance }
-  with_taps([], agreement)
+  house_with([], agreement: agreement)
 }
 
 test "the advances may add up to the opening reserve, and no more" {

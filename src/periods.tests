@@ -2,10 +2,9 @@
 
 import random
 import ./agreement { Agreement, Period }
-import ./city { minute, terms }
+import ./city { minute, one_day, pass, settled, tap_in, tap_out, terms }
 import ./classes { CardClass }
-import ./clearinghouse { Clearinghouse, Tap }
-import ./ids { Id, Name }
+import ./clearinghouse { Tap }
 import ./passes { Pass }
 import ./statement { Statement }
 
@@ -25,47 +24,34 @@ fn Records.supplied_for(self, period: Period) -> Records {
 
 fn Records.settle(self, period: Period) -> Statement {
   agreement = Agreement { ..terms, period, subsidy_limit: 5.00 }
-  var house = Clearinghouse.new(agreement, city.routes(), city.fares + city.reduced_fares)
-  for row in @classes { house.add_card_class(row) }
-  for tap in @taps { house.add_tap(tap) }
-  for pass in @passes { house.add_pass(pass) }
-  house.settle().statement
+  settled(@taps, @passes, @classes, agreement).statement
 }
 
-fn midnight(day: Int) -> Moment { minute(day * 24 * 60) }
-fn days(from: Int, until: Int) -> Period { Period { from: midnight(from), until: midnight(until) } }
+fn midnight(day: Int) -> Int { day * one_day }
 
-fn tap_in(time: Moment, route: Name) -> Tap {
-  Tap { card: "ana", time, route, stop: "A", direction: :entry }
-}
-
-fn sale(id: Id, valid: Period) -> Pass {
-  Pass {
-    id,
-    card: "ana",
-    seller: "Cable",
-    price: 30.00,
-    valid_from: valid.from,
-    valid_until: valid.until,
-  }
+fn days(from: Int, until: Int) -> Period {
+  Period { from: minute(midnight(from)), until: minute(midnight(until)) }
 }
 
 test "a fare just after last month's pass ended is collected" {
-  taps = [tap_in(midnight(30) - 10m, "feeder"), tap_in(midnight(30) + 10m, "bus")]
-  records = Records { taps, passes: [sale("old", days(0, 30))] }
+  taps = [tap_in(midnight(30) - 10, "feeder"), tap_in(midnight(30) + 10, "bus")]
+  records = Records { taps, passes: [pass("old", 30.00, midnight(0), midnight(30))] }
   month = days(30, 60)
   expect records.supplied_for(month).settle(month).collected == 8.00
 }
 
 test "a ride on next month's pass isn't charged this month too" {
-  taps = [tap_in(midnight(30) - 10m, "feeder"), tap_in(midnight(30) + 10m, "bus")]
-  records = Records { taps, passes: [sale("new", days(30, 60))] }
+  taps = [tap_in(midnight(30) - 10, "feeder"), tap_in(midnight(30) + 10, "bus")]
+  records = Records { taps, passes: [pass("new", 30.00, midnight(30), midnight(60))] }
   month = days(0, 30)
   expect records.supplied_for(month).settle(month).collected == 4.01
 }
 
 test "a ride on last month's pass earns nothing from its renewal" {
-  passes = [sale("old", days(0, 28)), sale("new", days(25, 55))]
+  passes = [
+    pass("old", 30.00, midnight(0), midnight(28)),
+    pass("new", 30.00, midnight(25), midnight(55)),
+  ]
   records = Records { taps: [tap_in(midnight(26), "bus")], passes }
   month = days(30, 60)
   expect records.supplied_for(month).settle(month).reserve.added == 30.00
@@ -75,29 +61,27 @@ test "a ride on last month's pass earns nothing from its renewal" {
 fn late_nights(seed: Int) -> Records {
   var rng = random.new(u64(seed)), taps = List<Tap>()
   for _ in 0..60 {
-    time = midnight(rng.below(12)) + 1m * rng.between(-180, 180)
-    entry = tap_in(time, city.fares[rng.below(city.fares.size)].route)
-    taps.push(entry)
-    if rng.chance(0.3) { taps.push(Tap { ..entry, time: time + 1m }) }
+    at = midnight(rng.below(12)) + rng.between(-180, 180)
+    route = city.fares[rng.below(city.fares.size)].route
+    taps.push(tap_in(at, route, "A"))
+    if rng.chance(0.3) { taps.push(tap_in(at + 1, route, "A")) }
     if rng.chance(0.3) {
-      taps.push(Tap { ..entry, time: time + 20s, direction: :exit })
+      taps.push(Tap { ..tap_out(at, route, "A"), time: minute(at) + 20s })
     }
 
-    if rng.chance(0.8) {
-      taps.push(Tap { ..entry, time: time + 15m, stop: "C", direction: :exit })
-    }
+    if rng.chance(0.8) { taps.push(tap_out(at + 15, route, "C")) }
   }
 
   passes = List.filled_by(rng.below(5), at => {
     from = rng.below(12)
-    sale("P{at}", days(from, from + rng.between(1, 5)))
+    pass("P{at}", 30.00, midnight(from), midnight(from + rng.between(1, 5)))
   })
 
   classes = List.filled_by(12, day => CardClass {
     card: "ana",
     class: if rng.chance(0.5) { "student" } else { "senior" },
-    valid_from: midnight(day),
-    valid_until: midnight(day + 1),
+    valid_from: minute(midnight(day)),
+    valid_until: minute(midnight(day + 1)),
   })
 
   Records { taps, passes, classes: classes.filter(_ => rng.chance(0.5)) }
