@@ -5,7 +5,7 @@ import ./agreement { Agreement, Operator }
 import ./classes { CardClass }
 import ./clearinghouse { Clearinghouse, Settlement, Tap }
 import ./ids { Id, Name }
-import ./money { Amount }
+import ./money { Amount, Pesos }
 import ./network { Fare, Network, Route }
 import ./passes { Pass }
 
@@ -52,6 +52,8 @@ pub const reduced_fares: List<Fare> = [
   Fare { route: "bus", fare: 2.33, transfer_fare: 3.00, class: "senior" },
   Fare { route: "cable", fare: 7.00, transfer_fare: 0.07, class: "senior" },
 ]
+
+pub const largest_amount = Amount(Pesos.units(Int.max_value()))
 
 pub fn city_network() -> Network { Network.new(terms.operators, routes(), fares) }
 

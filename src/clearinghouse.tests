@@ -1,5 +1,5 @@
 import ./agreement { Operator, Period }
-import ./city { house_with, minute, one_day, pass, settled, tap_in, tap_out, terms }
+import ./city { house_with, largest_amount, minute, one_day, pass, settled, tap_in, tap_out, terms }
 import ./money { Amount, Pesos }
 
 fn Settlement.collected(self) -> List<Amount> { @statement.lines.map(line => line.collected) }
@@ -171,9 +171,11 @@ test "the warning adds up just the period's doubtful passes, even if they're fre
 }
 
 test "doubtful passes that can't be added up are refused" {
-  largest = Amount(Pesos.units(Int.max_value()))
-  expect warning_for([], [pass("a", largest, 0, 10)]) == largest
-  expect warning_for([], [pass("a", largest, 0, 10), pass("b", 0.01, 0, 10)]) fails TooLarge {}
+  expect warning_for([], [pass("a", largest_amount, 0, 10)]) == largest_amount
+  expect warning_for(
+    [],
+    [pass("a", largest_amount, 0, 10), pass("b", 0.01, 0, 10)],
+  ) fails TooLarge {}
 }
 
 fn Tap.later(self, delay: Duration) -> Tap { Tap { ..self, time: @time + delay } }
@@ -330,13 +332,12 @@ test "a ride on a pass has no discount" {
 }
 
 test "discounts that can't be added up are refused" {
-  largest = Amount(Pesos.units(Int.max_value()))
   free = Fare { route: "bus", fare: 0, transfer_fare: 0, class: "senior" }
-  fares = [free, Fare { ..free, fare: largest, class: "" }]
+  fares = [free, Fare { ..free, fare: largest_amount, class: "" }]
   var house = Clearinghouse.new(terms, city.routes()[..1], fares)
   house.add_card_class(in_class("senior", 0, 99))
   house.add_tap(tap_in(0, "bus"))
-  expect house.settle().statement.discounts == largest
+  expect house.settle().statement.discounts == largest_amount
   house.add_tap(tap_in(9, "bus"))
   expect house.settle() fails TooLarge {}
 }
@@ -354,6 +355,9 @@ test "the advances may add up to the opening reserve, and no more" {
 }
 
 test "advances that add up to more than an amount can hold are refused alike" {
-  largest = Amount(Pesos.units(Int.max_value()))
-  expect with_advances(largest, [largest, largest, largest]) fails Problem.advances_above_reserve
+  expect with_advances(largest_amount, [
+    largest_amount,
+    largest_amount,
+    largest_amount,
+  ]) fails Problem.advances_above_reserve
 }

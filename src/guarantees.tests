@@ -1,4 +1,4 @@
-import ./money { Pesos }
+import ./city { largest_amount }
 
 expect shortfall(earned: 70.00, minimum: 100.00) == 30.00
 expect shortfall(earned: 170.00, minimum: 100.00) == 0
@@ -16,6 +16,5 @@ test "a reserve that's too small meets them all in the same proportion" {
 }
 
 test "shortfalls may add up to more than an amount can hold" {
-  largest = Amount(Pesos.units(Int.max_value()))
-  expect top_ups([largest, largest], 10.00) == [5.00, 5.00]
+  expect top_ups([largest_amount, largest_amount], 10.00) == [5.00, 5.00]
 }

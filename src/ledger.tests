@@ -1,4 +1,4 @@
-import ./money { Pesos }
+import ./city { largest_amount }
 
 fn paid_to_first(amount: Amount) -> List<Receipt> { [Receipt { operator: 0, amount }] }
 
@@ -24,8 +24,7 @@ test "the ledger keeps who took the money apart from who earned it" {
 
 test "a total that can't be held is refused" {
   var ledger = Ledger.new(1)
-  largest = Amount(Pesos.units(Int.max_value()))
-  charge = Charge { receipts: paid_to_first(largest), usages: [], incomplete_rides: 0 }
+  charge = Charge { receipts: paid_to_first(largest_amount), usages: [], incomplete_rides: 0 }
   ledger.book(charge, 40)
   expect ledger.book(charge, 40) fails TooLarge {}
 }

@@ -1,3 +1,5 @@
+import ./city { largest_amount }
+
 fn carried(boardings: Size, meters: Size) -> Usage { Usage { operator: 0, boardings, meters } }
 
 test "a fare goes partly by boardings and partly by distance" {
@@ -23,7 +25,6 @@ test "the reserve takes the part of the rides that lack an exit" {
 }
 
 test "the largest fare is divided exactly, and weights that can't be held are refused" {
-  largest = Amount(money.Pesos.units(Int.max_value()))
-  expect divide(largest, [carried(3, 40_000_000)], 0, 40).shares == [largest]
+  expect divide(largest_amount, [carried(3, 40_000_000)], 0, 40).shares == [largest_amount]
   expect divide(1.00, [carried(1 << 30, 1 << 40)], 0, 40) fails TooLarge {}
 }

@@ -1,5 +1,5 @@
 import ./agreement { Operator }
-import ./city
+import ./city { largest_amount }
 import ./ledger { Charge, Receipt }
 import ./sharing { Usage }
 
@@ -48,8 +48,7 @@ test "a reserve that runs out meets the same part of each shortfall" {
 }
 
 test "a reserve that can't be added to the fares is refused" {
-  largest = Amount(Pesos.units(Int.max_value()))
-  expect close_sample(largest) fails TooLarge {}
+  expect close_sample(largest_amount) fails TooLarge {}
 }
 
 // The discounts are as large as the fares, and are divided alike.
@@ -59,7 +58,7 @@ fn close_with_discounts(subsidy_limit: Amount, opening_reserve: Amount = 0) -> S
 }
 
 test "a limit that covers the discounts gives each party its own, and the city pays no more" {
-  statement = close_with_discounts(each(100.00, 100.01, Amount(Pesos.units(Int.max_value()))))
+  statement = close_with_discounts(each(100.00, 100.01, largest_amount))
   expect (statement.subsidy, statement.collected) == (100.00, 200.00)
   expect statement.lines.map(line => line.earned) == [120.00, 40.00, 0]
   expect statement.lines.map(line => line.top_up) == [0, 10.00, 10.00]
@@ -81,7 +80,7 @@ test "a lower limit is paid whole, in one proportion, with the reserve last in a
 }
 
 test "a subsidy that can't be added to the fares and the reserve is refused" {
-  opening = Amount(Pesos.units(Int.max_value()) - 100.00)
+  opening = Amount(largest_amount - 100.00)
   expect close_with_discounts(0, opening).collected == 100.00
   expect close_with_discounts(0.01, opening) fails TooLarge {}
 }
@@ -119,7 +118,7 @@ test "an advance gets nobody a larger proportion of a reserve that runs out" {
 }
 
 test "the largest reserve that can be settled may all be advanced" {
-  opening = Amount(Pesos.units(Int.max_value()) - 100.00)
+  opening = Amount(largest_amount - 100.00)
   expect close_with_advances(opening, [opening, 0, 0]).payments == [
     Payment { from: 0, to: 1, amount: 50.00 },
     Payment { from: 0, to: 2, amount: 10.00 },
