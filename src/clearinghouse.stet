@@ -104,6 +104,9 @@ pub fn Clearinghouse.new(take agreement: Agreement, routes: [Route], fares: [Far
   Clearinghouse { agreement, network }
 }
 
+// Whether any listed route has a fare for a class.
+pub fn Clearinghouse.has_reduced_fares(self) -> Bool { not @network.classes.is_empty() }
+
 // This is none if the network doesn't have the tap's route or stop.
 spec fn Tap.touch(self, network: Network) -> Touch? {
   route = try network.find_route(@route)

@@ -62,12 +62,6 @@ fn has_row(outcome: csv.LineResult, rows: csv.LineReader, file: Str) -> Bool {
   fail Invalid { file, reason: "line {rows.line}: {mistake.message()}" }
 }
 
-// If a listed route has a reduced fare, a forgotten cards.csv would price everyone as ordinary.
-fn needs_cards(routes: [Route], fares: [Fare]) -> Bool {
-  listed = Set<Text>.of(routes.map(route => route.name))
-  fares.any(fare => not fare.class.is_blank() and listed.has(fare.route))
-}
-
 fn settle_folder(folder: Path) -> Settlement {
   terms = read_json<Agreement>(folder, "agreement.json")
   routes = read_json<List<Route>>(folder, "routes.json")
@@ -75,7 +69,9 @@ fn settle_folder(folder: Path) -> Settlement {
   each_record<Fare>(folder, "fares.csv", fare => fares.push(fare), optional_columns: ["class"])
 
   var house = Clearinghouse.new(terms, routes, fares)
-  if needs_cards(routes, fares) or io.exists("{folder}/cards.csv") {
+
+  // With reduced fares, a forgotten cards.csv would price everyone as ordinary.
+  if house.has_reduced_fares() or io.exists("{folder}/cards.csv") {
     each_record<CardClass>(folder, "cards.csv", row => house.add_card_class(row))
   }
 
