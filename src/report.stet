@@ -5,7 +5,7 @@ import ./agreement { city_name, reserve_name }
 import ./classes { ClassLine }
 import ./clearinghouse { Clearinghouse, Counts, Settlement }
 import ./money { Pesos }
-import ./statement { Statement }
+import ./statement { Statement, parties }
 
 pub fn text(settlement: Settlement) -> Text {
   statement = settlement.statement
@@ -106,26 +106,29 @@ fn balance(statement: Statement) -> Text {
 fn payments(statement: Statement) -> Text {
   if statement.payments.is_empty() { return "No payments are due.\n" }
 
+  names = party_names(statement)
   var rows: List<List<Text>> = [["From", "To", "Net payment"]]
   for payment in statement.payments {
-    rows.push([party(statement, payment.from), party(statement, payment.to), pesos(payment.amount)])
+    rows.push([names[payment.from], names[payment.to], pesos(payment.amount)])
   }
 
   unicode.format_table(rows, [:left, :left, :right])
 }
 
-fn party(statement: Statement, number: Size) -> Text {
-  if number == statement.lines.size { return reserve_name }
-  if number == statement.lines.size + 1 { return city_name }
-  statement.lines[number].name
+fn party_names(statement: Statement) -> List<Text> {
+  parties(statement.lines.size).map(party => match party {
+    :operator(at) => statement.lines[at].name
+    :reserve => reserve_name
+    :city => city_name
+  })
 }
 
 // No two parties to the payments have the same name, so nobody can pass for another.
 pub proof fn parties_have_their_own_names(house: Clearinghouse) {
   claim if house.settle() returns settled {
-    every i in 0..=settled.statement.lines.size + 1, j in 0..i {
-      party(settled.statement, i) != party(settled.statement, j)
-    }
+    names = party_names(settled.statement)
+    names.size == settled.statement.lines.size + 2
+      and every i in 0..names.size, j in 0..i { names[i] != names[j] }
   }
 }
 

@@ -52,6 +52,17 @@ pub fn Reserve.paid_out(self) -> Amount {
   @opening + @added - @closing
 }
 
+pub type Party = operator(line: Size) | reserve | city
+
+// Everyone who may pay or be paid. A payment's `from` and `to` are positions in this list.
+pub fn parties(operator_count: Size) -> List<Party> {
+  claim result.size == operator_count + 2
+  claim every at in 0..operator_count { result[at] == :operator(at) }
+  claim result[operator_count] == :reserve and result[operator_count + 1] == :city
+
+  List.filled_by(operator_count, at => Party.operator(at)) + [Party.reserve, Party.city]
+}
+
 // The parties to a payment are positions in `lines`. The reserve is the one after the last, and
 // the city the one after that. `collected` includes the subsidy.
 pub type Statement {
@@ -194,9 +205,16 @@ pub fn close(ledger: Ledger, discounts: Ledger, terms: Agreement) -> Statement {
   }
 
   // The advances have already gone from the reserve to the operators.
-  var balances: List<Pesos> = lines.map(line => line.share() - line.collected - line.advance)
-  balances.push(reserve.change() + lines.sum(line => line.advance))
-  balances.push(-Pesos(granted.total))
+  balances: List<Pesos> = parties(lines.size).map(party => match party {
+    :operator(at) => lines[at].share() - lines[at].collected - lines[at].advance
+    :reserve => reserve.change() + lines.sum(line => line.advance)
+    :city => -Pesos(granted.total)
+  })
+
+  prove balances[..lines.size].sum(balance => balance.units) == lines.sum(
+    line => line.earned.units + line.top_up.units - line.collected.units - line.advance.units
+  )
+
   Statement {
     collected: ledger.collected + granted.total,
     discounts: discounts.collected,
