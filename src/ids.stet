@@ -12,9 +12,17 @@ pub type Id = Name
     is_composed(it), "isn't in Unicode's composed form (NFC)"
 
 // An Id, or else blank, for a route's ordinary fare.
+//
+// It has to list Id's conditions again. A message can only be a literal, so the one way to share
+// them is for Id to refine this type in place of Name. Then callers of the library could no longer
+// pass a list of Ids as Names. The proof below keeps the two lists of conditions in step.
 pub type FareClass = Text
   where it.is_blank() or is_all_visible(it), "has a space at one end, or an invisible character",
     it.is_blank() or is_composed(it), "isn't in Unicode's composed form (NFC)"
+
+pub proof fn a_fare_class_is_blank_or_an_id(text: Text) {
+  claim (FareClass.of(text) is not none) == (text.is_blank() or Id.of(text) is not none)
+}
 
 // Unicode counts it as a symbol that prints, though it has no dots.
 const blank_braille_cell: Char = '\u{2800}'
