@@ -11,8 +11,6 @@ import ./sharing { Usage }
 // The first reader takes its route's full fare, and each later one its transfer fare. `rows` are
 // the card's classes.
 pub fn for_journey(journey: Journey, services: [Service], rows: [CardClass]) -> Charge {
-  claim result.receipts.size == journey.rides.size
-  claim rides_paid_for(result) == journey.rides.size
   claim result.lists_operators_once()
   claim result.receipts == dues.fares_for(journey, services, rows)
   claim credits_the_carriers(result, [journey], services)
@@ -77,7 +75,6 @@ fn price(service: Service, boarded: Moment, rows: [CardClass], is_transfer: Bool
 // A pass is one fare for all the rides that were taken on it.
 pub fn for_pass(sale: Receipt, journeys: [Journey], services: [Service]) -> Charge {
   claim result.receipts == [sale]
-  claim rides_paid_for(result) == journeys.sum(journey => journey.rides.size)
   claim result.lists_operators_once()
   claim credits_the_carriers(result, journeys, services)
 
@@ -91,10 +88,6 @@ pub fn for_pass(sale: Receipt, journeys: [Journey], services: [Service]) -> Char
   }
 
   charge
-}
-
-spec fn rides_paid_for(charge: Charge) -> Int {
-  charge.usages.sum(usage => usage.boardings) + charge.incomplete_rides
 }
 
 // Each operator is credited with the boardings and meters on its own routes, and no others.
@@ -111,12 +104,10 @@ pub spec fn credits_the_carriers(charge: Charge, journeys: [Journey], services: 
 fn add_rides(edit charge: Charge, journey: Journey, services: [Service]) {
   spec rides = dues.complete_rides([journey])
 
-  // Each ride counts once.
-  claim rides_paid_for(charge) == rides_paid_for(old charge) + journey.rides.size
   claim charge.receipts == old charge.receipts
   claim if (old charge).lists_operators_once() { charge.lists_operators_once() }
 
-  // It counts for the operator of its route, unless it lacks its exit.
+  // Each ride counts once, for the operator of its route, unless it lacks its exit.
   claim charge.incomplete_rides
     == old charge.incomplete_rides + dues.count_incomplete_rides([journey])
   claim charge.load() == (old charge).load().plus(dues.load(rides))

@@ -25,9 +25,10 @@ pub fn without_needless_exits(take touches: List<Touch>, services: [Service]) ->
 // `touches` are in time order, with no repeats or needless exits. An exit that ends no ride is
 // passed over, as nothing was paid for it.
 pub fn rides_of(touches: [Touch], services: [Service], agreement: Agreement) -> List<Ride> {
-  // Each boarding is one ride.
-  claim result.size == touches.count(touch => touch.direction is :entry)
   claim result == travel.rides_in(touches, services, agreement)
+
+  // Each boarding is one ride. This stays as a check on the recursion in `travel.rides_in`.
+  claim result.size == touches.count(touch => touch.direction is :entry)
 
   var rides = List<Ride>()
   for at, touch in touches {

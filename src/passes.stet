@@ -22,15 +22,12 @@ pub Pass is csv.Csv
 pub data RidesByPayment { by_fare: List<Ride>, by_pass: List<List<Ride>> }
 
 pub fn assign(rides: [Ride], passes: [Pass]) -> RidesByPayment {
-  // Each ride is paid for once, and nobody who has a valid pass is charged a fare.
-  claim result.by_pass.size == passes.size
-  claim result.by_fare.size + result.by_pass.sum(paid_for => paid_for.size) == rides.size
-  claim every ride in result.by_fare, pass in passes {
-    ride.at < pass.valid_from or ride.at >= pass.valid_until
-  }
-
+  // Each ride goes to its one payer, so nobody who has a valid pass is charged a fare.
   claim result.by_fare == travel.paid_by(none, rides, passes)
   claim every at, paid_for in result.by_pass { paid_for == travel.paid_by(at, rides, passes) }
+
+  // Those two would still hold if a pass's list were left off the end.
+  claim result.by_pass.size == passes.size
 
   var by_fare = List<Ride>(), by_pass = List.filled(passes.size, List<Ride>())
   for done, ride in rides {

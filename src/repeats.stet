@@ -63,14 +63,12 @@ spec fn in_order(touches: [Touch]) -> [Touch] {
 // route and in the same direction. That earlier one may itself be a repeat, so tapping over and
 // over counts once however long it goes on.
 pub fn without_repeats(touches: [Touch], window: Duration) -> List<Touch> {
-  claim if window >= 0s { result == originals(touches, window) }
-  claim is_free_of_repeats(result, window)
+  proved require window >= 0s
 
-  // Nothing is made up, and nothing but a repeat is lost.
-  claim every kept in result { touches.has(kept) }
-  claim every touch in touches {
-    result.has(touch) or any first in touches { repeats(touch, first, window) }
-  }
+  claim result == originals(touches, window)
+
+  // This stays as a check on `originals`, since it's worded without `repeats`.
+  claim is_free_of_repeats(result, window)
 
   sorted = touches.sorted_by(touch => (touch.at, Int(touch.direction), touch.route, touch.stop))
   var kept = List<Touch>()
@@ -83,9 +81,7 @@ pub fn without_repeats(touches: [Touch], window: Duration) -> List<Touch> {
     if not is_repeat(touch, sorted[..at], window) { kept.push(touch) }
   }
 
-  prove if window >= 0s { kept == originals(touches, window) } by {
-    are_the_originals(kept, touches, window)
-  }
+  prove kept == originals(touches, window) by { are_the_originals(kept, touches, window) }
 
   kept
 }
