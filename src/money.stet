@@ -25,6 +25,30 @@ pub fn split(amount: Amount, weights: [Int]) -> List<Amount> {
   parts.map(part => Amount(part))
 }
 
+// Pays each amount that's owed in full, or else pays all that's available in one proportion.
+pub fn pro_rata(owed: [Amount], available: Amount) -> List<Amount> {
+  spec needed = owed.sum(amount => amount.units)
+
+  claim result.size == owed.size
+
+  // It pays all that it can and no more, and nobody gets more than they're owed.
+  claim result.sum(amount => amount.units) == min(needed, available.units)
+  claim every at, due in owed { result[at] <= due }
+
+  // Each is met in full, or else in the proportion `available / needed`.
+  claim every at, due in owed {
+    if needed <= available.units {
+      result[at] == due
+    } else {
+      is_within_a_centavo(result[at].units, available.units, due.units, needed)
+    }
+  }
+
+  if owed.sum(amount => i128(amount.units)) <= available.units { return copy owed }
+
+  split(available, owed.map(amount => amount.units))
+}
+
 // Whether `part` is less than a centavo from the exact value of `amount * weight / whole`.
 pub spec fn is_within_a_centavo(part: Int, amount: Int, weight: Int, whole: Int) -> Bool {
   (part - 1) * whole < amount * weight < (part + 1) * whole

@@ -1,7 +1,6 @@
 // Closes the ledgers: adds the subsidy, funds the guarantees, and works out the net payments.
 
 import ./agreement { Agreement }
-import ./guarantees { shortfall }
 import ./ledger { Ledger }
 import ./money { Amount, Pesos, TooLarge, is_within_a_centavo }
 import ./payments { Payment, net_received }
@@ -29,6 +28,12 @@ pub fn Line.shortfall(self) -> Amount {
   claim result.units == lacking(self)
 
   shortfall(@earned, @minimum)
+}
+
+fn shortfall(earned: Amount, minimum: Amount) -> Amount {
+  claim earned.units + result.units == max(earned.units, minimum.units)
+
+  if earned < minimum { minimum - earned } else { 0 }
 }
 
 // `added` includes its subsidy.
@@ -177,7 +182,7 @@ pub fn close(ledger: Ledger, discounts: Ledger, terms: Agreement) -> Statement {
   shortfalls = List.filled_by(accounts.size, at => shortfall(earned[at], operators[at].minimum))
   added: Amount = ledger.to_reserve + granted.reserve
   available: Amount = terms.opening_reserve + added
-  top_ups = guarantees.top_ups(shortfalls, available)
+  top_ups = money.pro_rata(shortfalls, available)
   lines = List.filled_by(accounts.size, at => Line {
     name: operators[at].name,
     collected: accounts[at].collected,

@@ -29,6 +29,9 @@ fn close_sample(opening_reserve: Amount) -> Statement {
   close(sample_ledger(), Ledger.new(3), Agreement { ..city.terms, operators, opening_reserve })
 }
 
+expect shortfall(earned: 70.00, minimum: 100.00) == 30.00
+expect shortfall(earned: 170.00, minimum: 100.00) == 0
+
 test "the reserve lifts each operator to its minimum, and pays in what it lost" {
   statement = close_sample(100.00)
   expect statement.lines.map(line => line.share()) == [60.00, 50.00, 10.00]

@@ -1,6 +1,5 @@
 // What the city pays toward each party's discounts.
 
-import ./guarantees
 import ./ledger { Ledger }
 import ./money { Amount, is_within_a_centavo }
 
@@ -24,10 +23,9 @@ pub fn for_discounts(discounts: Ledger, limit: Amount) -> Subsidy {
 
   claim is_fair_part(result.reserve.units, discounts.to_reserve.units, result.total.units, all)
 
-  // The limit is shared among discounts as the reserve is among shortfalls.
   var owed = discounts.accounts.map(account => account.earned)
   owed.push(discounts.to_reserve)
-  var parts = guarantees.top_ups(owed, limit)
+  var parts = money.pro_rata(owed, limit)
   reserve = parts.pop() else panic("the reserve has the last part")
   Subsidy { total: min(discounts.collected, limit), operators: parts, reserve }
 }
