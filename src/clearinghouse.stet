@@ -5,11 +5,11 @@ part exit_laws, repeat_laws, proofs/clearinghouse
 
 import csv
 import ./agreement { Agreement, city_name, reserve_name }
-import ./charges
+import ./bookings
 import ./classes { CardClass, ClassLine, clash }
 import ./ids { Id, Name }
 import ./journeys { Journey }
-import ./ledger { Charge, Ledger, Receipt }
+import ./ledger { Booking, Ledger, Posting }
 import ./money { Amount, TooLarge }
 import ./network { Fare, Network, Route, Service, are_consistent }
 import ./passes { Pass }
@@ -254,13 +254,13 @@ pub fn Clearinghouse.settle(self) -> Settlement fails TooLarge {
 
   // The fares collected are just those of the taps and passes that were supplied, and the subsidy.
   claim if succeeds {
-    result.statement.collected.units == @total(:collected, bought) + result.statement.subsidy.units
+    result.statement.collected.units == @total(:total, bought) + result.statement.subsidy.units
   }
 
   // The city pays all the discounts or exactly its limit, whichever is less.
   claim if succeeds {
     result.statement.subsidy.units
-      == min(@total(:collected, discounted), @agreement.subsidy_limit.units)
+      == min(@total(:total, discounted), @agreement.subsidy_limit.units)
   }
 
   // A fare or a pass is booked to the operator that took it, and shared among those that carried
@@ -268,8 +268,8 @@ pub fn Clearinghouse.settle(self) -> Settlement fails TooLarge {
   claim if succeeds {
     every at, line in result.statement.lines {
       line.name == @agreement.operators[at].name
-        and line.collected.units == @total(:taken_by(at), bought)
-        and line.earned.units == @total(:earned_by(at), bought) + line.subsidy.units
+        and line.collected.units == @total(:posted_to(at), bought)
+        and line.earned.units == @total(:share_of(at), bought) + line.subsidy.units
     }
   }
 
@@ -280,10 +280,10 @@ pub fn Clearinghouse.settle(self) -> Settlement fails TooLarge {
 
   // Each discount is divided in the same way.
   claim if succeeds {
-    result.statement.discounts.units == @total(:collected, discounted)
+    result.statement.discounts.units == @total(:total, discounted)
       and result.statement.reserve.discounts.units == @total(:to_reserve, discounted)
       and every at, line in result.statement.lines {
-        line.discounts.units == @total(:earned_by(at), discounted)
+        line.discounts.units == @total(:share_of(at), discounted)
       }
   }
 
@@ -439,7 +439,7 @@ fn Clearinghouse.settle_card(
 
     spec so_far = ledger
     spec bought = Purchase.fare(journey, card.classes)
-    @book(charges.for_journey(journey, services, card.classes), edit ledger, proof_only(bought))
+    @book(bookings.for_journey(journey, services, card.classes), edit ledger, proof_only(bought))
     spec earlier = purchases.fares_in_period(paid_for[..at], card.classes, @agreement)
     proof bookings_add_up(self, earlier, [bought], old ledger, so_far, ledger)
     counts.add_journey(journey)
@@ -468,10 +468,10 @@ fn Clearinghouse.settle_card(
 
     seller = @network.operator_number(pass.seller) catch _ { panic("add_pass checked the seller") }
     taken = journeys.link(assigned.by_pass[at], @agreement)
-    sale = Receipt { operator: seller, amount: pass.price }
+    sale = Posting { operator: seller, amount: pass.price }
     spec so_far = ledger
     @book(
-      charges.for_pass(sale, taken, services),
+      bookings.for_pass(sale, taken, services),
       edit ledger,
       proof_only(Purchase.pass(sale, taken)),
     )
@@ -512,28 +512,28 @@ fn Clearinghouse.book_discounts(
     )
 
     if not @agreement.settles_journey(journey.start()) { continue }
-    if not charges.has_discount(journey, services, rows) { continue }
+    if not bookings.has_discount(journey, services, rows) { continue }
 
     spec so_far = discounts
     spec given = Purchase.discount(journey, rows)
-    charge = charges.for_discount(journey, services, rows)
-    @book(charge, edit discounts, proof_only(given))
+    booking = bookings.for_discount(journey, services, rows)
+    @book(booking, edit discounts, proof_only(given))
     spec earlier = purchases.discounts_in_period(paid_for[..at], rows, @agreement, services)
     proof bookings_add_up(self, earlier, [given], old discounts, so_far, discounts)
-    add_to_classes(edit by_class, journey, charge.receipts, rows)
+    add_to_classes(edit by_class, journey, booking.postings, rows)
   }
 }
 
-// `purchase` is the fare, discount or pass that the charge is for.
-fn Clearinghouse.book(self, charge: Charge, edit ledger: Ledger, purchase: ProofOnly<Purchase>) {
-  proved require purchase.charge(@network.services) == charge
-  proved require charge.lists_operators_once()
-  proved require charge.receipts == purchase.receipts(@network.services)
-  proved require charges.credits_the_carriers(charge, purchase.journeys(), @network.services)
+// `purchase` is the fare, discount or pass that the booking is for.
+fn Clearinghouse.book(self, booking: Booking, edit ledger: Ledger, purchase: ProofOnly<Purchase>) {
+  proved require purchase.booking(@network.services) == booking
+  proved require booking.lists_operators_once()
+  proved require booking.postings == purchase.postings(@network.services)
+  proved require bookings.credits_the_carriers(booking, purchase.journeys(), @network.services)
 
   claim if succeeds { @has_booked([purchase], old ledger, ledger) }
 
-  ledger.book(charge, @agreement.boarding_percent)
+  ledger.book(booking, @agreement.boarding_percent)
 
   // Without these steps, the claim takes a long search.
   prove purchase.is_divided_fairly(@network, @agreement.boarding_percent)
@@ -546,7 +546,7 @@ fn Clearinghouse.book(self, charge: Charge, edit ledger: Ledger, purchase: Proof
 fn add_to_classes(
   edit lines: [ClassLine],
   journey: Journey,
-  discounts: [Receipt],
+  discounts: [Posting],
   rows: [CardClass],
 ) {
   for at, ride in journey.rides {

@@ -1,4 +1,5 @@
-// Adds up who took each fare, and who earned it.
+// Adds up amounts by the operator where each arose, and by who has a share of it. A settlement has
+// one ledger for what riders paid, and another for their discounts.
 
 part proofs/ledger
 
@@ -6,59 +7,60 @@ import ./dues { Load }
 import ./money { Amount, TooLarge }
 import ./sharing { Division, Percent, Usage }
 
-// Money that a rider paid to an operator, at a card reader or for a pass.
-pub data Receipt { operator: Size, amount: Amount }
+// An amount that an operator took for a boarding or a pass, or took off a boarding's ordinary
+// price.
+pub data Posting { operator: Size, amount: Amount }
 
-// What was paid for one journey or one pass, and the rides that it paid for.
-pub data Charge { receipts: List<Receipt>, usages: List<Usage>, incomplete_rides: Size }
+// One fare, pass or discount, and the rides that it's divided over.
+pub data Booking { postings: List<Posting>, usages: List<Usage>, incomplete_rides: Size }
 
-pub spec fn Charge.lists_operators_once(self) -> Bool {
+pub spec fn Booking.lists_operators_once(self) -> Bool {
   every i in 0..@usages.size, j in 0..i { @usages[i].operator != @usages[j].operator }
 }
 
-pub spec fn Charge.load(self) -> Load {
+pub spec fn Booking.load(self) -> Load {
   Load {
     boardings: @usages.sum(usage => usage.boardings),
     meters: @usages.sum(usage => usage.meters),
   }
 }
 
-pub spec fn Charge.load_of(self, operator: Int) -> Load {
+pub spec fn Booking.load_of(self, operator: Int) -> Load {
   Load {
     boardings: @usages.sum(usage => if usage.operator == operator { usage.boardings } else { 0 }),
     meters: @usages.sum(usage => if usage.operator == operator { usage.meters } else { 0 }),
   }
 }
 
-// The centavos that booking this charge gives an operator. It's the real division's figure, so it
+// The centavos that this booking gives an operator. It's the real division's figure, so it
 // only names that amount. `is_divided_fairly` is what says that it's right.
-pub spec fn Charge.share_of(self, operator: Int, percent: Percent) -> Int {
+pub spec fn Booking.share_of(self, operator: Int, percent: Percent) -> Int {
   division = @division(percent) else return 0
   at = @usages.find_where(usage => usage.operator == operator) else return 0
   if at < division.shares.size { division.shares[at].units } else { 0 }
 }
 
-pub spec fn Charge.reserve_share(self, percent: Percent) -> Int {
+pub spec fn Booking.reserve_share(self, percent: Percent) -> Int {
   if @division(percent) is some(division) { division.to_reserve.units } else { 0 }
 }
 
-spec fn Charge.division(self, percent: Percent) -> Division? {
-  price = dues.price(@receipts)
-  if not (0 <= price <= Int.max_value()) { return none }
-  try_divide(Amount(money.Pesos.units(price)), self, percent)
+spec fn Booking.division(self, percent: Percent) -> Division? {
+  amount = dues.total(@postings)
+  if not (0 <= amount <= Int.max_value()) { return none }
+  try_divide(Amount(money.Pesos.units(amount)), self, percent)
 }
 
-fn try_divide(fare: Amount, charge: Charge, percent: Percent) -> Division? {
-  sharing.divide(fare, charge.usages, charge.incomplete_rides, percent) catch _ { return none }
+fn try_divide(amount: Amount, booking: Booking, percent: Percent) -> Division? {
+  sharing.divide(amount, booking.usages, booking.incomplete_rides, percent) catch _ { return none }
 }
 
-pub spec fn Charge.is_divided_fairly(self, percent: Percent) -> Bool {
-  price = dues.price(@receipts)
-  dues.is_due_to_reserve(@reserve_share(percent), price, @load(), @incomplete_rides)
+pub spec fn Booking.is_divided_fairly(self, percent: Percent) -> Bool {
+  amount = dues.total(@postings)
+  dues.is_due_to_reserve(@reserve_share(percent), amount, @load(), @incomplete_rides)
     and every operator: Size {
       dues.is_due(
         @share_of(operator, percent),
-        price,
+        amount,
         @load_of(operator),
         @load(),
         @incomplete_rides,
@@ -67,96 +69,98 @@ pub spec fn Charge.is_divided_fairly(self, percent: Percent) -> Bool {
     }
 }
 
-pub data Account { collected: Amount = 0, earned: Amount = 0 }
+// `posted` adds up an operator's own postings, and `share` its parts of all the bookings.
+pub data Account { posted: Amount = 0, share: Amount = 0 }
 
 pub type Ledger {
   pub readonly accounts: List<Account>,  // There's one for each operator.
-  pub readonly collected: Amount = 0,
+  pub readonly total: Amount = 0,
   pub readonly to_reserve: Amount = 0,
 }
-  // Every centavo is held by one operator, and belongs to one operator or to the reserve.
-  claim @accounts.sum(account => account.collected.units) == @collected.units
-  claim @accounts.sum(account => account.earned.units) + @to_reserve.units == @collected.units
+  // Every centavo is posted to one operator, and belongs to one operator or to the reserve.
+  claim @accounts.sum(account => account.posted.units) == @total.units
+  claim @accounts.sum(account => account.share.units) + @to_reserve.units == @total.units
 
 pub fn Ledger.new(operator_count: Size) -> Ledger {
-  claim result.accounts.size == operator_count and result.collected == 0
+  claim result.accounts.size == operator_count and result.total == 0
   claim result.to_reserve == 0 and every account in result.accounts { account == Account {} }
 
   Ledger { accounts: List.filled(operator_count, Account {}) }
 }
 
-pub fn Ledger.book(edit self, charge: Charge, boarding_percent: Percent) {
-  proved require charge.lists_operators_once()
+pub fn Ledger.book(edit self, booking: Booking, boarding_percent: Percent) {
+  proved require booking.lists_operators_once()
 
-  // A charge is refused only if the total, or the weights that divide it, won't fit in 64 bits.
+  // A booking is refused only if the total, or the weights that divide it, won't fit in 64 bits.
   claim fails
-    == (old @collected.units + dues.price(charge.receipts) > Int.max_value()
-      or (charge.usages.size > 0
-        and 100 * (charge.load().boardings + charge.incomplete_rides) * max(charge.load().meters, 1)
+    == (old @total.units + dues.total(booking.postings) > Int.max_value()
+      or (booking.usages.size > 0
+        and 100 * (booking.load().boardings + booking.incomplete_rides)
+            * max(booking.load().meters, 1)
           > Int.max_value()))
 
   claim @accounts.size == old @accounts.size
   claim if fails {
     self == old self
   } else {
-    @collected.units == old @collected.units + charge.receipts.sum(paid => paid.amount.units)
+    @total.units == old @total.units + booking.postings.sum(posting => posting.amount.units)
   }
 
-  // Money is booked to the operator that took it, and a share to the one that carried the rider.
+  // Each posting goes to its own operator, and a share to the one that carried the rider.
   claim if succeeds {
     every operator, before in old @accounts {
-      @accounts[operator].collected.units
-          == before.collected.units + dues.taken_by(charge.receipts, operator)
-        and @accounts[operator].earned.units
-          == before.earned.units + charge.share_of(operator, boarding_percent)
+      @accounts[operator].posted.units
+          == before.posted.units + dues.posted_to(booking.postings, operator)
+        and @accounts[operator].share.units
+          == before.share.units + booking.share_of(operator, boarding_percent)
     }
   }
 
   claim if succeeds {
-    @to_reserve.units == old @to_reserve.units + charge.reserve_share(boarding_percent)
+    @to_reserve.units == old @to_reserve.units + booking.reserve_share(boarding_percent)
   }
 
-  claim if succeeds { charge.is_divided_fairly(boarding_percent) }
+  claim if succeeds { booking.is_divided_fairly(boarding_percent) }
 
-  paid = charge.receipts.sum(receipt => i128(receipt.amount.units))
-  if paid + @collected.units > Int.max_value() { fail TooLarge {} }
-  fare = Amount(money.Pesos.units(Int(paid)))
-  division = sharing.divide(fare, charge.usages, charge.incomplete_rides, boarding_percent)
+  centavos = booking.postings.sum(posting => i128(posting.amount.units))
+  if centavos + @total.units > Int.max_value() { fail TooLarge {} }
+  amount = Amount(money.Pesos.units(Int(centavos)))
+  division = sharing.divide(amount, booking.usages, booking.incomplete_rides, boarding_percent)
 
-  prove charge.division(boarding_percent) == division
+  prove booking.division(boarding_percent) == division
   prove every operator: Size {
     dues.is_due(
-      charge.share_of(operator, boarding_percent),
-      fare.units,
-      charge.load_of(operator),
-      charge.load(),
-      charge.incomplete_rides,
+      booking.share_of(operator, boarding_percent),
+      amount.units,
+      booking.load_of(operator),
+      booking.load(),
+      booking.incomplete_rides,
       boarding_percent,
     )
   } by {
-    load_is_one_usage(charge, operator)
+    load_is_one_usage(booking, operator)
   }
 
-  for at, receipt in charge.receipts {
+  for at, posting in booking.postings {
     invariant every operator, before in old @accounts {
-      @accounts[operator].collected.units
-          == before.collected.units + dues.taken_by(charge.receipts[..at], operator)
-        and @accounts[operator].earned == before.earned
+      @accounts[operator].posted.units
+          == before.posted.units + dues.posted_to(booking.postings[..at], operator)
+        and @accounts[operator].share == before.share
     }
 
-    @accounts[receipt.operator].collected += receipt.amount
+    @accounts[posting.operator].posted += posting.amount
   }
 
   for at, share in division.shares {
     invariant every operator, before in old @accounts {
-      @accounts[operator].collected.units
-        == before.collected.units + dues.taken_by(charge.receipts, operator)
+      @accounts[operator].posted.units
+        == before.posted.units + dues.posted_to(booking.postings, operator)
     }
 
     invariant every operator, before in old @accounts {
-      @accounts[operator].earned.units
-        == before.earned.units
-          + if charge.usages.find_where(usage => usage.operator == operator) is some(own)
+      @accounts[operator].share.units
+        == before.share.units
+          + if booking.usages.find_where(usage => usage.operator == operator) is some(own)
               and own < at {
                 division.shares[own].units
               } else {
@@ -164,9 +168,9 @@ pub fn Ledger.book(edit self, charge: Charge, boarding_percent: Percent) {
               }
     }
 
-    @accounts[charge.usages[at].operator].earned += share
+    @accounts[booking.usages[at].operator].share += share
   }
 
   @to_reserve += division.to_reserve
-  @collected += fare
+  @total += amount
 }

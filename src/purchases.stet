@@ -2,11 +2,11 @@
 // use this module, so keep it apart from the code that it judges.
 
 import ./agreement { Agreement }
-import ./charges
+import ./bookings
 import ./classes { CardClass }
 import ./dues
 import ./journeys { Journey, Ride }
-import ./ledger { Charge, Ledger, Receipt }
+import ./ledger { Booking, Ledger, Posting }
 import ./network { Network, Service }
 import ./passes { Pass }
 import ./sharing { Percent }
@@ -17,7 +17,7 @@ import ./travel { max_items }
 pub type Purchase =
   | fare(journey: Journey, rows: List<CardClass>)
   | discount(journey: Journey, rows: List<CardClass>)
-  | pass(sale: Receipt, taken: List<Journey>)
+  | pass(sale: Posting, taken: List<Journey>)
 
 // Fares and passes go in one ledger, and discounts in another.
 pub type LedgerKind = paid | discounts
@@ -60,7 +60,7 @@ spec fn discount_in_period(
   services: [Service],
 ) -> [Purchase] {
   if not begins_in_period(journey, terms) { return [] }
-  if dues.price(dues.discounts_for(journey, services, rows)) == 0 { return [] }
+  if dues.total(dues.discounts_for(journey, services, rows)) == 0 { return [] }
   [Purchase.discount(journey, rows)]
 }
 
@@ -94,11 +94,11 @@ pub spec fn pass_in_period(
   pass = passes.get(at) else return []
   end = pass.valid_until
   if terms.period is some(period) and (end <= period.from or end > period.until) { return [] }
-  sale = Receipt { operator: network.find_operator(pass.seller) else 0, amount: pass.price }
+  sale = Posting { operator: network.find_operator(pass.seller) else 0, amount: pass.price }
   [Purchase.pass(sale, travel.journeys_in(travel.paid_by(at, rides, passes), terms, []))]
 }
 
-pub spec fn Purchase.receipts(self, services: [Service]) -> [Receipt] {
+pub spec fn Purchase.postings(self, services: [Service]) -> [Posting] {
   match self {
     :fare(journey, rows) => dues.fares_for(journey, services, rows)
     :discount(journey, rows) => dues.discounts_for(journey, services, rows)
@@ -114,13 +114,13 @@ pub spec fn Purchase.journeys(self) -> [Journey] {
 }
 
 // One of a ledger's totals.
-pub type Figure = collected | taken_by(operator: Size) | earned_by(operator: Size) | to_reserve
+pub type Figure = total | posted_to(operator: Size) | share_of(operator: Size) | to_reserve
 
 pub spec fn Figure.in_ledger(self, ledger: Ledger) -> Int? {
   match self {
-    :collected => ledger.collected.units
-    :taken_by(operator) => (try ledger.accounts.get(operator)).collected.units
-    :earned_by(operator) => (try ledger.accounts.get(operator)).earned.units
+    :total => ledger.total.units
+    :posted_to(operator) => (try ledger.accounts.get(operator)).posted.units
+    :share_of(operator) => (try ledger.accounts.get(operator)).share.units
     :to_reserve => ledger.to_reserve.units
   }
 }
@@ -128,21 +128,21 @@ pub spec fn Figure.in_ledger(self, ledger: Ledger) -> Int? {
 // The centavos that a purchase adds to a figure. A share is rounded by the real code, so this only
 // names it, and `is_divided_fairly` is what says that it's right.
 pub spec fn Purchase.adds_to(self, figure: Figure, network: Network, percent: Percent) -> Int {
-  charge = @charge(network.services)
+  booking = @booking(network.services)
   match figure {
-    :collected => dues.price(@receipts(network.services))
-    :taken_by(operator) => dues.taken_by(@receipts(network.services), operator)
-    :earned_by(operator) => if charge is some(made) { made.share_of(operator, percent) } else { 0 }
-    :to_reserve => if charge is some(made) { made.reserve_share(percent) } else { 0 }
+    :total => dues.total(@postings(network.services))
+    :posted_to(operator) => dues.posted_to(@postings(network.services), operator)
+    :share_of(operator) => if booking is some(made) { made.share_of(operator, percent) } else { 0 }
+    :to_reserve => if booking is some(made) { made.reserve_share(percent) } else { 0 }
   }
 }
 
 // To a proof, this is none if the call doesn't return.
-pub fn Purchase.charge(self, services: [Service]) -> Charge? {
+pub fn Purchase.booking(self, services: [Service]) -> Booking? {
   match self {
-    :fare(journey, rows) => charges.for_journey(journey, services, rows)
-    :discount(journey, rows) => charges.for_discount(journey, services, rows)
-    :pass(sale, taken) => charges.for_pass(sale, taken, services)
+    :fare(journey, rows) => bookings.for_journey(journey, services, rows)
+    :discount(journey, rows) => bookings.for_discount(journey, services, rows)
+    :pass(sale, taken) => bookings.for_pass(sale, taken, services)
   }
 }
 
@@ -151,19 +151,19 @@ pub fn Purchase.charge(self, services: [Service]) -> Charge? {
 pub spec fn Purchase.is_divided_fairly(self, network: Network, percent: Percent) -> Bool {
   opaque
 
-  paid = dues.price(@receipts(network.services))
+  amount = dues.total(@postings(network.services))
   rides = dues.complete_rides(@journeys())
   incomplete = dues.count_incomplete_rides(@journeys())
   dues.is_due_to_reserve(
     @adds_to(:to_reserve, network, percent),
-    paid,
+    amount,
     dues.load(rides),
     incomplete,
   )
     and every operator: Size {
       dues.is_due(
-        @adds_to(:earned_by(operator), network, percent),
-        paid,
+        @adds_to(:share_of(operator), network, percent),
+        amount,
         dues.load_of(operator, rides, network.services),
         dues.load(rides),
         incomplete,

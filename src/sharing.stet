@@ -1,4 +1,4 @@
-// Divides one fare, or the price of one pass, by boardings and distance.
+// Divides one fare by boardings and distance. A pass or a discount is divided as a fare is.
 
 import ./money { Amount, TooLarge, is_within_a_centavo }
 

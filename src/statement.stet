@@ -146,13 +146,12 @@ pub fn close(ledger: Ledger, discounts: Ledger, terms: Agreement) -> Statement {
     terms.operators.size == discounts.accounts.size
   require terms.covers_advances()
 
-  spec from_city = min(discounts.collected.units, terms.subsidy_limit.units)
+  spec from_city = min(discounts.total.units, terms.subsidy_limit.units)
 
-  claim fails
-    == (terms.opening_reserve.units + ledger.collected.units + from_city > Int.max_value())
+  claim fails == (terms.opening_reserve.units + ledger.total.units + from_city > Int.max_value())
   claim if succeeds {
-    result.collected.units == ledger.collected.units + from_city
-      and result.discounts == discounts.collected
+    result.collected.units == ledger.total.units + from_city
+      and result.discounts == discounts.total
       and result.subsidy.units == from_city
       and result.reserve.opening == terms.opening_reserve
       and result.reserve.added.units == ledger.to_reserve.units + result.reserve.subsidy.units
@@ -162,42 +161,42 @@ pub fn close(ledger: Ledger, discounts: Ledger, terms: Agreement) -> Statement {
         line.name == terms.operators[at].name
           and line.minimum == terms.operators[at].minimum
           and line.advance == terms.operators[at].advance
-          and line.collected == ledger.accounts[at].collected
-          and line.earned.units == ledger.accounts[at].earned.units + line.subsidy.units
-          and line.discounts == discounts.accounts[at].earned
+          and line.collected == ledger.accounts[at].posted
+          and line.earned.units == ledger.accounts[at].share.units + line.subsidy.units
+          and line.discounts == discounts.accounts[at].share
       }
   }
 
   granted = subsidy.for_discounts(discounts, terms.subsidy_limit)
 
   // No share or balance can be larger than this sum.
-  if i128(terms.opening_reserve.units) + ledger.collected.units + granted.total.units
+  if i128(terms.opening_reserve.units) + ledger.total.units + granted.total.units
       > Int.max_value() {
     fail TooLarge {}
   }
 
   operators = terms.operators
   accounts = ledger.accounts
-  earned = List<Amount>.filled_by(accounts.size, at => accounts[at].earned + granted.operators[at])
+  earned = List<Amount>.filled_by(accounts.size, at => accounts[at].share + granted.operators[at])
   shortfalls = List.filled_by(accounts.size, at => shortfall(earned[at], operators[at].minimum))
   added: Amount = ledger.to_reserve + granted.reserve
   available: Amount = terms.opening_reserve + added
   top_ups = money.pro_rata(shortfalls, available)
   lines = List.filled_by(accounts.size, at => Line {
     name: operators[at].name,
-    collected: accounts[at].collected,
+    collected: accounts[at].posted,
     earned: earned[at],
     minimum: operators[at].minimum,
     top_up: top_ups[at],
-    discounts: discounts.accounts[at].earned,
+    discounts: discounts.accounts[at].share,
     subsidy: granted.operators[at],
     advance: operators[at].advance,
   })
 
-  prove lines.sum(line => line.collected.units) == ledger.collected.units
+  prove lines.sum(line => line.collected.units) == ledger.total.units
   prove lines.sum(line => line.subsidy.units) == granted.total.units - granted.reserve.units
   prove lines.sum(line => line.earned.units)
-    == ledger.collected.units + granted.total.units - added.units
+    == ledger.total.units + granted.total.units - added.units
   prove lines.sum(line => line.top_up.units) == top_ups.sum(top_up => top_up.units)
   prove lines.sum(line => lacking(line)) == shortfalls.sum(amount => amount.units)
 
@@ -221,8 +220,8 @@ pub fn close(ledger: Ledger, discounts: Ledger, terms: Agreement) -> Statement {
   )
 
   Statement {
-    collected: ledger.collected + granted.total,
-    discounts: discounts.collected,
+    collected: ledger.total + granted.total,
+    discounts: discounts.total,
     subsidy: granted.total,
     lines,
     reserve,

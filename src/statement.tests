@@ -1,13 +1,13 @@
 import ./agreement { Operator }
 import ./city { largest_amount }
-import ./ledger { Charge, Receipt }
+import ./ledger { Booking, Posting }
 import ./sharing { Usage }
 
 // The bus took 100.00, of which it earned 60.00, the metro 20.00 and the reserve 20.00.
 fn sample_ledger() -> Ledger {
   var ledger = Ledger.new(3)
-  charge = Charge {
-    receipts: [Receipt { operator: 0, amount: 100.00 }],
+  booking = Booking {
+    postings: [Posting { operator: 0, amount: 100.00 }],
     usages: [
       Usage { operator: 0, boardings: 3, meters: 0 },
       Usage { operator: 1, boardings: 1, meters: 0 },
@@ -15,7 +15,7 @@ fn sample_ledger() -> Ledger {
     incomplete_rides: 1,
   }
 
-  ledger.book(charge, 100)
+  ledger.book(booking, 100)
   ledger
 }
 

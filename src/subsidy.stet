@@ -12,20 +12,20 @@ pub spec fn is_fair_part(part: Int, own: Int, paid: Int, all: Int) -> Bool {
 pub data Subsidy { total: Amount, operators: List<Amount>, reserve: Amount }
 
 pub fn for_discounts(discounts: Ledger, limit: Amount) -> Subsidy {
-  spec all = discounts.collected.units
+  spec all = discounts.total.units
 
   claim result.total.units == min(all, limit.units)
   claim result.operators.sum(part => part.units) + result.reserve.units == result.total.units
   claim result.operators.size == discounts.accounts.size
   claim every at, account in discounts.accounts {
-    is_fair_part(result.operators[at].units, account.earned.units, result.total.units, all)
+    is_fair_part(result.operators[at].units, account.share.units, result.total.units, all)
   }
 
   claim is_fair_part(result.reserve.units, discounts.to_reserve.units, result.total.units, all)
 
-  var owed = discounts.accounts.map(account => account.earned)
+  var owed = discounts.accounts.map(account => account.share)
   owed.push(discounts.to_reserve)
   var parts = money.pro_rata(owed, limit)
   reserve = parts.pop() else panic("the reserve has the last part")
-  Subsidy { total: min(discounts.collected, limit), operators: parts, reserve }
+  Subsidy { total: min(discounts.total, limit), operators: parts, reserve }
 }

@@ -91,8 +91,8 @@ proof fn figures_make_the_ledger(a: Ledger, b: Ledger) {
   claim a == b
 
   prove every at in 0..a.accounts.size { a.accounts[at] == b.accounts[at] } by {
-    prove Figure.taken_by(at).in_ledger(a) == Figure.taken_by(at).in_ledger(b)
-    prove Figure.earned_by(at).in_ledger(a) == Figure.earned_by(at).in_ledger(b)
+    prove Figure.posted_to(at).in_ledger(a) == Figure.posted_to(at).in_ledger(b)
+    prove Figure.share_of(at).in_ledger(a) == Figure.share_of(at).in_ledger(b)
   }
 }
 
