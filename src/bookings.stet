@@ -10,22 +10,14 @@ import ./sharing { Usage }
 
 // The first reader takes its route's full fare, and each later one its transfer fare. `rows` are
 // the card's classes.
-pub fn for_journey(journey: Journey, services: [Service], rows: [CardClass]) -> Booking {
+pub fn for_fare(journey: Journey, services: [Service], rows: [CardClass]) -> Booking {
   claim result.lists_operators_once()
   claim result.postings == dues.fares_for(journey, services, rows)
   claim credits_the_carriers(result, [journey], services)
 
-  var booking = Booking { postings: [], usages: [], incomplete_rides: 0 }
-  for at, ride in journey.rides {
-    invariant booking.postings == dues.fares_for(journey, services, rows)[..at]
-
-    service = services[ride.route]
-    amount = price(service, ride.at, rows, is_transfer: at > 0)
-    booking.postings.push(Posting { operator: service.operator, amount })
-  }
-
-  add_rides(edit booking, journey, services)
-  booking
+  for_journey(journey, services, (service, boarded, is_transfer) => {
+    price(service, boarded, rows, is_transfer)
+  })
 }
 
 // A discount is divided as a fare is. Its postings are what each reader took off the ordinary
@@ -35,15 +27,24 @@ pub fn for_discount(journey: Journey, services: [Service], rows: [CardClass]) ->
   claim result.postings == dues.discounts_for(journey, services, rows)
   claim credits_the_carriers(result, [journey], services)
 
-  var booking = Booking { postings: [], usages: [], incomplete_rides: 0 }
-  for at, ride in journey.rides {
-    invariant booking.postings == dues.discounts_for(journey, services, rows)[..at]
+  for_journey(journey, services, (service, boarded, is_transfer) => {
+    discount(service, boarded, rows, is_transfer)
+  })
+}
 
+// Posts an amount for each boarding to the operator of its route.
+fn for_journey(
+  journey: Journey,
+  services: [Service],
+  amount_for: pure fn(Service, Moment, Bool) -> Amount,
+) -> Booking {
+  postings = List.filled_by(journey.rides.size, at => {
+    ride = journey.rides[at]
     service = services[ride.route]
-    amount = discount(service, ride.at, rows, is_transfer: at > 0)
-    booking.postings.push(Posting { operator: service.operator, amount })
-  }
+    Posting { operator: service.operator, amount: amount_for(service, ride.at, at > 0) }
+  })
 
+  var booking = Booking { postings, usages: [], incomplete_rides: 0 }
   add_rides(edit booking, journey, services)
   booking
 }

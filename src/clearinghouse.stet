@@ -439,7 +439,7 @@ fn Clearinghouse.settle_card(
 
     spec so_far = ledger
     spec bought = Purchase.fare(journey, card.classes)
-    @book(bookings.for_journey(journey, services, card.classes), edit ledger, proof_only(bought))
+    @book(bookings.for_fare(journey, services, card.classes), edit ledger, proof_only(bought))
     spec earlier = purchases.fares_in_period(paid_for[..at], card.classes, @agreement)
     proof bookings_add_up(self, earlier, [bought], old ledger, so_far, ledger)
     counts.add_journey(journey)

@@ -140,7 +140,7 @@ pub spec fn Purchase.adds_to(self, figure: Figure, network: Network, percent: Pe
 // To a proof, this is none if the call doesn't return.
 pub fn Purchase.booking(self, services: [Service]) -> Booking? {
   match self {
-    :fare(journey, rows) => bookings.for_journey(journey, services, rows)
+    :fare(journey, rows) => bookings.for_fare(journey, services, rows)
     :discount(journey, rows) => bookings.for_discount(journey, services, rows)
     :pass(sale, taken) => bookings.for_pass(sale, taken, services)
   }
