@@ -14,7 +14,7 @@ import ./money { Amount, TooLarge }
 import ./network { Fare, Network, Route, Service, are_consistent }
 import ./passes { Pass }
 import ./problem { Problem }
-import ./purchases { Figure, LedgerKind, Purchase }
+import ./transactions { Figure, LedgerKind, Transaction }
 import ./repeats { Direction, Touch }
 import ./statement { Statement }
 import ./travel
@@ -201,36 +201,36 @@ pub fn Clearinghouse.add_card_class(edit self, row: CardClass) fails Problem {
 
 // Every fare and pass of the period, or every discount, on every card. Repeated taps and needless
 // exits have no part in them.
-spec fn Clearinghouse.purchases(self, kind: LedgerKind) -> [Purchase] {
-  @cards.entry_list().flat_map(entry => @purchases_on(entry.value, kind))
+spec fn Clearinghouse.transactions(self, kind: LedgerKind) -> [Transaction] {
+  @cards.entry_list().flat_map(entry => @transactions_on(entry.value, kind))
 }
 
-spec fn Clearinghouse.purchases_on(self, card: Card, kind: LedgerKind) -> [Purchase] {
+spec fn Clearinghouse.transactions_on(self, card: Card, kind: LedgerKind) -> [Transaction] {
   counted = repeats.originals(card.touches, 1s * @agreement.repeat_seconds)
   touches = travel.needed(counted, @network.services)
   rides = travel.rides_in(touches, @network.services, @agreement)
-  paid_for = purchases.paid_journeys(rides, card.passes, @agreement)
+  paid_for = transactions.paid_journeys(rides, card.passes, @agreement)
   match kind {
-    :paid => purchases.fares_in_period(paid_for, card.classes, @agreement)
-      + purchases.passes_bought(rides, card.passes, @agreement, @network)
+    :paid => transactions.fares_in_period(paid_for, card.classes, @agreement)
+      + transactions.passes_bought(rides, card.passes, @agreement, @network)
     :discounts =>
-      purchases.discounts_in_period(paid_for, card.classes, @agreement, @network.services)
+      transactions.discounts_in_period(paid_for, card.classes, @agreement, @network.services)
   }
 }
 
-spec fn Clearinghouse.total(self, figure: Figure, bought: [Purchase]) -> Int {
-  bought.sum(purchase => purchase.adds_to(figure, @network, @agreement.boarding_percent))
+spec fn Clearinghouse.total(self, figure: Figure, booked: [Transaction]) -> Int {
+  booked.sum(transaction => transaction.adds_to(figure, @network, @agreement.boarding_percent))
 }
 
 spec fn Clearinghouse.has_totals(self, ledger: Ledger, kind: LedgerKind) -> Bool {
   ledger.accounts.size == @agreement.operators.size and every figure: Figure {
-    if figure.in_ledger(ledger) is some(amount) { amount == @total(figure, @purchases(kind)) }
+    if figure.in_ledger(ledger) is some(amount) { amount == @total(figure, @transactions(kind)) }
   }
 }
 
-spec fn Clearinghouse.divides_fairly(self, bought: [Purchase]) -> Bool {
-  every purchase in bought {
-    purchase.is_divided_fairly(@network, @agreement.boarding_percent)
+spec fn Clearinghouse.divides_fairly(self, booked: [Transaction]) -> Bool {
+  every transaction in booked {
+    transaction.is_divided_fairly(@network, @agreement.boarding_percent)
   }
 }
 
@@ -249,8 +249,8 @@ spec fn Clearinghouse.is_right_warning(self, warning: Amount?, sales: [Pass]) ->
 }
 
 pub fn Clearinghouse.settle(self) -> Settlement fails TooLarge {
-  spec bought = @purchases(:paid)
-  spec discounted = @purchases(:discounts)
+  spec bought = @transactions(:paid)
+  spec discounted = @transactions(:discounts)
 
   // The fares collected are just those of the taps and passes that were supplied, and the subsidy.
   claim if succeeds {
@@ -322,24 +322,24 @@ pub fn Clearinghouse.settle(self) -> Settlement fails TooLarge {
   spec var done = 0
   for _, card in @cards {
     invariant 0 <= done <= @cards.size and _rest.entry_list() == @cards.entry_list()[done..]
-    invariant @has_booked(@purchases_before(done, :paid), empty, ledger)
-    invariant @has_booked(@purchases_before(done, :discounts), no_discounts, discounts)
+    invariant @has_booked(@transactions_before(done, :paid), empty, ledger)
+    invariant @has_booked(@transactions_before(done, :discounts), no_discounts, discounts)
 
     spec so_far = ledger
     spec discounts_so_far = discounts
     @settle_card(card, edit ledger, edit discounts, edit counts, edit by_class)
     proof bookings_add_up(
       self,
-      @purchases_before(done, :paid),
-      @purchases_on(card, :paid),
+      @transactions_before(done, :paid),
+      @transactions_on(card, :paid),
       empty,
       so_far,
       ledger,
     )
     proof bookings_add_up(
       self,
-      @purchases_before(done, :discounts),
-      @purchases_on(card, :discounts),
+      @transactions_before(done, :discounts),
+      @transactions_on(card, :discounts),
       no_discounts,
       discounts_so_far,
       discounts,
@@ -408,9 +408,12 @@ fn Clearinghouse.settle_card(
   edit counts: Counts,
   edit by_class: [ClassLine],
 ) {
-  claim if succeeds { @has_booked(@purchases_on(card, :paid), old ledger, ledger) }
   claim if succeeds {
-    @has_booked(@purchases_on(card, :discounts), old discounts, discounts)
+    @has_booked(@transactions_on(card, :paid), old ledger, ledger)
+  }
+
+  claim if succeeds {
+    @has_booked(@transactions_on(card, :discounts), old discounts, discounts)
   }
 
   services = @network.services
@@ -427,7 +430,7 @@ fn Clearinghouse.settle_card(
   paid_for = journeys.link(assigned.by_fare, @agreement, pass_ends)
   for at, journey in paid_for {
     invariant @has_booked(
-      purchases.fares_in_period(paid_for[..at], card.classes, @agreement),
+      transactions.fares_in_period(paid_for[..at], card.classes, @agreement),
       old ledger,
       ledger,
     )
@@ -438,9 +441,9 @@ fn Clearinghouse.settle_card(
     }
 
     spec so_far = ledger
-    spec bought = Purchase.fare(journey, card.classes)
+    spec bought = Transaction.fare(journey, card.classes)
     @book(bookings.for_fare(journey, services, card.classes), edit ledger, proof_only(bought))
-    spec earlier = purchases.fares_in_period(paid_for[..at], card.classes, @agreement)
+    spec earlier = transactions.fares_in_period(paid_for[..at], card.classes, @agreement)
     proof bookings_add_up(self, earlier, [bought], old ledger, so_far, ledger)
     counts.add_journey(journey)
   }
@@ -449,14 +452,15 @@ fn Clearinghouse.settle_card(
 
   spec with_fares = ledger
   prove @has_booked(
-    purchases.fares_in_period(paid_for, card.classes, @agreement),
+    transactions.fares_in_period(paid_for, card.classes, @agreement),
     old ledger,
     with_fares,
   )
   for at, pass in card.passes {
     invariant @has_booked(
-      range_list(0, at)
-        .flat_map(done => purchases.pass_in_period(done, rides, card.passes, @agreement, @network)),
+      range_list(0, at).flat_map(
+        done => transactions.pass_in_period(done, rides, card.passes, @agreement, @network)
+      ),
       with_fares,
       ledger,
     )
@@ -473,17 +477,24 @@ fn Clearinghouse.settle_card(
     @book(
       bookings.for_pass(sale, taken, services),
       edit ledger,
-      proof_only(Purchase.pass(sale, taken)),
+      proof_only(Transaction.pass(sale, taken)),
     )
     spec earlier = range_list(0, at)
-      .flat_map(done => purchases.pass_in_period(done, rides, card.passes, @agreement, @network))
-    proof bookings_add_up(self, earlier, [Purchase.pass(sale, taken)], with_fares, so_far, ledger)
+      .flat_map(done => transactions.pass_in_period(done, rides, card.passes, @agreement, @network))
+    proof bookings_add_up(
+      self,
+      earlier,
+      [Transaction.pass(sale, taken)],
+      with_fares,
+      so_far,
+      ledger,
+    )
     counts.add_pass(taken)
   }
 
-  spec fares = purchases.fares_in_period(paid_for, card.classes, @agreement)
-  spec sales = purchases.passes_bought(rides, card.passes, @agreement, @network)
-  prove @purchases_on(card, :paid) == fares + sales
+  spec fares = transactions.fares_in_period(paid_for, card.classes, @agreement)
+  spec sales = transactions.passes_bought(rides, card.passes, @agreement, @network)
+  prove @transactions_on(card, :paid) == fares + sales
   proof bookings_add_up(self, fares, sales, old ledger, with_fares, ledger)
 }
 
@@ -497,7 +508,7 @@ fn Clearinghouse.book_discounts(
 ) {
   claim if succeeds {
     @has_booked(
-      purchases.discounts_in_period(paid_for, rows, @agreement, @network.services),
+      transactions.discounts_in_period(paid_for, rows, @agreement, @network.services),
       old discounts,
       discounts,
     )
@@ -506,7 +517,7 @@ fn Clearinghouse.book_discounts(
   services = @network.services
   for at, journey in paid_for {
     invariant @has_booked(
-      purchases.discounts_in_period(paid_for[..at], rows, @agreement, services),
+      transactions.discounts_in_period(paid_for[..at], rows, @agreement, services),
       old discounts,
       discounts,
     )
@@ -515,30 +526,36 @@ fn Clearinghouse.book_discounts(
     if not bookings.has_discount(journey, services, rows) { continue }
 
     spec so_far = discounts
-    spec given = Purchase.discount(journey, rows)
+    spec given = Transaction.discount(journey, rows)
     booking = bookings.for_discount(journey, services, rows)
     @book(booking, edit discounts, proof_only(given))
-    spec earlier = purchases.discounts_in_period(paid_for[..at], rows, @agreement, services)
+    spec earlier = transactions.discounts_in_period(paid_for[..at], rows, @agreement, services)
     proof bookings_add_up(self, earlier, [given], old discounts, so_far, discounts)
     add_to_classes(edit by_class, journey, booking.postings, rows)
   }
 }
 
-// `purchase` is the fare, discount or pass that the booking is for.
-fn Clearinghouse.book(self, booking: Booking, edit ledger: Ledger, purchase: ProofOnly<Purchase>) {
-  proved require purchase.booking(@network.services) == booking
+// `transaction` is the fare, discount or pass that the booking is for.
+fn Clearinghouse.book(
+  self,
+  booking: Booking,
+  edit ledger: Ledger,
+  transaction: ProofOnly<Transaction>,
+) {
+  proved require transaction.booking(@network.services) == booking
   proved require booking.lists_operators_once()
-  proved require booking.postings == purchase.postings(@network.services)
-  proved require bookings.credits_the_carriers(booking, purchase.journeys(), @network.services)
+  proved require booking.postings == transaction.postings(@network.services)
+  proved require bookings.credits_the_carriers(booking, transaction.journeys(), @network.services)
 
-  claim if succeeds { @has_booked([purchase], old ledger, ledger) }
+  claim if succeeds { @has_booked([transaction], old ledger, ledger) }
 
   ledger.book(booking, @agreement.boarding_percent)
 
   // Without these steps, the claim takes a long search.
-  prove purchase.is_divided_fairly(@network, @agreement.boarding_percent)
+  prove transaction.is_divided_fairly(@network, @agreement.boarding_percent)
   prove every figure: Figure {
-    @total(figure, [purchase]) == purchase.adds_to(figure, @network, @agreement.boarding_percent)
+    @total(figure, [transaction])
+      == transaction.adds_to(figure, @network, @agreement.boarding_percent)
   }
 }
 

@@ -26,8 +26,8 @@ pub proof fn needless_exits_change_no_statement(a: Clearinghouse, b: Clearinghou
   claim if a.settle() returns one and b.settle() returns other { one.statement == other.statement }
 
   prove every name: Text, kind: LedgerKind {
-    a.purchases_on(card_named(a.cards, name), kind)
-      == b.purchases_on(card_named(b.cards, name), kind)
+    a.transactions_on(card_named(a.cards, name), kind)
+      == b.transactions_on(card_named(b.cards, name), kind)
   } by {
     need_the_same_taps(
       card_named(a.cards, name).touches,
@@ -37,5 +37,5 @@ pub proof fn needless_exits_change_no_statement(a: Clearinghouse, b: Clearinghou
     )
   }
 
-  same_purchases_settle_alike(a, b)
+  same_transactions_settle_alike(a, b)
 }

@@ -33,8 +33,8 @@ pub proof fn repeats_change_no_statement(more: Clearinghouse, fewer: Clearinghou
   }
 
   prove every name: Text, kind: LedgerKind {
-    more.purchases_on(card_named(more.cards, name), kind)
-      == fewer.purchases_on(card_named(fewer.cards, name), kind)
+    more.transactions_on(card_named(more.cards, name), kind)
+      == fewer.transactions_on(card_named(fewer.cards, name), kind)
   } by {
     have_the_same_originals(
       card_named(more.cards, name).touches,
@@ -43,7 +43,7 @@ pub proof fn repeats_change_no_statement(more: Clearinghouse, fewer: Clearinghou
     )
   }
 
-  same_purchases_settle_alike(more, fewer)
+  same_transactions_settle_alike(more, fewer)
 }
 
 // This has no exception. A tap that's made again within the window never counts, and never makes

@@ -1,20 +1,25 @@
 part of clearinghouse
 
-// `after` is `before` with these purchases added, each divided fairly.
-spec fn Clearinghouse.has_booked(self, bought: [Purchase], before: Ledger, after: Ledger) -> Bool {
+// `after` is `before` with these transactions added, each divided fairly.
+spec fn Clearinghouse.has_booked(
+  self,
+  booked: [Transaction],
+  before: Ledger,
+  after: Ledger,
+) -> Bool {
   opaque
 
-  after.accounts.size == before.accounts.size and @divides_fairly(bought) and every figure: Figure {
+  after.accounts.size == before.accounts.size and @divides_fairly(booked) and every figure: Figure {
     if figure.in_ledger(before) is some(was) {
-      figure.in_ledger(after) == was + @total(figure, bought)
+      figure.in_ledger(after) == was + @total(figure, booked)
     }
   }
 }
 
 proof fn bookings_add_up(
   house: Clearinghouse,
-  first: [Purchase],
-  next: [Purchase],
+  first: [Transaction],
+  next: [Transaction],
   before: Ledger,
   between: Ledger,
   after: Ledger,
@@ -24,11 +29,11 @@ proof fn bookings_add_up(
   claim house.has_booked(first + next, before, after)
 }
 
-// The purchases on the first `count` cards.
-spec fn Clearinghouse.purchases_before(self, count: Int, kind: LedgerKind) -> [Purchase] {
+// The transactions on the first `count` cards.
+spec fn Clearinghouse.transactions_before(self, count: Int, kind: LedgerKind) -> [Transaction] {
   require 0 <= count <= @cards.size
 
-  @cards.entry_list()[..count].flat_map(entry => @purchases_on(entry.value, kind))
+  @cards.entry_list()[..count].flat_map(entry => @transactions_on(entry.value, kind))
 }
 
 proof fn have_the_same_originals(more: [Touch], fewer: [Touch], window: Duration) {
@@ -59,20 +64,20 @@ proof fn need_the_same_taps(a: [Touch], b: [Touch], services: [Service], window:
   repeats.originals_agree_on(a, b, window, touch => not travel.is_needless(touch, services))
 }
 
-spec fn have_the_same_purchases(a: Clearinghouse, b: Clearinghouse) -> Bool {
+spec fn have_the_same_transactions(a: Clearinghouse, b: Clearinghouse) -> Bool {
   a.has_terms_of(b) and every name: Text, kind: LedgerKind {
-    a.purchases_on(card_named(a.cards, name), kind)
-      == b.purchases_on(card_named(b.cards, name), kind)
+    a.transactions_on(card_named(a.cards, name), kind)
+      == b.transactions_on(card_named(b.cards, name), kind)
   }
 }
 
-proof fn same_purchases_settle_alike(a: Clearinghouse, b: Clearinghouse) {
-  require have_the_same_purchases(a, b)
+proof fn same_transactions_settle_alike(a: Clearinghouse, b: Clearinghouse) {
+  require have_the_same_transactions(a, b)
 
   claim if a.settle() returns one and b.settle() returns other { one.statement == other.statement }
 
   prove every figure: Figure, kind: LedgerKind {
-    a.total(figure, a.purchases(kind)) == b.total(figure, b.purchases(kind))
+    a.total(figure, a.transactions(kind)) == b.total(figure, b.transactions(kind))
   } by {
     order_of_cards_is_ignored(a, b, figure, kind)
   }
@@ -99,7 +104,7 @@ proof fn figures_make_the_ledger(a: Ledger, b: Ledger) {
 spec fn Clearinghouse.card_names(self) -> [Text] { @cards.entry_list().map(entry => entry.key) }
 
 spec fn Clearinghouse.total_on(self, name: Text, figure: Figure, kind: LedgerKind) -> Int {
-  @total(figure, @purchases_on(card_named(@cards, name), kind))
+  @total(figure, @transactions_on(card_named(@cards, name), kind))
 }
 
 proof fn order_of_cards_is_ignored(
@@ -108,9 +113,9 @@ proof fn order_of_cards_is_ignored(
   figure: Figure,
   kind: LedgerKind,
 ) {
-  require have_the_same_purchases(a, b)
+  require have_the_same_transactions(a, b)
 
-  claim a.total(figure, a.purchases(kind)) == b.total(figure, b.purchases(kind))
+  claim a.total(figure, a.transactions(kind)) == b.total(figure, b.transactions(kind))
 
   in_a = a.card_names().filter(name => b.cards.has(name))
   in_b = b.card_names().filter(name => a.cards.has(name))
@@ -136,12 +141,12 @@ proof fn only_shared_cards_count(
   figure: Figure,
   kind: LedgerKind,
 ) {
-  require have_the_same_purchases(a, b)
+  require have_the_same_transactions(a, b)
 
-  claim a.total(figure, a.purchases(kind))
+  claim a.total(figure, a.transactions(kind))
     == a.card_names().filter(name => b.cards.has(name)).sum(name => a.total_on(name, figure, kind))
 
-  prove b.purchases_on(Card {}, kind).size == 0
+  prove b.transactions_on(Card {}, kind).size == 0
   prove every name: Text { b.cards.has(name) or a.total_on(name, figure, kind) == 0 }
 
   filter_sum(a.card_names(), name => b.cards.has(name), name => a.total_on(name, figure, kind))
@@ -155,7 +160,7 @@ proof fn names_each_card_once(house: Clearinghouse, name: Text) {
 proof fn total_goes_by_card(house: Clearinghouse, figure: Figure, kind: LedgerKind, count: Int) {
   require 0 <= count <= house.cards.size
 
-  claim house.total(figure, house.purchases_before(count, kind))
+  claim house.total(figure, house.transactions_before(count, kind))
     == house.card_names()[..count].sum(name => house.total_on(name, figure, kind))
 
   if count > 0 {
@@ -164,12 +169,17 @@ proof fn total_goes_by_card(house: Clearinghouse, figure: Figure, kind: LedgerKi
     totals_add_up(
       house,
       figure,
-      house.purchases_before(count - 1, kind),
-      house.purchases_on(last.value, kind),
+      house.transactions_before(count - 1, kind),
+      house.transactions_on(last.value, kind),
     )
   }
 }
 
-proof fn totals_add_up(house: Clearinghouse, figure: Figure, first: [Purchase], next: [Purchase]) {
+proof fn totals_add_up(
+  house: Clearinghouse,
+  figure: Figure,
+  first: [Transaction],
+  next: [Transaction],
+) {
   claim house.total(figure, first + next) == house.total(figure, first) + house.total(figure, next)
 }

@@ -1,5 +1,5 @@
-// The fares and passes that a settlement has to account for, and what they add up to. Only claims
-// use this module, so keep it apart from the code that it judges.
+// The fares, passes and discounts that a settlement has to account for, and what they add up to.
+// Only claims use this module, so keep it apart from the code that it judges.
 
 import ./agreement { Agreement }
 import ./bookings
@@ -14,7 +14,7 @@ import ./travel { max_items }
 
 // `rows` are the classes of the card that made the journey. Nobody has paid for a discount, but
 // it's divided just as the others are.
-pub type Purchase =
+pub type Transaction =
   | fare(journey: Journey, rows: List<CardClass>)
   | discount(journey: Journey, rows: List<CardClass>)
   | pass(sale: Posting, taken: List<Journey>)
@@ -35,12 +35,12 @@ pub spec fn fares_in_period(
   journeys: [Journey],
   rows: List<CardClass>,
   terms: Agreement,
-) -> [Purchase] {
+) -> [Transaction] {
   journeys.flat_map(journey => fare_in_period(journey, rows, terms))
 }
 
-spec fn fare_in_period(journey: Journey, rows: List<CardClass>, terms: Agreement) -> [Purchase] {
-  if begins_in_period(journey, terms) { [Purchase.fare(journey, rows)] } else { [] }
+spec fn fare_in_period(journey: Journey, rows: List<CardClass>, terms: Agreement) -> [Transaction] {
+  if begins_in_period(journey, terms) { [Transaction.fare(journey, rows)] } else { [] }
 }
 
 // A discount for each journey that begins in the period, and cost less than its ordinary price.
@@ -49,7 +49,7 @@ pub spec fn discounts_in_period(
   rows: List<CardClass>,
   terms: Agreement,
   services: [Service],
-) -> [Purchase] {
+) -> [Transaction] {
   journeys.flat_map(journey => discount_in_period(journey, rows, terms, services))
 }
 
@@ -58,10 +58,10 @@ spec fn discount_in_period(
   rows: List<CardClass>,
   terms: Agreement,
   services: [Service],
-) -> [Purchase] {
+) -> [Transaction] {
   if not begins_in_period(journey, terms) { return [] }
   if dues.total(dues.discounts_for(journey, services, rows)) == 0 { return [] }
-  [Purchase.discount(journey, rows)]
+  [Transaction.discount(journey, rows)]
 }
 
 spec fn begins_in_period(journey: Journey, terms: Agreement) -> Bool {
@@ -75,7 +75,7 @@ pub spec fn passes_bought(
   passes: [Pass],
   terms: Agreement,
   network: Network,
-) -> [Purchase] {
+) -> [Transaction] {
   require rides.size <= max_items
 
   range_list(0, passes.size).flat_map(at => pass_in_period(at, rides, passes, terms, network))
@@ -88,17 +88,17 @@ pub spec fn pass_in_period(
   passes: [Pass],
   terms: Agreement,
   network: Network,
-) -> [Purchase] {
+) -> [Transaction] {
   require rides.size <= max_items
 
   pass = passes.get(at) else return []
   end = pass.valid_until
   if terms.period is some(period) and (end <= period.from or end > period.until) { return [] }
   sale = Posting { operator: network.find_operator(pass.seller) else 0, amount: pass.price }
-  [Purchase.pass(sale, travel.journeys_in(travel.paid_by(at, rides, passes), terms, []))]
+  [Transaction.pass(sale, travel.journeys_in(travel.paid_by(at, rides, passes), terms, []))]
 }
 
-pub spec fn Purchase.postings(self, services: [Service]) -> [Posting] {
+pub spec fn Transaction.postings(self, services: [Service]) -> [Posting] {
   match self {
     :fare(journey, rows) => dues.fares_for(journey, services, rows)
     :discount(journey, rows) => dues.discounts_for(journey, services, rows)
@@ -106,7 +106,7 @@ pub spec fn Purchase.postings(self, services: [Service]) -> [Posting] {
   }
 }
 
-pub spec fn Purchase.journeys(self) -> [Journey] {
+pub spec fn Transaction.journeys(self) -> [Journey] {
   match self {
     :fare(journey, _) | :discount(journey, _) => [journey]
     :pass(_, taken) => taken
@@ -125,9 +125,9 @@ pub spec fn Figure.in_ledger(self, ledger: Ledger) -> Int? {
   }
 }
 
-// The centavos that a purchase adds to a figure. A share is rounded by the real code, so this only
-// names it, and `is_divided_fairly` is what says that it's right.
-pub spec fn Purchase.adds_to(self, figure: Figure, network: Network, percent: Percent) -> Int {
+// The centavos that a transaction adds to a figure. A share is rounded by the real code, so this
+// only names it, and `is_divided_fairly` is what says that it's right.
+pub spec fn Transaction.adds_to(self, figure: Figure, network: Network, percent: Percent) -> Int {
   booking = @booking(network.services)
   match figure {
     :total => dues.total(@postings(network.services))
@@ -138,7 +138,7 @@ pub spec fn Purchase.adds_to(self, figure: Figure, network: Network, percent: Pe
 }
 
 // To a proof, this is none if the call doesn't return.
-pub fn Purchase.booking(self, services: [Service]) -> Booking? {
+pub fn Transaction.booking(self, services: [Service]) -> Booking? {
   match self {
     :fare(journey, rows) => bookings.for_fare(journey, services, rows)
     :discount(journey, rows) => bookings.for_discount(journey, services, rows)
@@ -148,7 +148,7 @@ pub fn Purchase.booking(self, services: [Service]) -> Booking? {
 
 // Each operator gets its due for the rides on its own routes, and the reserve for the rides that
 // lack an exit.
-pub spec fn Purchase.is_divided_fairly(self, network: Network, percent: Percent) -> Bool {
+pub spec fn Transaction.is_divided_fairly(self, network: Network, percent: Percent) -> Bool {
   opaque
 
   amount = dues.total(@postings(network.services))
