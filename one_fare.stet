@@ -8,6 +8,7 @@ pub module
 import ./src/agreement
 import ./src/classes
 import ./src/clearinghouse
+import ./src/counts
 import ./src/ids
 import ./src/money
 import ./src/network
@@ -45,7 +46,7 @@ pub type QuarterHour = agreement.QuarterHour
 
 // What they get back
 pub type Settlement = clearinghouse.Settlement
-pub type Counts = clearinghouse.Counts
+pub type Counts = counts.Counts
 pub type ClassLine = classes.ClassLine
 pub type Statement = statement.Statement
 pub type Line = statement.Line

@@ -6,7 +6,8 @@ import random
 import ./agreement { Agreement, Operator, Period }
 import ./city { minute, terms }
 import ./classes { CardClass, ClassLine }
-import ./clearinghouse { Clearinghouse, Counts, Settlement, Tap }
+import ./clearinghouse { Clearinghouse, Settlement, Tap }
+import ./counts { Counts }
 import ./money { Pesos }
 import ./network { Fare, Route }
 import ./passes { Pass }

@@ -3,7 +3,8 @@
 import unicode
 import ./agreement { city_name, reserve_name }
 import ./classes { ClassLine }
-import ./clearinghouse { Clearinghouse, Counts, Settlement }
+import ./clearinghouse { Clearinghouse, Settlement }
+import ./counts { Counts }
 import ./money { Pesos }
 import ./statement { Statement, parties }
 

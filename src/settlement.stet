@@ -1,0 +1,124 @@
+// Settles all that a clearinghouse has been given, and says what's true of the result.
+
+part of clearinghouse
+
+pub data Settlement {
+  statement: Statement,
+  counts: Counts,
+
+  // Those that had a discount, in the order in which the fares first name them.
+  classes: List<ClassLine> = [],
+
+  // A warning that taps may be missing: the total price of the period's passes that began more than
+  // 24 hours before the earliest tap. It's none if there are no such passes, or no period is set.
+  doubtful_passes: Amount? = none,
+}
+
+pub fn Clearinghouse.settle(self) -> Settlement fails TooLarge {
+  spec bought = @transactions(:paid)
+  spec discounted = @transactions(:discounts)
+
+  // The fares collected are just those of the taps and passes that were supplied, and the subsidy.
+  claim if succeeds {
+    result.statement.collected.units == @total(:total, bought) + result.statement.subsidy.units
+  }
+
+  // The city pays all the discounts or exactly its limit, whichever is less.
+  claim if succeeds {
+    result.statement.subsidy.units
+      == min(@total(:total, discounted), @agreement.subsidy_limit.units)
+  }
+
+  // A fare or a pass is booked to the operator that took it, and shared among those that carried
+  // the rider.
+  claim if succeeds {
+    every at, line in result.statement.lines {
+      line.name == @agreement.operators[at].name
+        and line.collected.units == @total(:posted_to(at), bought)
+        and line.earned.units == @total(:share_of(at), bought) + line.subsidy.units
+    }
+  }
+
+  claim if succeeds {
+    result.statement.reserve.added.units
+      == @total(:to_reserve, bought) + result.statement.reserve.subsidy.units
+  }
+
+  // Each discount is divided in the same way.
+  claim if succeeds {
+    result.statement.discounts.units == @total(:total, discounted)
+      and result.statement.reserve.discounts.units == @total(:to_reserve, discounted)
+      and every at, line in result.statement.lines {
+        line.discounts.units == @total(:share_of(at), discounted)
+      }
+  }
+
+  claim if succeeds { @divides_fairly(bought) and @divides_fairly(discounted) }
+
+  // Nothing else has a say in the subsidies, the top-ups or the payments.
+  claim if succeeds {
+    any paid: Ledger, given: Ledger {
+      @has_totals(paid, :paid)
+        and @has_totals(given, :discounts)
+        and statement.close(paid, given, @agreement) returns closed
+        and closed == result.statement
+    }
+  }
+
+  // The statement's own claims hold for the agreement's reserve, minimums and advances.
+  claim if succeeds {
+    result.statement.reserve.opening == @agreement.opening_reserve
+      and result.statement.lines.size == @agreement.operators.size
+      and every at, line in result.statement.lines {
+        line.minimum == @agreement.operators[at].minimum
+          and line.advance == @agreement.operators[at].advance
+      }
+  }
+
+  // The caller is warned of just the doubtful passes, with each sale counted once.
+  claim if succeeds {
+    @is_right_warning(result.doubtful_passes, @passes_by_id.values())
+  }
+
+  var ledger = Ledger.new(@agreement.operators.size), counts = Counts {}
+  var discounts = Ledger.new(@agreement.operators.size)
+  var by_class = @network.classes.map(name => ClassLine { name })
+  spec empty = ledger
+  spec no_discounts = discounts
+  spec var done = 0
+  for _, card in @cards {
+    invariant 0 <= done <= @cards.size and _rest.entry_list() == @cards.entry_list()[done..]
+    invariant @has_booked(@transactions_before(done, :paid), empty, ledger)
+    invariant @has_booked(@transactions_before(done, :discounts), no_discounts, discounts)
+
+    spec so_far = ledger
+    spec discounts_so_far = discounts
+    @settle_card(card, edit ledger, edit discounts, edit counts, edit by_class)
+    proof bookings_add_up(
+      self,
+      @transactions_before(done, :paid),
+      @transactions_on(card, :paid),
+      empty,
+      so_far,
+      ledger,
+    )
+    proof bookings_add_up(
+      self,
+      @transactions_before(done, :discounts),
+      @transactions_on(card, :discounts),
+      no_discounts,
+      discounts_so_far,
+      discounts,
+    )
+    spec done += 1
+  }
+
+  prove @has_totals(ledger, :paid)
+  prove @has_totals(discounts, :discounts)
+  Settlement {
+    statement: statement.close(ledger, discounts, @agreement),
+    counts,
+    classes: by_class.filter(line => line.boardings > 0),
+    doubtful_passes: @doubtful_passes(),
+  }
+}
