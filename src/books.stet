@@ -1,40 +1,110 @@
-// Books one card's fares, passes and discounts.
+// Books each card's fares, passes and discounts.
 
 part of clearinghouse
 
-fn Clearinghouse.settle_card(
-  self,
-  card: Card,
-  edit ledger: Ledger,
-  edit discounts: Ledger,
-  edit counts: Counts,
-  edit by_class: [ClassLine],
-) {
+// What the cards that have been booked so far add up to.
+data Books { paid: Ledger, discounts: Ledger, counts: Counts, by_class: List<ClassLine> }
+
+fn Clearinghouse.open_books(self) -> Books {
+  Books {
+    paid: Ledger.new(@agreement.operators.size),
+    discounts: Ledger.new(@agreement.operators.size),
+    counts: Counts {},
+    by_class: @network.classes.map(name => ClassLine { name }),
+  }
+}
+
+fn Clearinghouse.book_all_cards(self) -> Books {
   claim if succeeds {
-    @has_booked(@transactions_on(card, :paid), old ledger, ledger)
+    @has_totals(result.paid, :paid) and @has_totals(result.discounts, :discounts)
   }
 
   claim if succeeds {
-    @has_booked(@transactions_on(card, :discounts), old discounts, discounts)
+    @divides_fairly(@transactions(:paid)) and @divides_fairly(@transactions(:discounts))
   }
 
-  services = @network.services
-  counted = repeats.without_repeats(card.touches, @agreement.repeat_window())
-  counts.taps += card.touches.size
-  counts.repeated_taps += card.touches.size - counted.size
+  var books = @open_books()
+  spec empty = books
+  spec var done = 0
+  for _, card in @cards {
+    invariant 0 <= done <= @cards.size and _rest.entry_list() == @cards.entry_list()[done..]
+    invariant @has_booked(@transactions_before(done, :paid), empty.paid, books.paid)
+    invariant @has_booked(@transactions_before(done, :discounts), empty.discounts, books.discounts)
 
-  touches = journeys.without_needless_exits(counted, services)
-  rides = journeys.rides_of(touches, services, @agreement)
-  counts.stray_exits += journeys.count_stray_exits(touches, @agreement)
+    spec so_far = books
+    @book_card(card, edit books)
+    proof bookings_add_up(
+      self,
+      @transactions_before(done, :paid),
+      @transactions_on(card, :paid),
+      empty.paid,
+      so_far.paid,
+      books.paid,
+    )
+    proof bookings_add_up(
+      self,
+      @transactions_before(done, :discounts),
+      @transactions_on(card, :discounts),
+      empty.discounts,
+      so_far.discounts,
+      books.discounts,
+    )
+    spec done += 1
+  }
 
+  books
+}
+
+fn Clearinghouse.book_card(self, card: Card, edit books: Books) {
+  claim if succeeds {
+    @has_booked(@transactions_on(card, :paid), old books.paid, books.paid)
+  }
+
+  claim if succeeds {
+    @has_booked(@transactions_on(card, :discounts), old books.discounts, books.discounts)
+  }
+
+  rides = @rides_on(card, edit books.counts)
   assigned = passes.assign(rides, card.passes)
   pass_ends = card.passes.map(pass => pass.valid_until)
   paid_for = journeys.link(assigned.by_fare, @agreement, pass_ends)
+
+  @book_fares(paid_for, card.classes, edit books.paid, edit books.counts)
+  spec with_fares = books.paid
+  @book_discounts(paid_for, card.classes, edit books.discounts, edit books.by_class)
+  @book_passes(card.passes, assigned.by_pass, edit books.paid, edit books.counts, proof_only(rides))
+
+  spec fares = transactions.fares_in_period(paid_for, card.classes, @agreement)
+  spec sales = transactions.passes_bought(rides, card.passes, @agreement, @network)
+  prove @transactions_on(card, :paid) == fares + sales
+  proof bookings_add_up(self, fares, sales, old books.paid, with_fares, books.paid)
+}
+
+fn Clearinghouse.rides_on(self, card: Card, edit counts: Counts) -> List<Ride> {
+  counted = repeats.without_repeats(card.touches, @agreement.repeat_window())
+  repeated = card.touches.size - counted.size
+  touches = journeys.without_needless_exits(counted, @network.services)
+  counts.add_taps(card.touches.size, repeated, journeys.count_stray_exits(touches, @agreement))
+  journeys.rides_of(touches, @network.services, @agreement)
+}
+
+// `paid_for` are the journeys of one card that no pass pays for, and `rows` are its classes.
+fn Clearinghouse.book_fares(
+  self,
+  paid_for: [Journey],
+  rows: List<CardClass>,
+  edit paid: Ledger,
+  edit counts: Counts,
+) {
+  claim if succeeds {
+    @has_booked(transactions.fares_in_period(paid_for, rows, @agreement), old paid, paid)
+  }
+
   for at, journey in paid_for {
     invariant @has_booked(
-      transactions.fares_in_period(paid_for[..at], card.classes, @agreement),
-      old ledger,
-      ledger,
+      transactions.fares_in_period(paid_for[..at], rows, @agreement),
+      old paid,
+      paid,
     )
 
     if not @agreement.settles_journey(journey.start()) {
@@ -42,65 +112,16 @@ fn Clearinghouse.settle_card(
       continue
     }
 
-    spec so_far = ledger
-    spec bought = Transaction.fare(journey, card.classes)
-    @book(bookings.for_fare(journey, services, card.classes), edit ledger, proof_only(bought))
-    spec earlier = transactions.fares_in_period(paid_for[..at], card.classes, @agreement)
-    proof bookings_add_up(self, earlier, [bought], old ledger, so_far, ledger)
+    spec so_far = paid
+    spec fare = Transaction.fare(journey, rows)
+    @book(bookings.for_fare(journey, @network.services, rows), edit paid, proof_only(fare))
     counts.add_journey(journey)
+
+    spec earlier = transactions.fares_in_period(paid_for[..at], rows, @agreement)
+    proof bookings_add_up(self, earlier, [fare], old paid, so_far, paid)
   }
-
-  @book_discounts(paid_for, card.classes, edit discounts, edit by_class)
-
-  spec with_fares = ledger
-  prove @has_booked(
-    transactions.fares_in_period(paid_for, card.classes, @agreement),
-    old ledger,
-    with_fares,
-  )
-  for at, pass in card.passes {
-    invariant @has_booked(
-      range_list(0, at).flat_map(
-        done => transactions.pass_in_period(done, rides, card.passes, @agreement, @network)
-      ),
-      with_fares,
-      ledger,
-    )
-
-    if not @agreement.settles_pass(pass.valid_until) {
-      counts.other_passes += 1
-      continue
-    }
-
-    seller = @network.operator_number(pass.seller) catch _ { panic("add_pass checked the seller") }
-    taken = journeys.link(assigned.by_pass[at], @agreement)
-    sale = Posting { operator: seller, amount: pass.price }
-    spec so_far = ledger
-    @book(
-      bookings.for_pass(sale, taken, services),
-      edit ledger,
-      proof_only(Transaction.pass(sale, taken)),
-    )
-    spec earlier = range_list(0, at)
-      .flat_map(done => transactions.pass_in_period(done, rides, card.passes, @agreement, @network))
-    proof bookings_add_up(
-      self,
-      earlier,
-      [Transaction.pass(sale, taken)],
-      with_fares,
-      so_far,
-      ledger,
-    )
-    counts.add_pass(taken)
-  }
-
-  spec fares = transactions.fares_in_period(paid_for, card.classes, @agreement)
-  spec sales = transactions.passes_bought(rides, card.passes, @agreement, @network)
-  prove @transactions_on(card, :paid) == fares + sales
-  proof bookings_add_up(self, fares, sales, old ledger, with_fares, ledger)
 }
 
-// `paid_for` are the journeys of one card that no pass pays for, and `rows` are its classes.
 fn Clearinghouse.book_discounts(
   self,
   paid_for: [Journey],
@@ -128,12 +149,49 @@ fn Clearinghouse.book_discounts(
     if not bookings.has_discount(journey, services, rows) { continue }
 
     spec so_far = discounts
-    spec given = Transaction.discount(journey, rows)
+    spec discount = Transaction.discount(journey, rows)
     booking = bookings.for_discount(journey, services, rows)
-    @book(booking, edit discounts, proof_only(given))
-    spec earlier = transactions.discounts_in_period(paid_for[..at], rows, @agreement, services)
-    proof bookings_add_up(self, earlier, [given], old discounts, so_far, discounts)
+    @book(booking, edit discounts, proof_only(discount))
     add_to_classes(edit by_class, journey, booking.postings, rows)
+
+    spec earlier = transactions.discounts_in_period(paid_for[..at], rows, @agreement, services)
+    proof bookings_add_up(self, earlier, [discount], old discounts, so_far, discounts)
+  }
+}
+
+// `by_pass` has those of the card's `rides` that were taken on each of its passes.
+fn Clearinghouse.book_passes(
+  self,
+  held: [Pass],
+  by_pass: [List<Ride>],
+  edit paid: Ledger,
+  edit counts: Counts,
+  rides: ProofOnly<[Ride]>,
+) {
+  proved require rides.size <= travel.max_items
+  proved require every at, taken in by_pass { taken == travel.paid_by(at, rides, held) }
+
+  claim if succeeds {
+    @has_booked(transactions.passes_bought(rides, held, @agreement, @network), old paid, paid)
+  }
+
+  for at, pass in held {
+    invariant @has_booked(@passes_before(at, rides, held), old paid, paid)
+
+    if not @agreement.settles_pass(pass.valid_until) {
+      counts.other_passes += 1
+      continue
+    }
+
+    seller = @network.operator_number(pass.seller) catch _ { panic("add_pass checked the seller") }
+    taken = journeys.link(by_pass[at], @agreement)
+    sale = Posting { operator: seller, amount: pass.price }
+    spec so_far = paid
+    spec bought = Transaction.pass(sale, taken)
+    @book(bookings.for_pass(sale, taken, @network.services), edit paid, proof_only(bought))
+    counts.add_pass(taken)
+
+    proof bookings_add_up(self, @passes_before(at, rides, held), [bought], old paid, so_far, paid)
   }
 }
 

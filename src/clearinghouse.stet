@@ -11,7 +11,7 @@ import ./bookings
 import ./classes { CardClass, ClassLine, clash }
 import ./counts { Counts }
 import ./ids { Id, Name }
-import ./journeys { Journey }
+import ./journeys { Journey, Ride }
 import ./ledger { Booking, Ledger, Posting }
 import ./money { Amount, TooLarge }
 import ./network { Fare, Network, Route, Service, are_consistent }

@@ -16,6 +16,12 @@ pub data Counts {
   other_passes: Size = 0,
 }
 
+internal fn Counts.add_taps(edit self, all: Size, repeated: Size, stray_exits: Size) {
+  @taps += all
+  @repeated_taps += repeated
+  @stray_exits += stray_exits
+}
+
 internal fn Counts.add_journey(edit self, journey: Journey) {
   @journeys += 1
   if not journey.is_complete() { @incomplete_journeys += 1 }

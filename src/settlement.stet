@@ -57,10 +57,10 @@ pub fn Clearinghouse.settle(self) -> Settlement fails TooLarge {
 
   // Nothing else has a say in the subsidies, the top-ups or the payments.
   claim if succeeds {
-    any paid: Ledger, given: Ledger {
+    any paid: Ledger, discounts: Ledger {
       @has_totals(paid, :paid)
-        and @has_totals(given, :discounts)
-        and statement.close(paid, given, @agreement) returns closed
+        and @has_totals(discounts, :discounts)
+        and statement.close(paid, discounts, @agreement) returns closed
         and closed == result.statement
     }
   }
@@ -80,45 +80,11 @@ pub fn Clearinghouse.settle(self) -> Settlement fails TooLarge {
     @is_right_warning(result.doubtful_passes, @passes_by_id.values())
   }
 
-  var ledger = Ledger.new(@agreement.operators.size), counts = Counts {}
-  var discounts = Ledger.new(@agreement.operators.size)
-  var by_class = @network.classes.map(name => ClassLine { name })
-  spec empty = ledger
-  spec no_discounts = discounts
-  spec var done = 0
-  for _, card in @cards {
-    invariant 0 <= done <= @cards.size and _rest.entry_list() == @cards.entry_list()[done..]
-    invariant @has_booked(@transactions_before(done, :paid), empty, ledger)
-    invariant @has_booked(@transactions_before(done, :discounts), no_discounts, discounts)
-
-    spec so_far = ledger
-    spec discounts_so_far = discounts
-    @settle_card(card, edit ledger, edit discounts, edit counts, edit by_class)
-    proof bookings_add_up(
-      self,
-      @transactions_before(done, :paid),
-      @transactions_on(card, :paid),
-      empty,
-      so_far,
-      ledger,
-    )
-    proof bookings_add_up(
-      self,
-      @transactions_before(done, :discounts),
-      @transactions_on(card, :discounts),
-      no_discounts,
-      discounts_so_far,
-      discounts,
-    )
-    spec done += 1
-  }
-
-  prove @has_totals(ledger, :paid)
-  prove @has_totals(discounts, :discounts)
+  books = @book_all_cards()
   Settlement {
-    statement: statement.close(ledger, discounts, @agreement),
-    counts,
-    classes: by_class.filter(line => line.boardings > 0),
+    statement: statement.close(books.paid, books.discounts, @agreement),
+    counts: books.counts,
+    classes: books.by_class.filter(line => line.boardings > 0),
     doubtful_passes: @doubtful_passes(),
   }
 }

@@ -140,29 +140,29 @@ spec fn are_guarantees_funded(lines: [Line], available: Int) -> Bool {
   }
 }
 
-// `ledger` has the fares and passes, and `discounts` has the discounts.
-pub fn close(ledger: Ledger, discounts: Ledger, terms: Agreement) -> Statement {
-  require terms.operators.size == ledger.accounts.size,
+// `paid` has the fares and passes.
+pub fn close(paid: Ledger, discounts: Ledger, terms: Agreement) -> Statement {
+  require terms.operators.size == paid.accounts.size,
     terms.operators.size == discounts.accounts.size
   require terms.covers_advances()
 
   spec from_city = min(discounts.total.units, terms.subsidy_limit.units)
 
-  claim fails == (terms.opening_reserve.units + ledger.total.units + from_city > Int.max_value())
+  claim fails == (terms.opening_reserve.units + paid.total.units + from_city > Int.max_value())
   claim if succeeds {
-    result.collected.units == ledger.total.units + from_city
+    result.collected.units == paid.total.units + from_city
       and result.discounts == discounts.total
       and result.subsidy.units == from_city
       and result.reserve.opening == terms.opening_reserve
-      and result.reserve.added.units == ledger.to_reserve.units + result.reserve.subsidy.units
+      and result.reserve.added.units == paid.to_reserve.units + result.reserve.subsidy.units
       and result.reserve.discounts == discounts.to_reserve
       and result.lines.size == terms.operators.size
       and every at, line in result.lines {
         line.name == terms.operators[at].name
           and line.minimum == terms.operators[at].minimum
           and line.advance == terms.operators[at].advance
-          and line.collected == ledger.accounts[at].posted
-          and line.earned.units == ledger.accounts[at].share.units + line.subsidy.units
+          and line.collected == paid.accounts[at].posted
+          and line.earned.units == paid.accounts[at].share.units + line.subsidy.units
           and line.discounts == discounts.accounts[at].share
       }
   }
@@ -170,16 +170,15 @@ pub fn close(ledger: Ledger, discounts: Ledger, terms: Agreement) -> Statement {
   granted = subsidy.for_discounts(discounts, terms.subsidy_limit)
 
   // No share or balance can be larger than this sum.
-  if i128(terms.opening_reserve.units) + ledger.total.units + granted.total.units
-      > Int.max_value() {
+  if i128(terms.opening_reserve.units) + paid.total.units + granted.total.units > Int.max_value() {
     fail TooLarge {}
   }
 
   operators = terms.operators
-  accounts = ledger.accounts
+  accounts = paid.accounts
   earned = List<Amount>.filled_by(accounts.size, at => accounts[at].share + granted.operators[at])
   shortfalls = List.filled_by(accounts.size, at => shortfall(earned[at], operators[at].minimum))
-  added: Amount = ledger.to_reserve + granted.reserve
+  added: Amount = paid.to_reserve + granted.reserve
   available: Amount = terms.opening_reserve + added
   top_ups = money.pro_rata(shortfalls, available)
   lines = List.filled_by(accounts.size, at => Line {
@@ -193,10 +192,9 @@ pub fn close(ledger: Ledger, discounts: Ledger, terms: Agreement) -> Statement {
     advance: operators[at].advance,
   })
 
-  prove lines.sum(line => line.collected.units) == ledger.total.units
+  prove lines.sum(line => line.collected.units) == paid.total.units
   prove lines.sum(line => line.subsidy.units) == granted.total.units - granted.reserve.units
-  prove lines.sum(line => line.earned.units)
-    == ledger.total.units + granted.total.units - added.units
+  prove lines.sum(line => line.earned.units) == paid.total.units + granted.total.units - added.units
   prove lines.sum(line => line.top_up.units) == top_ups.sum(top_up => top_up.units)
   prove lines.sum(line => lacking(line)) == shortfalls.sum(amount => amount.units)
 
@@ -220,7 +218,7 @@ pub fn close(ledger: Ledger, discounts: Ledger, terms: Agreement) -> Statement {
   )
 
   Statement {
-    collected: ledger.total + granted.total,
+    collected: paid.total + granted.total,
     discounts: discounts.total,
     subsidy: granted.total,
     lines,
@@ -231,20 +229,15 @@ pub fn close(ledger: Ledger, discounts: Ledger, terms: Agreement) -> Statement {
 
 // Nobody gains or loses a centavo by an advance, whoever it was paid to. The two agreements may
 // have any advances that the reserve covers.
-pub proof fn advances_change_no_share(
-  ledger: Ledger,
-  discounts: Ledger,
-  a: Agreement,
-  b: Agreement,
-) {
+pub proof fn advances_change_no_share(paid: Ledger, discounts: Ledger, a: Agreement, b: Agreement) {
   require a.opening_reserve == b.opening_reserve, a.subsidy_limit == b.subsidy_limit
   require a.operators.size == b.operators.size,
-    a.operators.size == ledger.accounts.size,
+    a.operators.size == paid.accounts.size,
     a.operators.size == discounts.accounts.size
   require a.covers_advances(), b.covers_advances()
   require every at, operator in a.operators { operator.minimum == b.operators[at].minimum }
 
-  claim if close(ledger, discounts, a) returns one and close(ledger, discounts, b) returns other {
+  claim if close(paid, discounts, a) returns one and close(paid, discounts, b) returns other {
     one.reserve == other.reserve and every at, line in one.lines {
       line.earned == other.lines[at].earned and line.top_up == other.lines[at].top_up
     }

@@ -36,6 +36,19 @@ spec fn Clearinghouse.transactions_before(self, count: Int, kind: LedgerKind) ->
   @cards.entry_list()[..count].flat_map(entry => @transactions_on(entry.value, kind))
 }
 
+// The period's passes, among a card's first `count`.
+spec fn Clearinghouse.passes_before(
+  self,
+  count: Int,
+  rides: [Ride],
+  held: [Pass],
+) -> [Transaction] {
+  require rides.size <= travel.max_items
+
+  range_list(0, count)
+    .flat_map(at => transactions.pass_in_period(at, rides, held, @agreement, @network))
+}
+
 proof fn have_the_same_originals(more: [Touch], fewer: [Touch], window: Duration) {
   require only_adds_repeats(more, fewer, window)
 
