@@ -16,9 +16,11 @@ spec fn Clearinghouse.is_right_warning(self, warning: Amount?, sales: [Pass]) ->
   doubtful.size > 0 and worth.units == doubtful.sum(pass => pass.price.units)
 }
 
-// Call this once the passes are booked, since that refuses prices that are too large to add up.
-fn Clearinghouse.doubtful_passes(self) -> Amount? {
-  claim @is_right_warning(result, @passes_by_id.values())
+// A pass may begin this long before the earliest tap, with no warning.
+const max_time_before_taps = 24h
+
+fn Clearinghouse.doubtful_passes(self) -> Amount? fails TooLarge {
+  claim if succeeds { @is_right_warning(result, @passes_by_id.values()) }
 
   if @agreement.period is none { return none }
   earliest = @earliest_tap()
@@ -29,9 +31,9 @@ fn Clearinghouse.doubtful_passes(self) -> Amount? {
     invariant _rest.entry_list() == @passes_by_id.entry_list()[done..]
     invariant @is_right_warning(worth, @passes_by_id.values()[..done])
 
-    has_early_tap = earliest is some(first) and first - pass.valid_from <= 24h
+    has_early_tap = earliest is some(first) and first - pass.valid_from <= max_time_before_taps
     if @agreement.settles_pass(pass.valid_until) and not has_early_tap {
-      worth = (worth else 0) + pass.price
+      worth = (worth else 0).checked_add(pass.price) else fail TooLarge {}
     }
 
     spec done += 1

@@ -1,4 +1,4 @@
-import ./city { largest_amount, one_day, pass, settled, tap_in, tap_out }
+import ./city { house_with, largest_amount, one_day, pass, settled, tap_in, tap_out }
 
 fn warning_for(taps: [Tap], sales: [Pass]) -> Amount? {
   settled(taps, sales, agreement: between(0, one_day)).doubtful_passes
@@ -25,8 +25,10 @@ test "the warning adds up just the period's doubtful passes, even if they're fre
 
 test "doubtful passes that can't be added up are refused" {
   expect warning_for([], [pass("a", largest_amount, 0, 10)]) == largest_amount
-  expect warning_for(
-    [],
-    [pass("a", largest_amount, 0, 10), pass("b", 0.01, 0, 10)],
-  ) fails TooLarge {}
+
+  sales = [pass("a", largest_amount, 0, 10), pass("b", 0.01, 0, 10)]
+  expect warning_for([], sales) fails TooLarge {}
+
+  // That doesn't rely on their having been booked first.
+  expect house_with([], sales, agreement: between(0, one_day)).doubtful_passes() fails TooLarge {}
 }
