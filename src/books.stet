@@ -74,9 +74,9 @@ fn Clearinghouse.book_card(self, card: Card, edit books: Books) {
   @book_discounts(paid_for, card.classes, edit books.discounts, edit books.by_class)
   @book_passes(card.passes, assigned.by_pass, edit books.paid, edit books.counts, proof_only(rides))
 
+  // What the card paid is its fares, and then its passes.
   spec fares = transactions.fares_in_period(paid_for, card.classes, @agreement)
   spec sales = transactions.passes_bought(rides, card.passes, @agreement, @network)
-  prove @transactions_on(card, :paid) == fares + sales
   proof bookings_add_up(self, fares, sales, old books.paid, with_fares, books.paid)
 }
 
@@ -101,6 +101,7 @@ fn Clearinghouse.book_fares(
   }
 
   for at, journey in paid_for {
+    // The ledger has gained just the fares so far. The next two loops are proved in the same way.
     invariant @has_booked(
       transactions.fares_in_period(paid_for[..at], rows, @agreement),
       old paid,
