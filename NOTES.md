@@ -19,7 +19,7 @@
 - A tap is a repeat even if the rider tapped out in between, so two people can't travel on one card. One that repeats a repeat is dropped too. With `repeat_seconds` at 60, boardings 100 seconds apart are two fares, but one if there's another tap halfway between.
 - Of a card's taps in one instant, exits come first, and then the route that's listed first. If two differ only in their stop, the stop that's listed first counts.
 - An exit ends a ride only if it's the card's next tap, and is on the same route. Repeats, and exits on routes where riders needn't tap out, are passed over, and count only among the report's taps and repeats. Any other exit is neither charged nor shared, and counts as an exit with no boarding.
-- A false start is an exit at the stop of boarding, no more than `repeat_seconds` after the boarding that counts. If the card's next tap is another exit that could end the ride, both exits are the ride's, and it's timed and measured from the first boarding. Otherwise, as when that exit is a repeat of the first, the operator earns only for the boarding, and the reserve gets nothing.
+- A false start is an exit at the stop of boarding, no more than `repeat_seconds` after the boarding that counts. If the card's next tap is another exit that could end the ride, both exits are the ride's, and it's timed and measured from the first boarding.
 - A journey is incomplete if one of its rides is on a route where riders tap out, and no exit ends it. No operator can claim the reserve's part back, except through a guarantee.
 - A ride's distance is the shortest way between its stops, changing lines where they have a stop of the same name. No stop's kilometer mark, and no typical ride, may be over 40,000 km.
 - Boarding a route that the journey has already used begins a new journey, at the full fare.
@@ -49,7 +49,7 @@
 - The "Advance" column is left out if every advance is 0.00.
 
 ### Files and times
-- A negative amount, such as an advance, is a mistake in the files, and stops the whole settlement.
+- Routes and stops aren't checked for spaces or invisible characters, as ids are.
 - The files aren't checked against totals, so one that's cut short can pass for a whole one.
 - Times are read to the microsecond, and any finer digits are dropped, even in a period's `from` and `until`.
 - Every time limit in the agreement includes its last instant.

@@ -44,7 +44,7 @@ The example has three riders. Ana paid 15.00 for a journey by bus, metro and cab
 - **Share** is what the operator ends up with, which is its earnings and its top-up. The shares and the change in the reserve add up to the fares collected.
 - **The net payments** leave each operator holding its share. The Metro collected 131.00 and its share is 60.69, so it pays the others 70.31.
 
-The command exits with 1 for a mistake in the files, with 2 for a wrong argument or a file that it can't read, and with 3 if it can't write the report. It has settled 28 million taps, with a third of the cards on reduced fares, in about 9 seconds and 1 GB.
+Any mistake in the files stops the whole settlement, and the command exits with 1. It exits with 2 for a wrong argument or a file that it can't read, and with 3 if it can't write the report. It has settled 28 million taps, with a third of the cards on reduced fares, in about 9 seconds and 1 GB.
 
 ### The files
 | File | What it holds |
@@ -67,7 +67,7 @@ The command exits with 1 for a mistake in the files, with 2 for a wrong argument
 | `subsidy_limit` | The city pays at most this much for discounts. It's 0.00 if it's left out. |
 | `period` | Only this [period](#periods) is settled. Without it, everything in the files is. |
 
-Amounts are in pesos, with at most two decimal places. Times carry their offset, as in `2027-01-04T07:00:00-06:00`. A pass, a card's class or a period includes its start, and not its end. A CSV cell can't hold a line break.
+Amounts are in pesos, with at most two decimal places, and can't be negative. Times carry their offset, as in `2027-01-04T07:00:00-06:00`. A pass, a card's class or a period includes its start, and not its end. A CSV cell can't hold a line break.
 
 A card, a pass's id, a class or an operator's name is refused if it has a space at either end, has an invisible character such as U+200B or U+2800, or isn't in Unicode's composed form (NFC). **Beyond that, ids and names are matched exactly as they're spelled.** So `00123` and `123` are two cards, as are `Ana` and `ana`, or two with different letters that look alike.
 
@@ -77,7 +77,7 @@ A card, a pass's id, a class or an operator's name is refused if it has a space 
 - **The reserve** gets an equal part of a fare or a pass for each ride that lacks its exit tap, and the price of a pass that's never used. If the metro exit is missed in the journey above, the bus gets 5.00 and the reserve 5.00.
 - **Guarantees** are then paid from the reserve. If it can't cover them all, it meets the same proportion of each shortfall.
 
-A rider who taps in and straight out at one stop has made a false start, and a later exit can still end that ride. **With no such exit, it's a ride of no distance,** even if the rider went in again and traveled. [NOTES.md](NOTES.md) has the finer rules.
+A rider who taps in and straight out at one stop has made a false start, and a later exit can still end that ride. **With no such exit, it's a ride of no distance,** even if the rider went in again and traveled. Its operator earns only for the boarding, and the reserve gets nothing. That's also so if the later exit comes within `repeat_seconds` of the first, since it's then a repeat. [NOTES.md](NOTES.md) has the finer rules.
 
 ### Periods
 To settle only January, add this to the agreement:
@@ -86,16 +86,16 @@ To settle only January, add this to the agreement:
 
 **Each `from` must be the last period's `until`.** A time that isn't on a quarter of an hour in UTC, such as 23:59:59, is refused. That's the only check, since a settlement knows nothing of the last one. A gap of 15 minutes or more still loses the journeys and passes that fall in it, and such an overlap settles them twice.
 
-A journey is settled in the period in which it begins, and a pass in the one in which it ends. So supply at least these records, since more do no harm:
+A journey is settled in the period in which it begins, and a pass in the one in which it ends. So supply at least these records. More do no harm, since what belongs to another period is left to it.
 - **Give the taps** of the period, of the whole life of each pass that ends in it, and of a day more on either side. A day is enough if no journey lasts longer, and each card rests at some time in it for longer than `transfer_minutes` and `repeat_seconds`.
 - **Give every pass that's valid on any of those days,** even one that's settled in another period. Otherwise its rides are taken for paid ones, or for another pass's, with no warning.
 - **Give every row of cards.csv that's valid on any of those days,** or its boardings are priced as ordinary ones.
 
-With only the month's taps, a pass can go to the wrong operators. So if any of the period's passes began more than 24 hours before the earliest tap, or there are no taps at all, the report begins with the total price of those passes:
+With only the month's taps, a pass can go to the wrong operators. So if any of the period's passes began more than 24 hours before the earliest tap, the report begins with the total price of those passes:
 
     Warning: taps may be missing for passes worth 120.00.
 
-The warning changes no figure, and the exit code is still 0. **It can't see other missing taps,** such as those of one card or route, of a pass's first 24 hours, or of any time after the earliest tap.
+With no taps at all, each of the period's passes is counted. The warning changes no figure, and the exit code is still 0. **It can't see other missing taps,** such as those of one card or route, of a pass's first 24 hours, or of any time after the earliest tap.
 
 ### Reduced fares
 fares.csv may have a `class` column. A row with a blank class is the route's ordinary fare, which every route needs, and any other row gives that class's fares. cards.csv says which cards are in which class, and when. If a listed route has a reduced fare, the command exits with 2 without that file, though it may have just the header.
@@ -111,7 +111,7 @@ The city's subsidy makes up all the discounts if `subsidy_limit` covers them, an
 ### Advances
 The reserve may pay an operator part of its guarantee early. Give what it has paid since the last settlement as that operator's `advance`, and don't take it off `opening_reserve`.
 
-An advance is the first part of the top-up, so it changes the net payments and no other figure. Add `"advance": 6.00` to Teleférico in [example/agreement.json](example/agreement.json), and the report gains an "Advance" column, and the reserve pays it 4.00 in place of 10.00. An operator gives back any advance above its top-up, even one above its whole minimum.
+An advance is the first part of the top-up, so it changes the net payments and no other figure. If you add `"advance": 6.00` to Teleférico in [example/agreement.json](example/agreement.json), the report gains an "Advance" column, and the reserve pays it 4.00 in place of 10.00. An operator gives back any advance above its top-up, even one above its whole minimum.
 
 ## Using the library
 In another Stet project, run `stet add THIS_FOLDER city/one_fare`, and `import city/one_fare`. Make a `Clearinghouse`, call `add_tap`, `add_pass` and `add_card_class` in any order, and then call `settle`. [one_fare.stet](one_fare.stet) lists what the library offers, and [example/library.stet](example/library.stet) is a whole program that uses it.
@@ -125,7 +125,7 @@ These hold for every settlement that the library returns, whatever the agreement
 - **Each boarding is priced by the card's class at that instant,** and never above the ordinary price. What a journey paid and its discount add up to its ordinary price.
 - **Money is booked to the operator that took it,** which is the route's operator or the pass's seller.
 - **Each operator earns its due,** which is its subsidy and its part of each fare and pass, by boardings and distance. Discounts are divided alike. Each part is within a centavo of the exact figure, but those differences can add up over a settlement.
-- **The reserve gets only its own parts.** Those are the parts for rides that lack an exit, the subsidy for those rides, and the prices of unused passes.
+- **The reserve gets only its own parts.** Those are the parts for rides that lack an exit, each within a centavo, the subsidy for those rides, and the prices of unused passes.
 - **The city pays all the discounts or exactly its limit,** whichever is less. Every party gets the same proportion of its discounts, to within a centavo, and never more than them.
 - **A repeated tap never earns a second share or a second subsidy.** Every party's amounts are the same with repeats as without them, in whatever order the taps come, with one exception. A repeat can come so soon before a later tap that it makes a repeat of that one too, and then a share may rise or fall.
 - **A card or a sale can't pass for a second by how its accents are encoded.**
@@ -141,7 +141,7 @@ The library is also proved to refuse these records, and no others:
 - It refuses a tap on an unknown route, or at an unknown stop where riders tap out.
 - It refuses a pass with an unknown seller, or with the id of a different sale.
 - It refuses a card's class that has no fare on a listed route, or that puts the card in two classes at once.
-- It refuses an operator, a route, or a route's fare for one class that's listed twice, and an operator named `(reserve)` or `(city)`.
+- It refuses an operator, route or fare that's listed twice, and an operator named `(reserve)` or `(city)`.
 - It refuses a route with an unknown operator, no ordinary fare, a reduced fare or transfer fare above the ordinary one, or lines that were found not to join up.
 - It refuses advances that add up to more than the opening reserve, whatever this settlement adds to it.
 
@@ -151,7 +151,7 @@ The main claims are in [settlement.stet](src/settlement.stet), [statement.stet](
 
 ## What's only tested
 The proofs stop short of these, which the tests check:
-- Stops are found by name, a route's lines join up, and its distances are the shortest ways along them.
+- Stops are found by name, a route's lines join up, and its distances are the shortest ways along them. The proofs take each route's table of distances as given.
 - The right party gets an odd centavo, and the net payments pair the parties in the right order.
 - `settle` returns an answer, unless the totals are too large for 64 bits.
 - The order of the passes, or of the rows of cards.csv, doesn't matter.
