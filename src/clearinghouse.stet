@@ -17,9 +17,9 @@ import ./money { Amount, TooLarge }
 import ./network { Fare, Network, Route, Service, are_consistent }
 import ./passes { Pass }
 import ./problem { Problem }
-import ./transactions { Figure, LedgerKind, Transaction }
 import ./repeats { Direction, Touch }
 import ./statement { Statement }
+import ./transactions { Figure, LedgerKind, Transaction }
 import ./travel
 
 // `stop` is only read on a route where riders tap out.
